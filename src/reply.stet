@@ -1,0 +1,85 @@
+// Compares what an evaluator replied with what the document says that it replies.
+
+// What an evaluator made of one input. An error's message leaves out the document's error marker.
+pub type Reply = output(Text) | error(Text)
+
+// A reply as the document gives it. The pieces are the stretches of text around its wildcards.
+pub type Expected { pub readonly reply: Reply, pieces: List<Text> }
+
+pub fn Reply.content(self) -> Str {
+  match self {
+    :output(text) | :error(text) => text
+  }
+}
+
+// Drops the whitespace that a reader of the document can't see.
+pub fn Reply.tidied(self) -> Reply {
+  claim (result is :error(_)) == (self is :error(_))
+
+  match self {
+    :output(text) => :output(tidy(text))
+    :error(message) => :error(tidy(message.trim_start()))
+  }
+}
+
+fn tidy(text: Str) -> Text {
+  text.lines().map(line => line.trim_end()).join("\n").trim_chars("\n")
+}
+
+pub fn Expected.new(written: Reply, wildcard: Str) -> Expected {
+  require not wildcard.is_empty()
+
+  reply = written.tidied()
+  Expected { reply, pieces: reply.content().split_text(wildcard).map(piece => copy piece) }
+}
+
+// The actual reply has to have been tidied.
+pub fn Expected.accepts(self, actual: Reply) -> Bool {
+  claim result
+    == ((@reply is :error(_)) == (actual is :error(_)) and fits(@pieces, actual.content().bytes))
+
+  (@reply is :error(_)) == (actual is :error(_)) and matches(@pieces, actual.content().bytes)
+}
+
+// Whether the text is the pieces in order, with anything between them and nothing around them.
+spec fn fits(pieces: [Text], text: [u8]) -> Bool {
+  if pieces.size == 0 { return false }
+  if pieces.size == 1 { return text == pieces[0].bytes }
+  text.starts_with(pieces[0].bytes) and rest_fits(pieces, 1, text, pieces[0].size)
+}
+
+// The same for the pieces from `next` on, after a wildcard that begins at `start`.
+spec fn rest_fits(pieces: [Text], next: Int, text: [u8], start: Int) -> Bool {
+  decreases pieces.size - next
+
+  if next < 0 or next >= pieces.size { return false }
+  piece = pieces[next].bytes
+  if next == pieces.size - 1 {
+    return start + piece.size <= text.size and text.ends_with(piece)
+  }
+
+  any at in start..text.size + 1 {
+    appears_at(text, piece, at) and rest_fits(pieces, next + 1, text, at + piece.size)
+  }
+}
+
+// Taking each piece at its first place leaves the most room for the rest, so nothing backtracks.
+fn matches(pieces: [Text], text: [u8]) -> Bool {
+  claim result == fits(pieces, text)
+
+  if pieces.is_empty() { return false }
+  if pieces.size == 1 { return text == pieces[0].bytes }
+  if not text.starts_with(pieces[0].bytes) { return false }
+
+  var start = pieces[0].size
+  for next in 1..pieces.size - 1 {
+    invariant 0 <= start <= text.size
+    invariant fits(pieces, text) == rest_fits(pieces, next, text, start)
+
+    gap = text[start..].find_bytes(pieces[next].bytes) else return false
+    start += gap + pieces[next].size
+  }
+
+  last = pieces[pieces.size - 1].bytes
+  start + last.size <= text.size and text.ends_with(last)
+}

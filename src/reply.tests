@@ -1,0 +1,61 @@
+fn accepts(written: Reply, actual: Reply) -> Bool {
+  Expected(written, "*").accepts(actual.tidied())
+}
+
+fn output_fits(written: Str, actual: Str) -> Bool { accepts(:output(written), :output(actual)) }
+
+test "without a wildcard, the whole reply has to be the same" {
+  expect output_fits("12", "12") and output_fits("", "")
+  expect not output_fits("12", each("", "1", "123", "012", " 12", "12\n3"))
+}
+
+test "a wildcard stands for any text, even none or several lines" {
+  expect output_fits("took * ms", each("took 5 ms", "took  ms", "took 1\n2 ms", "took é ms"))
+  expect not output_fits("took * ms", each("took 5 s", "it took 5 ms", "took ms"))
+}
+
+test "the text around a wildcard can't overlap" {
+  expect not output_fits("ab*ba", "aba")
+  expect not output_fits("*ab*b", "ab")
+}
+
+test "line endings, trailing spaces and blank lines at either end are ignored" {
+  expect output_fits("a\n\n  b", "\na \r\n\t\r\n  b\n\n")
+  expect not output_fits("a\n\n  b", each("a\n  b", "a\n\nb"))
+}
+
+test "an error and output never pass for each other" {
+  expect accepts(:error(" no * here"), :error("no table here"))
+  expect not accepts(:error("no table"), :error("no column"))
+  expect not accepts(:output("*"), :error("oops"))
+  expect not accepts(:error("*"), :output("oops"))
+}
+
+// Tries every length for every wildcard.
+fn fits_slowly(pattern: [u8], text: [u8]) -> Bool {
+  if pattern.is_empty() { return text.is_empty() }
+  if pattern[0] != '*' {
+    return text.first() == pattern[0] and fits_slowly(pattern[1..], text[1..])
+  }
+
+  fits_slowly(pattern[1..], text) or (not text.is_empty() and fits_slowly(pattern, text[1..]))
+}
+
+fn every_text(letters: [Str], longest: Int) -> List<Text> {
+  var texts: List<Text> = [""]
+  for _ in 0..longest {
+    texts = texts.flat_map(text => letters.map(letter => text + letter))
+    texts.push("")
+  }
+
+  texts
+}
+
+test "every short pattern agrees with a search that backtracks" {
+  texts = every_text(["a", "b"], 6)
+  for pattern in every_text(["a", "b", "*"], 5) {
+    for text in texts {
+      expect output_fits(pattern, text) == fits_slowly(pattern, text)
+    }
+  }
+}
