@@ -1,0 +1,57 @@
+// Splits the lines of one block into inputs and the replies under them.
+
+import ./reply { Reply }
+import ./syntax { Syntax }
+
+// A line of the document, counted from 1.
+pub type LineNumber = Int where it >= 1
+
+pub data Line { number: LineNumber, text: Str }
+
+pub data Exchange { line: LineNumber, input: Text, reply: Reply }
+
+// Whatever comes before the first prompt, such as a tool's banner, belongs to no exchange.
+pub fn read_exchanges(lines: [Line], syntax: Syntax) -> List<Exchange> {
+  var exchanges = List<Exchange>(), at = 0
+  while at < lines.size {
+    decreases lines.size - at
+
+    first = lines[at]
+    at += 1
+    var input: Text = syntax.after_prompt(first.text) else continue
+    margin = indentation(first.text)
+
+    while at < lines.size {
+      more = syntax.after_continuation(without_margin(lines[at].text, margin)) else break
+      input.add("\n{more}")
+      at += 1
+    }
+
+    var written = ""
+    while at < lines.size and syntax.after_prompt(lines[at].text) is none {
+      written.add("{without_margin(lines[at].text, margin)}\n")
+      at += 1
+    }
+
+    // A bare prompt only shows that the tool is waiting, as at the end of a pasted session.
+    if input.is_blank() and written.is_blank() { continue }
+    exchanges.push(Exchange { line: first.number, input, reply: read_reply(written, syntax) })
+  }
+
+  exchanges
+}
+
+fn read_reply(written: Str, syntax: Syntax) -> Reply {
+  if written.trim_start().strip_prefix(syntax.error.trim()) is some(message) {
+    return Reply.error(message).tidied()
+  }
+
+  Reply.output(written).tidied()
+}
+
+pub fn indentation(text: Str) -> Str { text.trim_suffix(text.trim_start()) }
+
+// Removes as much of the margin as the line has.
+pub fn without_margin(text: Str, margin: Str) -> Str {
+  text.trim_prefix(text.common_prefix(margin))
+}
