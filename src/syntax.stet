@@ -9,6 +9,8 @@ pub data Syntax {
   // Begins a reply that's an expected error.
   error: Marker = "error:",
   wildcard: Marker = "[...]",
+  // If this is set, the only code that's read is in fenced blocks that name this language.
+  language: Text? = none,
 }
 
 // Returns what follows a marker at the start of a line. Editors strip trailing spaces, so a marker

@@ -53,5 +53,7 @@ pub fn indentation(text: Str) -> Str { text.trim_suffix(text.trim_start()) }
 
 // Removes as much of the margin as the line has.
 pub fn without_margin(text: Str, margin: Str) -> Str {
+  from text
+
   text.trim_prefix(text.common_prefix(margin))
 }

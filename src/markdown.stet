@@ -1,0 +1,220 @@
+// Finds the parts of a Markdown document that matter to examples: headings, code and directives.
+
+import ./invalid { InvalidDocument }
+import ./syntax { Syntax }
+import ./transcript { Line, LineNumber, indentation, without_margin }
+
+pub type Block = heading(Heading) | code(List<Line>) | directive(Directive)
+
+pub data Heading { line: LineNumber, title: Str }
+
+// A comment that begins with "examples:". The command is the rest of that line.
+pub data Directive { line: LineNumber, command: Str, body: List<Line> }
+
+const directive_label = "examples:"
+const code_indent = 4
+const blanks = ascii_set(" \t")
+const digits = ascii_set("0123456789")
+
+pub fn read_blocks(markdown: Str, syntax: Syntax) -> List<Block> fails InvalidDocument {
+  lines = numbered_lines(markdown)
+  var blocks = List<Block>(), at = 0
+  while at < lines.size {
+    decreases lines.size - at
+
+    (block, size) = read_block(lines[at..], syntax)
+    if block is some(found) { blocks.push(found) }
+    at += size
+  }
+
+  blocks
+}
+
+fn numbered_lines(markdown: Str) -> List<Line> {
+  var lines = List<Line>()
+  for index, text in markdown.lines() { lines.push(Line { number: index + 1, text }) }
+  lines
+}
+
+// Returns the block that the lines begin with, unless it's of no interest, and how many it takes.
+fn read_block(lines: [Line], syntax: Syntax) -> (Block?, Int) fails InvalidDocument {
+  require lines.size > 0
+
+  claim if succeeds { 1 <= result.1 <= lines.size }
+
+  first = lines[0]
+  if is_indented(first.text) and syntax.after_prompt(first.text) is not none {
+    code = indented_code(lines)
+    return (if syntax.language is none { :code(code) } else { none }, code.size)
+  }
+
+  (margin, content) = split_margin(first.text)
+  if opening_fence(content) is some(fence) {
+    code = fenced_code(lines, margin, fence.marks)
+    is_wanted = syntax.language is none or syntax.language == fence.language
+    return (if is_wanted { :code(code) } else { none }, code.size + 2)
+  }
+
+  if content.strip_prefix("<!--") is some(opening) { return read_comment(lines, margin, opening) }
+
+  refuse_inline_directive(first)
+  if hashed_title(first.text) is some(title) {
+    return (:heading(Heading { line: first.number, title }), 1)
+  }
+
+  is_nested = margin != indentation(first.text)
+  is_prose = not is_nested and not is_indented(first.text) and not content.is_empty()
+  if is_prose and not is_underline(content) and lines.size > 1 and is_underline(lines[1].text) {
+    return (:heading(Heading { line: first.number, title: content.trim() }), 2)
+  }
+
+  (none, 1)
+}
+
+fn is_indented(text: Str) -> Bool {
+  indent = indentation(text)
+  indent.size >= code_indent or indent.has('\t')
+}
+
+// Takes the marks of quotes and list items off a line. The margin is what a block that starts
+// there has in front of its later lines, where spaces stand in for a list item's mark.
+fn split_margin(text: Str) -> (Text, Str) {
+  var margin = "", rest = text
+  loop {
+    decreases rest.size
+
+    margin.add(indentation(rest))
+    content = rest.trim_start()
+    if content.strip_prefix(">") is some(quoted) {
+      margin.add(">")
+      rest = quoted
+    } else if after_list_mark(content) is some(item) {
+      margin.add(" ".repeat(content.size - item.size))
+      rest = item
+    } else {
+      return (margin, content)
+    }
+  }
+}
+
+fn after_list_mark(text: Str) -> Str? {
+  claim if result is some(item) { item.size < text.size }
+
+  unnumbered = text.trim_start_chars(digits)
+  marks = if unnumbered.size < text.size { ".)" } else { "-+*" }
+  if not marks.has(try unnumbered.get(0)) or not blanks.has(try unnumbered.get(1)) { return none }
+  unnumbered.slice(1, unnumbered.size)
+}
+
+fn indented_code(lines: [Line]) -> List<Line> {
+  require lines.size > 0
+
+  claim 1 <= result.size <= lines.size
+
+  margin = indentation(lines[0].text)
+  end = lines[1..].find_where(
+    line => not line.text.is_blank() and not line.text.starts_with(margin)
+  )
+  copy lines[..(end else lines.size - 1) + 1]
+}
+
+data Fence { marks: Str, language: Str }
+
+fn opening_fence(content: Str) -> Fence? {
+  is_tildes = content.starts_with("~")
+  info = if is_tildes { content.trim_start_chars("~") } else { content.trim_start_chars("`") }
+  marks = content.trim_suffix(info)
+
+  // With more backticks on the line, it's a code span in a paragraph.
+  if marks.size < 3 or (not is_tildes and info.has('`')) { return none }
+  Fence { marks, language: info.words().first() else "" }
+}
+
+fn fenced_code(lines: [Line], margin: Str, marks: Str) -> List<Line> fails InvalidDocument {
+  from lines
+  require lines.size > 0
+
+  claim if succeeds { result.size + 2 <= lines.size }
+
+  var code = List<Line>()
+  for line in lines[1..] {
+    if margin.has('>') and not line.text.trim_start().starts_with(">") { break }
+    text = without_margin(line.text, margin)
+    if is_closing_fence(text, marks) { return code }
+    code.push(Line { number: line.number, text })
+  }
+
+  fail InvalidDocument { line: lines[0].number, mistake: :unclosed_fence }
+}
+
+fn is_closing_fence(text: Str, marks: Str) -> Bool {
+  fence = opening_fence(text.trim()) else return false
+  not is_indented(text) and fence.language.is_empty() and fence.marks.starts_with(marks)
+}
+
+// `opening` is the rest of the first line, after the mark that opens the comment.
+fn read_comment(lines: [Line], margin: Str, opening: Str) -> (Block?, Int) fails InvalidDocument {
+  from lines, opening
+  require lines.size > 0
+
+  claim if succeeds { 1 <= result.1 <= lines.size }
+
+  var inside = List<Line>()
+  for index, line in lines {
+    whole = if index == 0 { opening } else { without_margin(line.text, margin) }
+    (text, after) = whole.cut_text("-->")
+    inside.push(Line { number: line.number, text })
+    trailing = after else continue
+
+    directive = read_directive(inside)
+    if directive is not none and not trailing.is_blank() {
+      fail InvalidDocument { line: line.number, mistake: :directive_shares_line }
+    }
+
+    refuse_inline_directive(Line { number: line.number, text: trailing })
+    return (directive, index + 1)
+  }
+
+  fail InvalidDocument { line: lines[0].number, mistake: :unclosed_comment }
+}
+
+fn read_directive(comment: [Line]) -> Block? {
+  at = try comment.find_where(line => not line.text.is_blank())
+  command = try comment[at].text.trim().strip_prefix(directive_label)
+  :directive(Directive {
+    line: comment[at].number,
+    command: command.trim(),
+    body: copy comment[at + 1..],
+  })
+}
+
+// A directive after other text would be ignored. One that's quoted in a code span is meant to be.
+fn refuse_inline_directive(line: Line) fails InvalidDocument {
+  var is_quoted = false
+  for index, part in line.text.split_text("<!--") {
+    if index > 0 and not is_quoted and part.trim_start().starts_with(directive_label) {
+      fail InvalidDocument { line: line.number, mistake: :directive_shares_line }
+    }
+
+    if part.count("`") % 2 == 1 { is_quoted = not is_quoted }
+  }
+}
+
+// Reads a heading such as "## Title" or "## Title ##".
+fn hashed_title(text: Str) -> Str? {
+  content = text.trim()
+  title = content.trim_start_chars("#")
+  if is_indented(text) or not (1 <= content.size - title.size <= 6) { return none }
+  if title.get(0) is some(first) and not blanks.has(first) { return none }
+
+  // Closing hashes need a space before them, so "C#" keeps its own.
+  unclosed = title.trim_end_chars("#")
+  if unclosed.trim_end().size < unclosed.size { unclosed.trim() } else { title.trim() }
+}
+
+fn is_underline(text: Str) -> Bool {
+  marks = text.trim()
+  not is_indented(text)
+    and not marks.is_empty()
+    and (marks.trim_chars("=").is_empty() or marks.trim_chars("-").is_empty())
+}
