@@ -7,6 +7,11 @@ pub table Mistake       | message: Str {
   unclosed_fence        | "this code block is never closed"
   unclosed_comment      | "this comment is never closed"
   directive_shares_line | "a directive can't share its line with other text"
+  unknown_directive     | "a directive has to be 'setup', 'skip' or 'continues'"
+  unknown_section       | "there's no such section above this one"
+  late_continues        | "a section can say 'continues' once, before its setup and examples"
+  setup_without_prompt  | "setup has to begin with a prompt, on the line after 'setup'"
+  nothing_to_skip       | "'skip' has to be followed by a code block with examples, in the same section"
 }
 
 InvalidDocument is Shown {
