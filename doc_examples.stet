@@ -5,6 +5,8 @@ pub module
 import ./src/document as documents
 import ./src/invalid
 import ./src/reply
+import ./src/report
+import ./src/runner
 import ./src/syntax as syntaxes
 import ./src/transcript
 
@@ -21,8 +23,33 @@ pub type Step = documents.Step
 pub type Role = documents.Role
 pub type InvalidDocument = invalid.InvalidDocument
 pub type Mistake = invalid.Mistake
+pub type Report = report.Report
+pub type Counts = report.Counts
+pub type Finding = report.Finding
+pub type Outcome = report.Outcome
+pub type Failure = report.Failure
 
 // Lists a document's sections, setup and examples, without running anything.
 pub fn extract(markdown: Str, syntax: Syntax = Syntax {}) -> Document fails InvalidDocument {
   documents.extract(markdown, syntax)
+}
+
+// Runs a document's examples, and reports on each.
+//
+// `start` makes a session that shares nothing with earlier ones, each of which has been dropped by
+// then. `evaluate` runs one input in it. An error of the tool's is a Reply. If either function
+// fails, the check stops with that failure.
+pub fn check<State, E>(
+  markdown: Str,
+  start: fn() -> State fails E,
+  evaluate: fn(edit State, Str) -> Reply fails E,
+  syntax: Syntax = Syntax {},
+) -> Report fails InvalidDocument | E {
+  // Each example is reported once.
+  claim if succeeds {
+    extract(markdown, syntax) returns document
+      and result.findings.map(finding => finding.example) == document.examples()
+  }
+
+  runner.run(extract(markdown, syntax), start, evaluate)
 }

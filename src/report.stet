@@ -1,0 +1,35 @@
+// What became of each example.
+
+import ./document { Step }
+import ./reply { Reply }
+
+pub type Outcome = passed | failed(Failure) | skipped
+
+pub data Failure { reply: Reply }
+
+pub data Finding { example: Step, outcome: Outcome }
+
+// There's one finding for each example, in the document's order.
+pub data Report { findings: List<Finding> }
+
+pub data Counts { passed: Int, failed: Int, skipped: Int }
+
+pub fn Report.counts(self) -> Counts {
+  claim result.passed + result.failed + result.skipped == @findings.size
+  claim result.passed == @findings.count(finding => finding.outcome is :passed)
+  claim result.skipped == @findings.count(finding => finding.outcome is :skipped)
+
+  var counts = Counts { passed: 0, failed: 0, skipped: 0 }
+  for finding in @findings {
+    match finding.outcome {
+      :passed => counts.passed += 1
+      :failed(_) => counts.failed += 1
+      :skipped => counts.skipped += 1
+    }
+  }
+
+  counts
+}
+
+// A document with no examples isn't OK, or a wrong prompt would make any manual pass.
+pub fn Report.is_ok(self) -> Bool { not @findings.is_empty() and @counts().failed == 0 }
