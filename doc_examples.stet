@@ -28,6 +28,8 @@ pub type Counts = report.Counts
 pub type Finding = report.Finding
 pub type Outcome = report.Outcome
 pub type Failure = report.Failure
+pub type Cause = report.Cause
+pub type BrokenSetup = report.BrokenSetup
 
 // Lists a document's sections, setup and examples, without running anything.
 pub fn extract(markdown: Str, syntax: Syntax = Syntax {}) -> Document fails InvalidDocument {

@@ -2,15 +2,24 @@
 
 import ./document { Step }
 import ./reply { Reply }
+import ./transcript { LineNumber }
 
 pub type Outcome = passed | failed(Failure) | skipped
 
-pub data Failure { reply: Reply }
+pub data Failure { reply: Reply, cause: Cause }
+
+// Why an example failed. A line is that of an earlier prompt in the same session.
+pub type Cause =
+  // The first setup of the session that didn't get its reply.
+  | blocked_by_setup(LineNumber)
+  | undiagnosed
+
+pub data BrokenSetup { step: Step, reply: Reply }
 
 pub data Finding { example: Step, outcome: Outcome }
 
-// There's one finding for each example, in the document's order.
-pub data Report { findings: List<Finding> }
+// There's one finding for each example. Both lists are in the document's order.
+pub data Report { findings: List<Finding>, broken_setup: List<BrokenSetup> }
 
 pub data Counts { passed: Int, failed: Int, skipped: Int }
 
@@ -32,4 +41,6 @@ pub fn Report.counts(self) -> Counts {
 }
 
 // A document with no examples isn't OK, or a wrong prompt would make any manual pass.
-pub fn Report.is_ok(self) -> Bool { not @findings.is_empty() and @counts().failed == 0 }
+pub fn Report.is_ok(self) -> Bool {
+  not @findings.is_empty() and @counts().failed == 0 and @broken_setup.is_empty()
+}

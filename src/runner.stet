@@ -2,9 +2,10 @@
 
 import ./document { Document, Step }
 import ./reply { Reply }
-import ./report { Failure, Finding, Outcome, Report }
+import ./report { BrokenSetup, Finding, Outcome, Report }
 import ./session { last_sections, play, script_for }
 import ./transcript { LineNumber }
+import ./verdict { Attempt, judge }
 
 pub fn run<State, E>(
   document: Document,
@@ -15,23 +16,28 @@ pub fn run<State, E>(
     result.findings.map(finding => finding.example) == document.examples()
   }
 
-  var outcomes = Map<LineNumber, Outcome>()
+  var outcomes = Map<LineNumber, Outcome>(), broken_setup = Map<LineNumber, BrokenSetup>()
   for section in last_sections(document) {
     script = script_for(document, section)
     if script.all(step => outcomes.has(step.line)) { continue }
 
     replies = play(script, start, evaluate)
-    for at, step in script {
-      // A section that several others continue is in each of their sessions. The first counts.
-      if not outcomes.has(step.line) { outcomes[step.line] = judge(step, replies[at]) }
+    attempts = List.filled_by(script.size, at => Attempt { step: script[at], reply: replies[at] })
+    for at, outcome in judge(attempts) {
+      // A section that several others continue is in each of their sessions. An example counts in
+      // the first, but setup is reported if it breaks in any, since it may block an example there.
+      line = script[at].line
+      if not outcomes.has(line) { outcomes[line] = outcome }
+      if attempts[at].is_broken_setup() and not broken_setup.has(line) {
+        broken_setup[line] = BrokenSetup { step: script[at], reply: replies[at] }
+      }
     }
   }
 
-  Report { findings: document.examples().map(example => finding_for(example, outcomes)) }
-}
-
-fn judge(step: Step, reply: Reply) -> Outcome {
-  if step.expected.accepts(reply) { :passed } else { :failed(Failure { reply }) }
+  Report {
+    findings: document.examples().map(example => finding_for(example, outcomes)),
+    broken_setup: broken_setup.values().sorted_by(setup => setup.step.line),
+  }
 }
 
 fn finding_for(example: Step, outcomes: Map<LineNumber, Outcome>) -> Finding {

@@ -1,6 +1,6 @@
 // A tiny tool for the tests to check manuals against.
 
-import doc_examples { Reply, Report, check }
+import doc_examples { Cause, Reply, Report, check }
 
 pub type Registers = Map<Text, Int>
 
@@ -35,4 +35,12 @@ pub fn verdicts(report: Report) -> List<(Int, Str)> {
       },
     )
   )
+}
+
+// Each failed example's line, and why it failed.
+pub fn causes(report: Report) -> List<(Int, Cause)> {
+  report.findings.filter_map(finding => {
+    :failed(failure) = finding.outcome else return none
+    (Int(finding.example.line), failure.cause)
+  })
 }

@@ -1,0 +1,50 @@
+// Judges the replies of one session.
+
+import ./document { Step }
+import ./reply { Reply }
+import ./report { Cause, Failure, Outcome }
+
+// A step, and the reply that it got when its whole session was run.
+pub data Attempt { step: Step, reply: Reply }
+
+pub fn Attempt.has_passed(self) -> Bool { @step.expected.accepts(@reply) }
+
+pub fn Attempt.is_broken_setup(self) -> Bool { @step.role is :setup and not @has_passed() }
+
+// Returns an outcome for each attempt of a session.
+pub fn judge(attempts: [Attempt]) -> List<Outcome> {
+  claim result.size == attempts.size
+  claim every at, attempt in attempts {
+    (result[at] is :passed) == attempt.step.expected.accepts(attempt.reply)
+      and result[at] is not :skipped
+  }
+
+  // A failure is blocked exactly when some setup before it broke, and it names that setup.
+  claim every at, outcome in result {
+    if outcome is :failed(failure) {
+      if failure.cause is :blocked_by_setup(line) {
+        any earlier in 0..at {
+          is_broken(attempts[earlier]) and attempts[earlier].step.line == line
+        }
+      } else {
+        every earlier in 0..at { not is_broken(attempts[earlier]) }
+      }
+    }
+  }
+
+  first_broken = attempts.find_where(attempt => attempt.is_broken_setup())
+  List.filled_by(attempts.size, at => {
+    if attempts[at].has_passed() { return Outcome.passed }
+    cause: Cause = if first_broken is some(setup) and setup < at {
+      :blocked_by_setup(attempts[setup].step.line)
+    } else {
+      :undiagnosed
+    }
+
+    :failed(Failure { reply: attempts[at].reply, cause })
+  })
+}
+
+spec fn is_broken(attempt: Attempt) -> Bool {
+  attempt.step.role is :setup and not attempt.step.expected.accepts(attempt.reply)
+}

@@ -1,0 +1,49 @@
+import doc_examples { Counts, Reply, check }
+import ./registers { Registers, causes, check_lines, evaluate }
+
+test "failures after broken setup are blocked by the first that broke, and others still pass" {
+  report = check_lines([
+    "<!-- examples: setup\n>>> y = 2\n>>> x := 1\n>>> z := 1\n-->",
+    "    >>> x\n    1",
+    "    >>> y\n    2",
+  ])
+  expect causes(report) == [(6, :blocked_by_setup(3))]
+  expect report.counts() == Counts { passed: 1, failed: 1, skipped: 0 }
+  expect report.broken_setup.map(setup => setup.step.line) == [3, 4]
+  expect report.broken_setup[0].reply == :error("bad input")
+}
+
+test "broken setup blocks the sections that continue it, and nothing before or beside it" {
+  report = check_lines([
+    "# A\n    >>> x\n    1",
+    "<!-- examples: setup\n>>> x := 1\n-->",
+    "# B\n    >>> x\n    1",
+    "# C\n<!-- examples: continues A -->\n    >>> x\n    1",
+    "# D\n<!-- examples: continues A -->\n    >>> x\n    1",
+  ])
+  blocked = causes(report).filter(((_, cause)) => cause is :blocked_by_setup(_))
+  expect blocked == [(12, :blocked_by_setup(5)), (16, :blocked_by_setup(5))]
+  expect report.counts().failed == 4 and report.broken_setup.size == 1
+}
+
+test "setup that gets the wrong reply is broken, and spoils the report by itself" {
+  report = check_lines(["    >>> x = 1", "<!-- examples: setup\n>>> x\n2\n-->"])
+  expect report.counts().failed == 0 and report.broken_setup.size == 1 and not report.is_ok()
+}
+
+test "setup that only breaks in a later session is reported" {
+  manual = [
+    "# A\n<!-- examples: setup\n>>> x += 1\n-->",
+    "# B\n<!-- examples: continues A -->\n    >>> x\n    1",
+    "# C\n<!-- examples: continues A -->\n    >>> x\n    1",
+  ].join("\n")
+
+  var sessions = 0
+  report = check(manual, () => {
+    sessions += 1
+    if sessions == 1 { Map.of_pairs([("x", 0)]) } else { Registers() }
+  }, evaluate)
+
+  expect causes(report) == [(11, :blocked_by_setup(3))]
+  expect report.broken_setup.map(setup => setup.step.line) == [3]
+}
