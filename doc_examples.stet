@@ -27,6 +27,7 @@ pub type Report = report.Report
 pub type Counts = report.Counts
 pub type Finding = report.Finding
 pub type Outcome = report.Outcome
+pub type Reliance = report.Reliance
 pub type Failure = report.Failure
 pub type Cause = report.Cause
 pub type BrokenSetup = report.BrokenSetup
@@ -41,11 +42,16 @@ pub fn extract(markdown: Str, syntax: Syntax = Syntax {}) -> Document fails Inva
 // `start` makes a session that shares nothing with earlier ones, each of which has been dropped by
 // then. `evaluate` runs one input in it. An error of the tool's is a Reply. If either function
 // fails, the check stops with that failure.
+//
+// Each session is then rerun with examples left out, which takes time in proportion to the square
+// of its length. With `reruns: false` it's run just once, and only broken setup is named as a
+// cause.
 pub fn check<State, E>(
   markdown: Str,
   start: fn() -> State fails E,
   evaluate: fn(edit State, Str) -> Reply fails E,
   syntax: Syntax = Syntax {},
+  reruns: Bool = true,
 ) -> Report fails InvalidDocument | E {
   // Each example is reported once.
   claim if succeeds {
@@ -53,5 +59,5 @@ pub fn check<State, E>(
       and result.findings.map(finding => finding.example) == document.examples()
   }
 
-  runner.run(extract(markdown, syntax), start, evaluate)
+  runner.run(extract(markdown, syntax), start, evaluate, reruns)
 }

@@ -4,7 +4,16 @@ import ./document { Step }
 import ./reply { Reply }
 import ./transcript { LineNumber }
 
-pub type Outcome = passed | failed(Failure) | skipped
+pub type Outcome = passed(Reliance) | failed(Failure) | skipped
+
+// What an example that passed takes from the examples before it.
+pub type Reliance =
+  // It fails if any one of these is left out. Setup is never listed.
+  | needs(List<LineNumber>)
+  // It failed when its session was repeated in full, so the reruns show nothing.
+  | unsteady
+  // Reruns were turned off.
+  | undiagnosed
 
 pub data Failure { reply: Reply, cause: Cause }
 
@@ -25,13 +34,13 @@ pub data Counts { passed: Int, failed: Int, skipped: Int }
 
 pub fn Report.counts(self) -> Counts {
   claim result.passed + result.failed + result.skipped == @findings.size
-  claim result.passed == @findings.count(finding => finding.outcome is :passed)
+  claim result.passed == @findings.count(finding => finding.outcome is :passed(_))
   claim result.skipped == @findings.count(finding => finding.outcome is :skipped)
 
   var counts = Counts { passed: 0, failed: 0, skipped: 0 }
   for finding in @findings {
     match finding.outcome {
-      :passed => counts.passed += 1
+      :passed(_) => counts.passed += 1
       :failed(_) => counts.failed += 1
       :skipped => counts.skipped += 1
     }

@@ -3,14 +3,16 @@
 import ./document { Document, Step }
 import ./reply { Reply }
 import ./report { BrokenSetup, Finding, Outcome, Report }
+import ./rerun { investigate }
 import ./session { last_sections, play, script_for }
 import ./transcript { LineNumber }
-import ./verdict { Attempt, judge }
+import ./verdict { Attempt, Evidence, judge }
 
 pub fn run<State, E>(
   document: Document,
   start: fn() -> State fails E,
   evaluate: fn(edit State, Str) -> Reply fails E,
+  reruns: Bool,
 ) -> Report fails E {
   claim if succeeds {
     result.findings.map(finding => finding.example) == document.examples()
@@ -23,7 +25,8 @@ pub fn run<State, E>(
 
     replies = play(script, start, evaluate)
     attempts = List.filled_by(script.size, at => Attempt { step: script[at], reply: replies[at] })
-    for at, outcome in judge(attempts) {
+    evidence: List<Evidence> = if reruns { investigate(attempts, start, evaluate) } else { [] }
+    for at, outcome in judge(attempts, evidence) {
       // A section that several others continue is in each of their sessions. An example counts in
       // the first, but setup is reported if it breaks in any, since it may block an example there.
       line = script[at].line

@@ -2,20 +2,31 @@
 
 import ./document { Step }
 import ./reply { Reply }
-import ./report { Cause, Failure, Outcome }
+import ./report { Cause, Failure, Outcome, Reliance }
+import ./transcript { LineNumber }
 
 // A step, and the reply that it got when its whole session was run.
 pub data Attempt { step: Step, reply: Reply }
+
+// What the reruns showed about one attempt.
+pub data Evidence {
+  // Whether it ended the same way when nothing was left out.
+  is_steady: Bool,
+  // It passed, but not without these.
+  needs: List<LineNumber> = [],
+}
 
 pub fn Attempt.has_passed(self) -> Bool { @step.expected.accepts(@reply) }
 
 pub fn Attempt.is_broken_setup(self) -> Bool { @step.role is :setup and not @has_passed() }
 
-// Returns an outcome for each attempt of a session.
-pub fn judge(attempts: [Attempt]) -> List<Outcome> {
+// Returns an outcome for each attempt of a session. Without reruns, there is no evidence.
+pub fn judge(attempts: [Attempt], evidence: [Evidence]) -> List<Outcome> {
+  require evidence.is_empty() or evidence.size == attempts.size
+
   claim result.size == attempts.size
   claim every at, attempt in attempts {
-    (result[at] is :passed) == attempt.step.expected.accepts(attempt.reply)
+    (result[at] is :passed(_)) == attempt.step.expected.accepts(attempt.reply)
       and result[at] is not :skipped
   }
 
@@ -34,7 +45,7 @@ pub fn judge(attempts: [Attempt]) -> List<Outcome> {
 
   first_broken = attempts.find_where(attempt => attempt.is_broken_setup())
   List.filled_by(attempts.size, at => {
-    if attempts[at].has_passed() { return Outcome.passed }
+    if attempts[at].has_passed() { return Outcome.passed(reliance(evidence.get(at))) }
     cause: Cause = if first_broken is some(setup) and setup < at {
       :blocked_by_setup(attempts[setup].step.line)
     } else {
@@ -43,6 +54,11 @@ pub fn judge(attempts: [Attempt]) -> List<Outcome> {
 
     :failed(Failure { reply: attempts[at].reply, cause })
   })
+}
+
+fn reliance(evidence: read Evidence?) -> Reliance {
+  found = evidence else return :undiagnosed
+  if found.is_steady { :needs(found.needs) } else { :unsteady }
 }
 
 spec fn is_broken(attempt: Attempt) -> Bool {

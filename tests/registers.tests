@@ -29,7 +29,7 @@ pub fn verdicts(report: Report) -> List<(Int, Str)> {
     finding => (
       Int(finding.example.line),
       match finding.outcome {
-        :passed => "passed"
+        :passed(_) => "passed"
         :failed(_) => "failed"
         :skipped => "skipped"
       },

@@ -42,7 +42,7 @@ test "setup that only breaks in a later session is reported" {
   report = check(manual, () => {
     sessions += 1
     if sessions == 1 { Map.of_pairs([("x", 0)]) } else { Registers() }
-  }, evaluate)
+  }, evaluate, reruns: false)
 
   expect causes(report) == [(11, :blocked_by_setup(3))]
   expect report.broken_setup.map(setup => setup.step.line) == [3]
