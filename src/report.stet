@@ -17,11 +17,23 @@ pub type Reliance =
 
 pub data Failure { reply: Reply, cause: Cause }
 
-// Why an example failed. A line is that of an earlier prompt in the same session.
+// Why an example failed, which is the first of these that applies. A line is that of an earlier
+// prompt in the same session.
 pub type Cause =
   // The first setup of the session that didn't get its reply.
   | blocked_by_setup(LineNumber)
+  // Reruns were turned off.
   | undiagnosed
+  // It got another reply when its session was repeated in full.
+  | unsteady
+  // It passes without that example, or without that one and the passing ones between them.
+  | broken_by(LineNumber)
+  // That example failed too, and this one's reply changes without it.
+  | affected_by(LineNumber)
+  // That example got an error in place of its output, so this one may be missing its effect.
+  | after_error(LineNumber)
+  // Nothing earlier was found to explain it.
+  | outdated
 
 pub data BrokenSetup { step: Step, reply: Reply }
 

@@ -16,22 +16,60 @@ pub fn investigate<State, E>(
     Evidence { is_steady: repeats(attempts[at], again[at]) }
   })
 
-  last_example = attempts.find_last_where(attempt => attempt.step.role is :example) else 0
-  for omitted in 0..last_example {
+  omit_each(edit evidence, attempts, start, evaluate)
+  omit_several(edit evidence, attempts, start, evaluate)
+  evidence
+}
+
+// Leaves out one example at a time.
+fn omit_each<State, E>(
+  edit evidence: [Evidence],
+  attempts: [Attempt],
+  start: fn() -> State fails E,
+  evaluate: fn(edit State, Str) -> Reply fails E,
+) fails E {
+  last = attempts.find_last_where(attempt => attempt.step.role is :example) else return
+  for omitted in 0..last {
     if attempts[omitted].step.role is :setup { continue }
-    for (at, reply) in rerun(
-      attempts[..last_example + 1],
-      other => other == omitted,
-      start,
-      evaluate,
-    ) {
+    for (at, reply) in rerun(attempts[..last + 1], other => other == omitted, start, evaluate) {
       if at > omitted {
         note_omission(edit evidence[at], attempts[at], attempts[omitted], reply)
       }
     }
   }
+}
 
-  evidence
+// If two examples each overwrite what a third one reads, leaving out either doesn't help. So this
+// leaves out every passing example from some point on, and moves that point back until the failing
+// one passes. All of the failures share these reruns, which keeps the cost quadratic.
+fn omit_several<State, E>(
+  edit evidence: [Evidence],
+  attempts: [Attempt],
+  start: fn() -> State fails E,
+  evaluate: fn(edit State, Str) -> Reply fails E,
+) fails E {
+  passed = attempts.map(attempt => attempt.has_passed())
+  var unexplained = List<Size>()
+  for at, attempt in attempts {
+    is_open = evidence[at].is_steady and evidence[at].passes_without is none
+    if attempt.step.role is :example and not passed[at] and is_open { unexplained.push(at) }
+  }
+
+  for first in reverse 0..attempts.size {
+    last = unexplained.last() else return
+    if first >= last or attempts[first].step.role is :setup or not passed[first] { continue }
+
+    replies = rerun(attempts[..last + 1], at => at >= first and passed[at], start, evaluate)
+    for (at, reply) in replies {
+      if at > first
+          and evidence[at].passes_without is none
+          and attempts[at].step.expected.accepts(reply) {
+        evidence[at].passes_without = attempts[first].step.line
+      }
+    }
+
+    unexplained.retain(at => evidence[at].passes_without is none)
+  }
 }
 
 fn repeats(attempt: Attempt, reply: Reply) -> Bool {
@@ -40,7 +78,14 @@ fn repeats(attempt: Attempt, reply: Reply) -> Bool {
 
 // `reply` is what the attempt's step got in a session without the omitted one.
 fn note_omission(edit evidence: Evidence, attempt: Attempt, omitted: Attempt, reply: Reply) {
-  if attempt.has_passed() and not repeats(attempt, reply) { evidence.needs.push(omitted.step.line) }
+  if repeats(attempt, reply) { return }
+  if attempt.has_passed() {
+    evidence.needs.push(omitted.step.line)
+  } else if attempt.step.expected.accepts(reply) {
+    evidence.passes_without = omitted.step.line  // The nearest one comes last, and is kept.
+  } else if evidence.differs_without is none and not omitted.has_passed() {
+    evidence.differs_without = omitted.step.line  // The earliest is the one to mend first.
+  }
 }
 
 // Returns the position and the reply of each step that was run.

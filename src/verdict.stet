@@ -14,11 +14,19 @@ pub data Evidence {
   is_steady: Bool,
   // It passed, but not without these.
   needs: List<LineNumber> = [],
+  // It failed, but passed in a rerun without this one.
+  passes_without: LineNumber? = none,
+  // It failed, and so did this one, without which it got another reply.
+  differs_without: LineNumber? = none,
 }
 
 pub fn Attempt.has_passed(self) -> Bool { @step.expected.accepts(@reply) }
 
 pub fn Attempt.is_broken_setup(self) -> Bool { @step.role is :setup and not @has_passed() }
+
+fn Attempt.is_unexpected_error(self) -> Bool {
+  @reply is :error(_) and @step.expected.reply is :output(_)
+}
 
 // Returns an outcome for each attempt of a session. Without reruns, there is no evidence.
 pub fn judge(attempts: [Attempt], evidence: [Evidence]) -> List<Outcome> {
@@ -43,13 +51,25 @@ pub fn judge(attempts: [Attempt], evidence: [Evidence]) -> List<Outcome> {
     }
   }
 
+  // Nobody is told to rewrite an example that comes after an input that should have worked.
+  claim every at, outcome in result {
+    if outcome is :failed(failure) and failure.cause is :outdated {
+      every earlier in 0..at {
+        attempts[earlier].reply is :output(_) or attempts[earlier].step.expected.reply is :error(_)
+      }
+    }
+  }
+
   first_broken = attempts.find_where(attempt => attempt.is_broken_setup())
+  first_error = attempts.find_where(attempt => attempt.is_unexpected_error())
   List.filled_by(attempts.size, at => {
     if attempts[at].has_passed() { return Outcome.passed(reliance(evidence.get(at))) }
     cause: Cause = if first_broken is some(setup) and setup < at {
       :blocked_by_setup(attempts[setup].step.line)
+    } else if first_error is some(earlier) and earlier < at {
+      diagnose(evidence.get(at), attempts[earlier].step.line)
     } else {
-      :undiagnosed
+      diagnose(evidence.get(at), none)
     }
 
     :failed(Failure { reply: attempts[at].reply, cause })
@@ -59,6 +79,14 @@ pub fn judge(attempts: [Attempt], evidence: [Evidence]) -> List<Outcome> {
 fn reliance(evidence: read Evidence?) -> Reliance {
   found = evidence else return :undiagnosed
   if found.is_steady { :needs(found.needs) } else { :unsteady }
+}
+
+fn diagnose(evidence: read Evidence?, earlier_error: LineNumber?) -> Cause {
+  found = evidence else return :undiagnosed
+  if not found.is_steady { return :unsteady }
+  if found.passes_without is some(line) { return :broken_by(line) }
+  if found.differs_without is some(line) { return :affected_by(line) }
+  if earlier_error is some(line) { :after_error(line) } else { :outdated }
 }
 
 spec fn is_broken(attempt: Attempt) -> Bool {
