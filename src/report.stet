@@ -65,3 +65,87 @@ pub fn Report.counts(self) -> Counts {
 pub fn Report.is_ok(self) -> Bool {
   not @findings.is_empty() and @counts().failed == 0 and @broken_setup.is_empty()
 }
+
+// Writes the report for a person: what went wrong in the document's order, then the hidden
+// dependencies, and then the counts. Each entry begins with "NAME:LINE:", which editors can follow.
+pub fn Report.describe(self, name: Str) -> Text {
+  var problems = @broken_setup.map(setup => {
+    (setup.step.line, describe_mismatch("setup is broken", setup.step, setup.reply))
+  })
+
+  var notes = List<(LineNumber, Text)>()
+  for finding in @findings {
+    line = finding.example.line
+    match finding.outcome {
+      :failed(failure) => {
+        problems.push(
+          (line, describe_mismatch(explain(failure.cause), finding.example, failure.reply))
+        )
+      }
+      :passed(reliance) => if describe_reliance(reliance) is some(note) { notes.push((line, note)) }
+      :skipped => {}
+    }
+  }
+
+  problems.sort_by(((line, _)) => line)
+  var text = ""
+  for (line, entry) in problems + notes { text.add("{name}:{line}: {entry}\n") }
+  text.add("{name}: {@summary()}")
+  text
+}
+
+fn explain(cause: Cause) -> Text {
+  match cause {
+    :blocked_by_setup(line) => "blocked by the setup at line {line}"
+    :undiagnosed => "failed"
+    :unsteady => "failed, and its reply changes from run to run"
+    :broken_by(line) => "broken by the example at line {line}"
+    :affected_by(line) => "affected by the failed example at line {line}"
+    :after_error(line) => "failed, perhaps because of the error at line {line}"
+    :outdated => "outdated"
+  }
+}
+
+fn describe_reliance(reliance: Reliance) -> Text? {
+  match reliance {
+    :needs([]) | :undiagnosed => none
+    :needs([line]) => "note: needs the example at line {line}"
+    :needs(lines) => "note: needs the examples at lines {lines.map(line => "{line}").join(", ")}"
+    :unsteady => "note: passed, but failed when it was run again"
+  }
+}
+
+fn describe_mismatch(headline: Str, step: Step, reply: Reply) -> Text {
+  [
+    copy headline,
+    labeled("input:", step.input),
+    labeled_reply("expected", step.expected.reply),
+    labeled_reply("got", reply),
+  ].join("\n")
+}
+
+// The label says that it's an error, since output could begin with the same word as one.
+fn labeled_reply(label: Str, reply: Reply) -> Text {
+  match reply {
+    :output("") => "  {label} no output"
+    :output(text) => labeled("{label}:", text)
+    :error(message) => labeled("{label} error:", message)
+  }
+}
+
+fn labeled(label: Str, text: Str) -> Text {
+  margin = "  {label.pad_end("expected error: ".size)}"
+  margin + text.replace("\n", "\n" + " ".repeat(margin.size))
+}
+
+fn Report.summary(self) -> Text {
+  counts = @counts()
+  var text = if @findings.is_empty() {
+    copy "no examples were found"
+  } else {
+    "{counts.passed} passed, {counts.failed} failed, {counts.skipped} skipped"
+  }
+
+  if not @broken_setup.is_empty() { text.add(", and setup is broken") }
+  text
+}
