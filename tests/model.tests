@@ -1,0 +1,209 @@
+// Checks generated manuals against a model that runs each example from scratch.
+
+import doc_examples { Outcome, Reply, check, extract }
+import random
+
+type Kind = setup | shown | skipped
+type Operation = set(Int) | add_one | print | nonsense
+
+// `history` has the earlier inputs that this one is entitled to see. A reply of none is an error.
+data Input { line: Int, kind: Kind, operation: Operation, reply: Int?, history: List<Int> }
+
+data Manual { lines: List<Text> = [], inputs: Map<Int, Input> = Map() }
+
+// The tool has one number, which every operation prints.
+fn apply(edit number: Int, operation: Operation) -> Int? {
+  match operation {
+    :set(value) => number = value
+    :add_one => number += 1
+    :print => {}
+    :nonsense => return none
+  }
+
+  number
+}
+
+fn Manual.reply_after(self, history: [Int], line: Int) -> Int? {
+  var number = 0
+  for earlier in history { _ = apply(edit number, @inputs[earlier].operation) }
+  apply(edit number, @inputs[line].operation)
+}
+
+fn Manual.passes_after(self, history: [Int], line: Int) -> Bool {
+  @reply_after(history, line) == @inputs[line].reply
+}
+
+fn Manual.passes(self, line: Int) -> Bool { @passes_after(@inputs[line].history, line) }
+
+fn Manual.add_input(edit self, edit rng: random.Rng, edit history: List<Int>) {
+  kind: Kind = match rng.below(8) {
+    0 => :setup
+    1 => :skipped
+    else => :shown
+  }
+
+  operation: Operation = match rng.below(10) {
+    0..=2 => :set(rng.below(3))
+    3..=4 => :add_one
+    5 => :nonsense
+    else => :print
+  }
+
+  if kind is :skipped { @lines.push("<!-- examples: skip -->") }
+  @lines.push(if kind is :setup { "<!-- examples: setup" } else { "```" })
+  line = @lines.size + 1
+  @inputs[line] = Input { line, kind, operation, reply: none, history }
+  reply = if rng.below(4) == 0 { some(rng.below(3)) } else { @reply_after(history, line) }
+  @inputs[line].reply = reply
+  @lines.push(">>> {line}")
+  @lines.push(if reply is some(number) { "{number}" } else { "error: what?" })
+  @lines.push(if kind is :setup { "-->" } else { "```" })
+  if kind is not :skipped { history.push(line) }
+}
+
+fn generate(seed: u64) -> Manual {
+  var rng = random.new(seed), manual = Manual {}, histories = List<List<Int>>()
+  for section in 0..1 + rng.below(6) {
+    manual.lines.push("# Part {section}")
+    var history = List<Int>()
+    if section > 0 and rng.below(3) > 0 {
+      earlier = rng.below(section)
+      manual.lines.push("<!-- examples: continues Part {earlier} -->")
+      history = histories[earlier]
+    }
+
+    for _ in 0..rng.below(6) { manual.add_input(edit rng, edit history) }
+    histories.push(history)
+  }
+
+  manual
+}
+
+data Session { number: Int = 0, seen: List<Int> = [] }
+
+// Besides evaluating, this watches what each session is given, in the reruns too.
+fn Manual.evaluate(self, edit session: Session, text: Str) -> Reply {
+  input = @inputs[text.to_int() else panic("an input is its line number")]
+  expect input.kind is not :skipped
+  expect session.seen
+    == input.history.filter(line => @inputs[line].kind is :setup or session.seen.has(line))
+
+  session.seen.push(input.line)
+  if apply(edit session.number, input.operation) is some(n) {
+    :output("{n}")
+  } else {
+    :error("what?")
+  }
+}
+
+fn Manual.expect_outcome(self, input: Input, outcome: Outcome) {
+  (line, history) = (input.line, input.history)
+  examples = history.filter(earlier => @inputs[earlier].kind is :shown)
+  if input.kind is :skipped {
+    expect outcome is :skipped
+    return
+  }
+
+  if @passes(line) {
+    needs = examples.filter(earlier => not @passes_after(without(history, earlier), line))
+    expect outcome is :passed(:needs(lines)) and lines.map(each_line => Int(each_line)) == needs
+    return
+  }
+
+  :failed(failure) = outcome else panic("line {line} should have failed")
+  broken = history.filter(earlier => @inputs[earlier].kind is :setup and not @passes(earlier))
+  if broken.first() is some(setup) {
+    expect failure.cause is :blocked_by_setup(named) and named == setup
+    return
+  }
+
+  alone = examples.filter(earlier => @passes_after(without(history, earlier), line))
+  with_others = examples.filter(
+    first => @passes(first)
+      and @passes_after(
+        history.filter(other => other < first or not examples.has(other) or not @passes(other)),
+        line,
+      )
+  )
+  felt = examples.filter(
+    earlier => not @passes(earlier)
+      and @reply_after(without(history, earlier), line) != @reply_after(history, line)
+  )
+  errors =
+    examples.filter(earlier => @inputs[earlier].operation is :nonsense and not @passes(earlier))
+
+  if (alone.last() else with_others.last()) is some(culprit) {
+    expect failure.cause is :broken_by(named) and named == culprit
+  } else if felt.first() is some(culprit) {
+    expect failure.cause is :affected_by(named) and named == culprit
+  } else if errors.first() is some(culprit) {
+    expect failure.cause is :after_error(named) and named == culprit
+  } else {
+    expect failure.cause is :outdated
+  }
+}
+
+fn without(lines: [Int], omitted: Int) -> List<Int> { lines.filter(line => line != omitted) }
+
+test "every example gets the outcome that it has when it's run from scratch" {
+  for seed in 0..1500 {
+    manual = generate(u64(seed))
+    report = check(
+      manual.lines.join("\n"),
+      () => Session {},
+      (edit session, text) => { manual.evaluate(edit session, text) },
+    )
+
+    inputs = manual.inputs.values()
+    examples = inputs.filter(input => input.kind is not :setup)
+    expect report.findings.map(finding => Int(finding.example.line))
+      == examples.map(input => input.line)
+    for at, example in examples { manual.expect_outcome(example, report.findings[at].outcome) }
+
+    broken = inputs.filter(input => input.kind is :setup and not manual.passes(input.line))
+    expect report.broken_setup.map(setup => Int(setup.step.line)) == broken.map(input => input.line)
+  }
+}
+
+table Fragment    | text: Str {
+  line_break      | "\n"
+  carriage_return | "\r"
+  space           | " "
+  indent          | "\n    "
+  tab             | "\t"
+  prompt          | ">>> "
+  example         | "\n    >>> é"
+  continuation    | "... "
+  fence           | "\n```"
+  tildes          | "~~~"
+  quote           | "> "
+  item            | "1. "
+  hash            | "#"
+  underline       | "---"
+  open_comment    | "<!--"
+  close_comment   | "-->"
+  setup           | "\n<!-- examples: setup\n>>> a"
+  skip            | "\n<!-- examples: skip -->\n"
+  continues       | "\n# é\n<!-- examples: continues -->\n"
+  wildcard        | "[...]"
+  error           | "error:"
+  letter          | "é"
+}
+
+test "a jumble of Markdown is refused at one of its lines, or has each example at its own prompt" (
+  fragments: List<Fragment>,
+) {
+  markdown = fragments.map(fragment => fragment.text).join("")
+  lines = markdown.lines()
+  document = extract(markdown) catch problem {
+    expect problem.line <= lines.size
+    return
+  }
+
+  prompts = document.sections.flat_map(section => section.steps).map(step => step.line)
+  expect prompts.is_sorted() and Set.of(prompts).size == prompts.size
+  expect prompts.all(line => lines[line - 1].contains(">>>"))
+
+  report = check(markdown, () => 0, (edit _, input) => Reply.output(input))
+  expect report.findings.size == document.examples().size and not report.describe("m").is_empty()
+}
