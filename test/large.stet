@@ -1,0 +1,65 @@
+// Runs large and awkward manuals through the built package, and counts the evaluations.
+
+import doc_examples { Counts, Reply, check }
+
+// The tool replies with the number of inputs that its session has had.
+fn measure(name: Str, manual: Str, expected: Counts, most_evaluations: Int, reruns: Bool = true) {
+  began = Clock.monotonic()
+  var evaluations = 0
+  report = check(
+    manual,
+    () => 0,
+    (edit inputs, _) => {
+      evaluations += 1
+      inputs += 1
+      Reply.output("{inputs}")
+    },
+    reruns: reruns,
+  )
+
+  size = report.describe(name).size
+  Console.print(
+    "{name}: {evaluations} evaluations, {size} bytes of report, {Clock.monotonic() - began}"
+  )
+  if report.counts() != expected { panic("the counts are wrong") }
+  if evaluations > most_evaluations { panic("there were too many evaluations") }
+}
+
+fn chain(size: Int, reply: fn(Int) -> Int) -> Text {
+  List
+    .filled_by(size, at => "# Part\n<!-- examples: continues -->\n    >>> a\n    {reply(at)}\n")
+    .join("")
+}
+
+fn passed(count: Int) -> Counts { Counts { passed: count, failed: 0, skipped: 0 } }
+
+fn main() {
+  measure(
+    "separate sections",
+    "# Part\n```\n>>> a\n1\n>>> b\n2\n```\n".repeat(50_000),
+    passed(100_000),
+    250_000,
+  )
+  measure(
+    "a chain, run once",
+    chain(100_000, at => at + 1),
+    passed(100_000),
+    100_000,
+    reruns: false,
+  )
+  measure("a chain that passes", chain(1000, at => at + 1), passed(1000), 1_001_001)
+  measure(
+    "a chain that half fails",
+    chain(1000, at => if at % 2 == 0 { at + 1 } else { 0 }),
+    Counts { passed: 500, failed: 500, skipped: 0 },
+    2_000_000,
+  )
+
+  long_lines = ["> ", "- ", "x`", "x<!--", "#", "1"].map(piece => piece.repeat(1_000_000))
+  measure(
+    "long lines",
+    long_lines.join("\n") + "\n    >>> a\n    " + "[...]".repeat(1_000_000),
+    passed(1),
+    2,
+  )
+}
