@@ -30,6 +30,11 @@ test "skip covers the next block only" {
     == [(4, :skipped("too slow")), (5, :skipped("too slow")), (7, :example)]
 }
 
+test "a skip before another language's block doesn't pass on to the next" {
+  markdown = "<!-- examples: skip -->\n```sh\n>>> a\n```\n```sql\n>>> b\n```"
+  expect roles(extract(markdown, Syntax { language: "sql" }).sections[0]) == [(6, :example)]
+}
+
 test "a section continues the one before it, or the nearest one with the title that it gives" {
   document = read([
     "# A b",

@@ -4,7 +4,7 @@ import ./invalid { InvalidDocument }
 import ./syntax { Syntax }
 import ./transcript { Line, LineNumber, indentation, without_margin }
 
-pub type Block = heading(Heading) | code(List<Line>) | directive(Directive)
+pub type Block = heading(Heading) | code(List<Line>) | other_language | directive(Directive)
 
 pub data Heading { line: LineNumber, title: Str }
 
@@ -45,14 +45,14 @@ fn read_block(lines: [Line], syntax: Syntax) -> (Block?, Int) fails InvalidDocum
   first = lines[0]
   if is_indented(first.text) and syntax.after_prompt(first.text) is not none {
     code = indented_code(lines)
-    return (if syntax.language is none { :code(code) } else { none }, code.size)
+    return (if syntax.language is none { :code(code) } else { :other_language }, code.size)
   }
 
   (margin, content) = split_margin(first.text)
   if opening_fence(content) is some(fence) {
     code = fenced_code(lines, margin, fence.marks)
     is_wanted = syntax.language is none or syntax.language == fence.language
-    return (if is_wanted { :code(code) } else { none }, code.size + 2)
+    return (if is_wanted { :code(code) } else { :other_language }, code.size + 2)
   }
 
   if content.strip_prefix("<!--") is some(opening) { return read_comment(lines, margin, opening) }

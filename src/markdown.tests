@@ -5,6 +5,7 @@ fn outline(lines: [Str], syntax: Syntax = Syntax {}) -> List<Text> {
   read_blocks(markdown, syntax).map(block => match block {
     :heading(heading) => "heading {heading.line}:{heading.title}"
     :code(code) => "code {describe(code)}"
+    :other_language => "other"
     :directive(found) => "directive {found.line}:{found.command} [{describe(found.body)}]"
   })
 }
@@ -42,7 +43,7 @@ test "indented code starts at a prompt, and ends at a line with less indentation
 
 test "a language picks out its own fences" {
   lines = ["```sql x", "a", "```", "```sh", "# b", "```", "```", "c", "```", "    >>> d"]
-  expect outline(lines, Syntax { language: "sql" }) == ["code 2:a"]
+  expect outline(lines, Syntax { language: "sql" }) == ["code 2:a", "other", "other", "other"]
 }
 
 test "an ordinary comment hides what's in it" {
