@@ -53,9 +53,19 @@ pub fn script_for(document: Document, section: Size) -> List<Step> {
     }
   }
 
-  lineage(document, section)
-    .flat_map(other => document.sections[other].steps)
-    .filter(step => step.role is not :skipped(_))
+  claim every other, seen in document.sections {
+    if may_see(document.sections, section, other) {
+      every step in seen.steps { step.role is :skipped(_) or result.has(step) }
+    }
+  }
+
+  chain = lineage(document, section)
+  steps = chain.flat_map(other => document.sections[other].steps)
+  prove every other in chain {
+    every step in document.sections[other].steps { steps.has(step) }
+  }
+
+  steps.filter(step => step.role is not :skipped(_))
 }
 
 // The sections that no other continues. Their sessions cover the whole document between them, and
