@@ -15,3 +15,21 @@
 5. An example that I marked to be skipped never runs, and my setup is never left out of a rerun.
 6. An example is only said to be broken by an earlier one if a rerun without that one passed.
 7. A failure is reported at the line of the document where its prompt is.
+
+## Other rules
+- Replies are compared without regard to CR LF, spaces at the ends of lines, or blank lines at either end. Indentation and blank lines inside a reply count, apart from spaces before an error's message.
+- A wildcard on a line of its own stands for at least one line, since the line breaks around it have to match.
+- A reply can't have a line that begins with the prompt, or begin with the continuation marker, and output can't begin with the error marker. Put a wildcard in front of such text.
+- A marker is matched as it's given, with its trailing space, unless it's alone on its line. If a line fits both the prompt and the continuation marker, the longer one wins. An empty continuation marker means that there is none.
+- Text before a block's first prompt is ignored, and so is a bare prompt with no reply.
+- An indented block begins at a prompt that has four spaces or a tab before it, and ends at a line with less indentation.
+- Fences and comments count at any indentation, and in lists and quotes. Headings in lists and quotes don't, and nor do HTML's headings and `<pre>`, or indented code in a quote.
+- Examples and headings in an ordinary comment are ignored.
+- A comment ends at the first `-->`, as in HTML, so setup can't contain that.
+- What comes before the first heading is a section with no title. Titles are compared as they're written, with their case and markup.
+- `continues` comes at most once in a section, before its setup and examples.
+- A `skip` that isn't followed by examples in its section is refused, unless the next block is in another language.
+- A skipped example isn't named as a cause, so one that needs it may be called outdated.
+- The first run decides whether an example passed. If it fails when the session is repeated, it only gets a note.
+- A section that several others continue is run again for each. Its examples count in the first of those sessions, and its setup is reported if it breaks in any.
+- If several examples could be named, `broken_by` names the nearest, and the other causes name the earliest.
