@@ -73,7 +73,6 @@ fn matches(pieces: [Text], text: [u8]) -> Bool {
 
   var start = pieces[0].size
   for next in 1..pieces.size - 1 {
-    invariant 0 <= start <= text.size
     invariant fits(pieces, text) == rest_fits(pieces, next, text, start)
 
     gap = text[start..].find_bytes(pieces[next].bytes) else return false

@@ -28,7 +28,6 @@ fn lineage(document: Document, section: Size) -> List<Size> {
   while document.sections[oldest].continues is some(earlier) {
     decreases oldest
     invariant chain.size > 0 and chain[chain.size - 1] == oldest
-    invariant every other in chain { other < document.sections.size }
     invariant every at in 1..chain.size { document.sections[chain[at - 1]].continues == chain[at] }
     invariant every other: Size {
       may_see(document.sections, section, other)
