@@ -63,6 +63,11 @@ pub fn Report.counts(self) -> Counts {
 
 // A document with no examples isn't OK, or a wrong prompt would make any manual pass.
 pub fn Report.is_ok(self) -> Bool {
+  claim result
+    == (@findings.size > 0
+      and @broken_setup.size == 0
+      and every finding in @findings { finding.outcome is :passed(_) | :skipped })
+
   not @findings.is_empty() and @counts().failed == 0 and @broken_setup.is_empty()
 }
 

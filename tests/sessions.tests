@@ -76,6 +76,10 @@ test "a manual with no examples isn't OK" {
   expect not check_lines(["```", "$ x = 1", "```"]).is_ok()
 }
 
+test "a manual whose examples are all skipped is OK" {
+  expect check_lines(["<!-- examples: skip -->", "    >>> x"]).is_ok()
+}
+
 test "nothing runs if the document is invalid" {
   var starts = 0
   expect check("    >>> x\n```", () => {
