@@ -4,7 +4,7 @@ import ./invalid { InvalidDocument, Mistake }
 import ./markdown { Directive, Heading, read_blocks }
 import ./reply { Expected, Reply }
 import ./syntax { Syntax }
-import ./transcript { Exchange, Line, LineNumber, read_exchanges }
+import ./transcript { Exchange, Line, LineNumber, is_consecutive, read_exchanges }
 
 // A skipped example holds the reason that the document gives, which may be empty.
 pub type Role = setup | example | skipped(Text)
@@ -20,6 +20,21 @@ pub type Document { pub readonly sections: List<Section> }
   where every at, section in sections {
     if section.continues is some(earlier) { earlier < at }
   }
+  // No two steps share a line, so a line can stand for its step.
+  claim is_in_order(@sections)
+
+pub spec fn is_ascending(steps: [Step]) -> Bool {
+  every later in 0..steps.size, earlier in 0..later { steps[earlier].line < steps[later].line }
+}
+
+// Whether each step is on a later line than all of those before it.
+pub spec fn is_in_order(sections: [Section]) -> Bool {
+  every later, section in sections {
+    is_ascending(section.steps) and every earlier in 0..later {
+      every above in sections[earlier].steps, below in section.steps { above.line < below.line }
+    }
+  }
+}
 
 pub fn Section.examples(self) -> List<Step> { @steps.filter(step => step.role is not :setup) }
 
@@ -27,7 +42,12 @@ pub fn Document.examples(self) -> List<Step> { @sections.flat_map(section => sec
 
 pub fn extract(markdown: Str, syntax: Syntax) -> Document fails InvalidDocument {
   var builder = Builder { syntax }
-  for block in read_blocks(markdown, syntax) {
+  blocks = read_blocks(markdown, syntax)
+  for at, block in blocks {
+    invariant every later in at..blocks.size {
+      every line in blocks[later].lines() { builder.last_line < line.number }
+    }
+
     match block {
       :heading(heading) => builder.begin_section(heading)
       :code(lines) => builder.add_code(lines)
@@ -48,7 +68,16 @@ type Builder {
   last_with_title: Map<Text, Size> = Map(),
   current: Section = Section { title: "" },
   pending_skip: Skip? = none,
+  last_line: ProofOnly<Int> = proof_only(0),
 }
+  claim is_in_order(@finished) and is_ascending(@current.steps)
+  claim every section in @finished {
+    every above in section.steps, below in @current.steps { above.line < below.line }
+  }
+  claim every section in @finished {
+    every step in section.steps { step.line <= @last_line }
+  }
+  claim every step in @current.steps { step.line <= @last_line }
 
 fn Builder.begin_section(edit self, heading: Heading) fails InvalidDocument {
   @end_section()
@@ -62,6 +91,10 @@ fn Builder.end_section(edit self) fails InvalidDocument {
 }
 
 fn Builder.add_code(edit self, lines: [Line]) fails InvalidDocument {
+  proved require is_consecutive(lines) and every line in lines { @last_line < line.number }
+
+  claim @last_line == old @last_line or any line in lines { line.number == @last_line }
+
   exchanges = read_exchanges(lines, @syntax)
   var role = Role.example
   if @pending_skip.take() is some(skip) {
@@ -73,6 +106,11 @@ fn Builder.add_code(edit self, lines: [Line]) fails InvalidDocument {
 }
 
 fn Builder.obey(edit self, directive: Directive) fails InvalidDocument {
+  proved require is_consecutive(directive.body)
+    and every line in directive.body { @last_line < line.number }
+
+  claim @last_line == old @last_line or any line in directive.body { line.number == @last_line }
+
   (word, rest) = directive.command.cut(' ')
   if word == "setup" {
     if rest is not none { refuse(directive.line, :setup_without_prompt) }
@@ -93,12 +131,20 @@ fn Builder.obey(edit self, directive: Directive) fails InvalidDocument {
 }
 
 fn Builder.add_setup(edit self, directive: Directive) fails InvalidDocument {
+  proved require is_consecutive(directive.body)
+    and every line in directive.body { @last_line < line.number }
+
+  claim @last_line == old @last_line or any line in directive.body { line.number == @last_line }
+
   first = directive.body.first_where(line => not line.text.is_blank())
   if first is none or @syntax.after_prompt(first?.text else "") is none {
     refuse(directive.line, :setup_without_prompt)
   }
 
-  for exchange in read_exchanges(directive.body, @syntax) {
+  exchanges = read_exchanges(directive.body, @syntax)
+  for at, exchange in exchanges {
+    invariant @last_line == if at == 0 { old @last_line } else { exchanges[at - 1].line }
+
     // Nobody reads the replies to setup, so one that's left out may be any output.
     reply = if exchange.reply == :output("") {
       Reply.output(@syntax.wildcard)
@@ -121,6 +167,11 @@ fn Builder.continue_section(edit self, line: LineNumber, title: Str) fails Inval
 }
 
 fn Builder.add_step(edit self, exchange: Exchange, role: Role) {
+  proved require exchange.line > @last_line
+
+  claim @last_line == exchange.line
+
+  @last_line = proof_only(exchange.line)
   expected = Expected(exchange.reply, @syntax.wildcard)
   @current.steps.push(Step { line: exchange.line, role, input: exchange.input, expected })
 }

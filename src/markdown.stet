@@ -2,7 +2,7 @@
 
 import ./invalid { InvalidDocument }
 import ./syntax { Syntax }
-import ./transcript { Line, LineNumber, indentation, without_margin }
+import ./transcript { Line, LineNumber, indentation, is_consecutive, without_margin }
 
 pub type Block = heading(Heading) | code(List<Line>) | other_language | directive(Directive)
 
@@ -16,11 +16,36 @@ const code_indent = 4
 const blanks = ascii_set(" \t")
 const digits = ascii_set("0123456789")
 
+// The lines of a block that may have prompts.
+pub spec fn Block.lines(self) -> [Line] {
+  match self {
+    :code(lines) => lines
+    :directive(directive) => directive.body
+    :heading(_) | :other_language => []
+  }
+}
+
 pub fn read_blocks(markdown: Str, syntax: Syntax) -> List<Block> fails InvalidDocument {
+  claim if succeeds {
+    every block in result { is_consecutive(block.lines()) }
+  }
+
+  // No line is read twice.
+  claim if succeeds {
+    every later in 0..result.size, earlier in 0..later {
+      every above in result[earlier].lines(), below in result[later].lines() {
+        above.number < below.number
+      }
+    }
+  }
+
   lines = numbered_lines(markdown)
   var blocks = List<Block>(), at = 0
   while at < lines.size {
     decreases lines.size - at
+    invariant every block in blocks {
+      every line in block.lines() { line.number <= at }
+    }
 
     (block, size) = read_block(lines[at..], syntax)
     if block is some(found) { blocks.push(found) }
@@ -31,6 +56,8 @@ pub fn read_blocks(markdown: Str, syntax: Syntax) -> List<Block> fails InvalidDo
 }
 
 fn numbered_lines(markdown: Str) -> List<Line> {
+  claim every at, line in result { line.number == at + 1 }
+
   var lines = List<Line>()
   for index, text in markdown.lines() { lines.push(Line { number: index + 1, text }) }
   lines
@@ -39,8 +66,10 @@ fn numbered_lines(markdown: Str) -> List<Line> {
 // Returns the block that the lines begin with, unless it's of no interest, and how many it takes.
 fn read_block(lines: [Line], syntax: Syntax) -> (Block?, Int) fails InvalidDocument {
   require lines.size > 0
+  proved require is_consecutive(lines)
 
   claim if succeeds { 1 <= result.1 <= lines.size }
+  claim if succeeds and result.0 is some(block) { is_part_of(block.lines(), lines[..result.1]) }
 
   first = lines[0]
   if is_indented(first.text) and syntax.after_prompt(first.text) is not none {
@@ -69,6 +98,13 @@ fn read_block(lines: [Line], syntax: Syntax) -> (Block?, Int) fails InvalidDocum
   }
 
   (none, 1)
+}
+
+// Whether these are neighboring lines of the source, in order.
+spec fn is_part_of(part: [Line], source: [Line]) -> Bool {
+  is_consecutive(part) and every line in part {
+    source.size > 0 and source[0].number <= line.number < source[0].number + source.size
+  }
 }
 
 fn is_indented(text: Str) -> Bool {
@@ -110,6 +146,7 @@ fn indented_code(lines: [Line]) -> List<Line> {
   require lines.size > 0
 
   claim 1 <= result.size <= lines.size
+  claim result == lines[..result.size]
 
   margin = indentation(lines[0].text)
   end = lines[1..].find_where(
@@ -135,6 +172,9 @@ fn fenced_code(lines: [Line], margin: Str, marks: Str) -> List<Line> fails Inval
   require lines.size > 0
 
   claim if succeeds { result.size + 2 <= lines.size }
+  claim if succeeds {
+    every at, line in result { line.number == lines[at + 1].number }
+  }
 
   var code = List<Line>()
   for line in lines[1..] {
@@ -156,11 +196,15 @@ fn is_closing_fence(text: Str, marks: Str) -> Bool {
 fn read_comment(lines: [Line], margin: Str, opening: Str) -> (Block?, Int) fails InvalidDocument {
   from lines, opening
   require lines.size > 0
+  proved require is_consecutive(lines)
 
   claim if succeeds { 1 <= result.1 <= lines.size }
+  claim if succeeds and result.0 is some(block) { is_part_of(block.lines(), lines[..result.1]) }
 
   var inside = List<Line>()
   for index, line in lines {
+    invariant inside.size == index and every at, kept in inside { kept.number == lines[at].number }
+
     whole = if index == 0 { opening } else { without_margin(line.text, margin) }
     (text, after) = whole.cut_text("-->")
     inside.push(Line { number: line.number, text })

@@ -10,11 +10,29 @@ pub data Line { number: LineNumber, text: Str }
 
 pub data Exchange { line: LineNumber, input: Text, reply: Reply }
 
+// Whether these are neighboring lines of the document, in order.
+pub spec fn is_consecutive(lines: [Line]) -> Bool {
+  every at, line in lines { line.number == lines[0].number + at }
+}
+
 // Whatever comes before the first prompt, such as a tool's banner, belongs to no exchange.
 pub fn read_exchanges(lines: [Line], syntax: Syntax) -> List<Exchange> {
+  proved require is_consecutive(lines)
+
+  claim every later in 0..result.size {
+    every earlier in 0..later { result[earlier].line < result[later].line }
+  }
+
+  claim every exchange in result {
+    any line in lines { line.number == exchange.line }
+  }
+
   var exchanges = List<Exchange>(), at = 0
   while at < lines.size {
     decreases lines.size - at
+    invariant every exchange in exchanges {
+      any before in 0..min(at, lines.size) { lines[before].number == exchange.line }
+    }
 
     first = lines[at]
     at += 1
