@@ -1,6 +1,6 @@
 // Decides what goes into a session, and runs one. Nothing else calls the user's evaluator.
 
-import ./document { Document, Section, Step }
+import ./document { Document, Section, Step, is_ascending, is_in_order }
 import ./reply { Reply }
 
 // Whether a section is `other`, or declares that it continues it, directly or through others.
@@ -24,11 +24,14 @@ fn lineage(document: Document, section: Size) -> List<Size> {
 
   claim every at in 1..result.size { document.sections[result[at]].continues == result[at - 1] }
 
+  claim every later in 0..result.size, earlier in 0..later { result[earlier] < result[later] }
+
   var chain: List<Size> = [section], oldest = section
   while document.sections[oldest].continues is some(earlier) {
     decreases oldest
     invariant chain.size > 0 and chain[chain.size - 1] == oldest
     invariant every at in 1..chain.size { document.sections[chain[at - 1]].continues == chain[at] }
+    invariant every later in 0..chain.size, before in 0..later { chain[before] > chain[later] }
     invariant every other: Size {
       may_see(document.sections, section, other)
         == (chain.has(other) or may_see(document.sections, oldest, other))
@@ -44,6 +47,9 @@ fn lineage(document: Document, section: Size) -> List<Size> {
 // The steps of a session that ends with this section.
 pub fn script_for(document: Document, section: Size) -> List<Step> {
   require section < document.sections.size
+
+  // Each step comes once, and in the document's order.
+  claim is_ascending(result)
 
   claim every step in result { step.role is not :skipped(_) }
   claim every step in result {
@@ -64,7 +70,15 @@ pub fn script_for(document: Document, section: Size) -> List<Step> {
     every step in document.sections[other].steps { steps.has(step) }
   }
 
+  proof joined_in_order(document.sections, chain)
   steps.filter(step => step.role is not :skipped(_))
+}
+
+proof fn joined_in_order(sections: [Section], chain: [Size]) {
+  require is_in_order(sections), every other in chain { other < sections.size }
+  require every later in 0..chain.size, earlier in 0..later { chain[earlier] < chain[later] }
+
+  claim is_ascending(chain.flat_map(other => sections[other].steps))
 }
 
 // The sections that no other continues. Their sessions cover the whole document between them, and
