@@ -7,6 +7,7 @@ import ./src/invalid
 import ./src/reply
 import ./src/report
 import ./src/runner
+import ./src/session { may_run, play }
 import ./src/syntax as syntaxes
 import ./src/transcript
 
@@ -57,6 +58,11 @@ pub fn check<State, E>(
   claim if succeeds {
     extract(markdown, syntax) returns document
       and result.findings.map(finding => finding.example) == document.examples()
+  }
+
+  // No run shows a step what it isn't meant to see, has a skipped example, or lacks any setup.
+  claim before play(script) {
+    extract(markdown, syntax) returns document and may_run(document, script)
   }
 
   runner.run(extract(markdown, syntax), start, evaluate, reruns)

@@ -36,6 +36,10 @@ pub spec fn is_in_order(sections: [Section]) -> Bool {
   }
 }
 
+pub spec fn Document.has(self, step: Step) -> Bool {
+  any section in @sections { section.steps.has(step) }
+}
+
 pub fn Section.examples(self) -> List<Step> { @steps.filter(step => step.role is not :setup) }
 
 pub fn Document.examples(self) -> List<Step> { @sections.flat_map(section => section.examples()) }

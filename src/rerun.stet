@@ -1,8 +1,9 @@
 // Reruns a session with examples left out, to see what each does to the ones after it.
 
+import ./document { is_ascending }
 import ./reply { Reply }
-import ./session { play }
-import ./verdict { Attempt, Evidence }
+import ./session { is_rerun_of, play }
+import ./verdict { Attempt, Evidence, steps_of }
 
 // Returns what the reruns showed about each attempt.
 pub fn investigate<State, E>(
@@ -10,6 +11,10 @@ pub fn investigate<State, E>(
   start: fn() -> State fails E,
   evaluate: fn(edit State, Str) -> Reply fails E,
 ) -> List<Evidence> fails E {
+  proved require is_ascending(steps_of(attempts))
+
+  claim before play(script) { is_rerun_of(script, steps_of(attempts)) }
+
   // What changes when nothing is left out can't be put down to an earlier example.
   again = play(attempts.map(attempt => attempt.step), start, evaluate)
   var evidence = List.filled_by(attempts.size, at => {
@@ -28,6 +33,10 @@ fn omit_each<State, E>(
   start: fn() -> State fails E,
   evaluate: fn(edit State, Str) -> Reply fails E,
 ) fails E {
+  proved require is_ascending(steps_of(attempts))
+
+  claim before play(script) { is_rerun_of(script, steps_of(attempts)) }
+
   last = attempts.find_last_where(attempt => attempt.step.role is :example) else return
   for omitted in 0..last {
     if attempts[omitted].step.role is :setup { continue }
@@ -48,6 +57,10 @@ fn omit_several<State, E>(
   start: fn() -> State fails E,
   evaluate: fn(edit State, Str) -> Reply fails E,
 ) fails E {
+  proved require is_ascending(steps_of(attempts))
+
+  claim before play(script) { is_rerun_of(script, steps_of(attempts)) }
+
   passed = attempts.map(attempt => attempt.has_passed())
   var unexplained = List<Size>()
   for at, attempt in attempts {
@@ -95,6 +108,10 @@ fn rerun<State, E>(
   start: fn() -> State fails E,
   evaluate: fn(edit State, Str) -> Reply fails E,
 ) -> List<(Size, Reply)> fails E {
+  proved require is_ascending(steps_of(attempts))
+
+  claim before play(script) { is_rerun_of(script, steps_of(attempts)) }
+
   kept = kept_positions(attempts, is_omitted)
   replies = play(kept.map(at => attempts[at].step), start, evaluate)
   List.filled_by(kept.size, at => (kept[at], replies[at]))
@@ -106,7 +123,13 @@ fn kept_positions(attempts: [Attempt], is_omitted: pure fn(Int) -> Bool) -> List
     if attempt.step.role is :setup { result.has(at) }
   }
 
+  // It leaves out just the examples that it was asked to.
+  claim every at, attempt in attempts {
+    if attempt.step.role is not :setup { result.has(at) == not is_omitted(at) }
+  }
+
   claim every at in result { at < attempts.size }
+  claim every later in 0..result.size, earlier in 0..later { result[earlier] < result[later] }
 
   var kept = List<Size>()
   for at, attempt in attempts {

@@ -4,9 +4,9 @@ import ./document { Document, Step }
 import ./reply { Reply }
 import ./report { BrokenSetup, Finding, Outcome, Report }
 import ./rerun { investigate }
-import ./session { last_sections, play, script_for }
+import ./session { last_sections, may_run, play, reruns_may_run, script_for }
 import ./transcript { LineNumber }
-import ./verdict { Attempt, Evidence, judge }
+import ./verdict { Attempt, Evidence, judge, steps_of }
 
 pub fn run<State, E>(
   document: Document,
@@ -18,13 +18,17 @@ pub fn run<State, E>(
     result.findings.map(finding => finding.example) == document.examples()
   }
 
+  claim before play(script) { may_run(document, script) }
+
   var outcomes = Map<LineNumber, Outcome>(), broken_setup = Map<LineNumber, BrokenSetup>()
   for section in last_sections(document) {
     script = script_for(document, section)
     if script.all(step => outcomes.has(step.line)) { continue }
 
+    proof reruns_may_run(document, script)
     replies = play(script, start, evaluate)
     attempts = List.filled_by(script.size, at => Attempt { step: script[at], reply: replies[at] })
+    prove steps_of(attempts) == script
     evidence: List<Evidence> = if reruns { investigate(attempts, start, evaluate) } else { [] }
     for at, outcome in judge(attempts, evidence) {
       // A section that several others continue is in each of their sessions. An example counts in

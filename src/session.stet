@@ -7,11 +7,69 @@ import ./reply { Reply }
 spec fn may_see(sections: [Section], section: Int, other: Int) -> Bool {
   decreases section
 
+  claim if result { 0 <= other <= section }
+
   if section < 0 or section >= sections.size { return false }
   section == other
     or (sections[section].continues is some(earlier)
       and earlier < section
       and may_see(sections, earlier, other))
+}
+
+// Whether the step is in one of the sections that this one may see.
+spec fn may_see_step(sections: [Section], section: Int, step: Step) -> Bool {
+  any other, seen in sections { may_see(sections, section, other) and seen.steps.has(step) }
+}
+
+// Whether a step is meant to see the effect of another: one above it that isn't skipped, in a
+// section that its own may see.
+pub spec fn follows(document: Document, step: Step, earlier: Step) -> Bool {
+  earlier.line < step.line
+    and earlier.role is not :skipped(_)
+    and any own, section in document.sections {
+      section.steps.has(step) and may_see_step(document.sections, own, earlier)
+    }
+}
+
+// Whether each step of the script comes after exactly the steps that it follows, in order.
+pub spec fn is_whole_session(document: Document, script: [Step]) -> Bool {
+  is_ascending(script) and every step in script {
+    step.role is not :skipped(_) and document.has(step) and every earlier: Step {
+      (script.has(earlier) and earlier.line < step.line) == follows(document, step, earlier)
+    }
+  }
+}
+
+// The same, except that examples may be left out. Setup may not.
+pub spec fn may_run(document: Document, script: [Step]) -> Bool {
+  is_ascending(script) and every step in script {
+    step.role is not :skipped(_) and document.has(step) and every earlier: Step {
+      if follows(document, step, earlier) {
+        earlier.role is :example or script.has(earlier)
+      } else {
+        not (script.has(earlier) and earlier.line < step.line)
+      }
+    }
+  }
+}
+
+// Whether the script is part of the session, in order, and has all of its setup up to where it
+// ends.
+pub spec fn is_rerun_of(script: [Step], session: [Step]) -> Bool {
+  is_ascending(script) and every step in script {
+    session.has(step) and every earlier in session {
+      if earlier.role is :setup and earlier.line < step.line { script.has(earlier) }
+    }
+  }
+}
+
+pub proof fn reruns_may_run(document: Document, session: [Step]) {
+  require is_whole_session(document, session)
+
+  claim may_run(document, session)
+  claim every script: List<Step> {
+    if is_rerun_of(script, session) { may_run(document, script) }
+  }
 }
 
 // The sections whose state a section may see, in the document's order and ending with itself.
@@ -51,27 +109,62 @@ pub fn script_for(document: Document, section: Size) -> List<Step> {
   // Each step comes once, and in the document's order.
   claim is_ascending(result)
 
-  claim every step in result { step.role is not :skipped(_) }
-  claim every step in result {
-    any other in 0..document.sections.size {
-      may_see(document.sections, section, other) and document.sections[other].steps.has(step)
-    }
+  claim every step: Step {
+    result.has(step)
+      == (step.role is not :skipped(_) and may_see_step(document.sections, section, step))
   }
 
-  claim every other, seen in document.sections {
-    if may_see(document.sections, section, other) {
-      every step in seen.steps { step.role is :skipped(_) or result.has(step) }
-    }
-  }
+  claim is_whole_session(document, result)
 
   chain = lineage(document, section)
   steps = chain.flat_map(other => document.sections[other].steps)
-  prove every other in chain {
-    every step in document.sections[other].steps { steps.has(step) }
+  proof joined_in_order(document.sections, chain)
+  prove every step: Step {
+    steps.has(step) == may_see_step(document.sections, section, step)
+  } by {
+    joined_has(document.sections, section, chain, step)
   }
 
-  proof joined_in_order(document.sections, chain)
-  steps.filter(step => step.role is not :skipped(_))
+  script = steps.filter(step => step.role is not :skipped(_))
+  proof is_whole(document, section, script)
+  script
+}
+
+proof fn joined_has(sections: [Section], section: Size, chain: [Size], step: Step) {
+  require every other in chain { other < sections.size }
+  require every other: Size { chain.has(other) == may_see(sections, section, other) }
+
+  claim chain.flat_map(other => sections[other].steps).has(step)
+    == may_see_step(sections, section, step)
+
+  prove chain.flat_map(other => sections[other].steps).has(step)
+    == any other in chain { sections[other].steps.has(step) }
+}
+
+proof fn is_whole(document: Document, section: Size, script: [Step]) {
+  require is_ascending(script)
+  require every step: Step {
+    script.has(step)
+      == (step.role is not :skipped(_) and may_see_step(document.sections, section, step))
+  }
+
+  claim is_whole_session(document, script)
+
+  prove every own in 0..document.sections.size, other in 0..document.sections.size {
+    if may_see(document.sections, section, own) {
+      may_see(document.sections, own, other)
+        == (other <= own and may_see(document.sections, section, other))
+    }
+  } by {
+    sees_the_rest(document.sections, section, own, other)
+  }
+}
+
+// A section in a chain sees just the part of that chain that ends with it.
+proof fn sees_the_rest(sections: [Section], section: Int, own: Int, other: Int) {
+  claim if may_see(sections, section, own) {
+    may_see(sections, own, other) == (other <= own and may_see(sections, section, other))
+  }
 }
 
 proof fn joined_in_order(sections: [Section], chain: [Size]) {

@@ -20,6 +20,8 @@ pub data Evidence {
   differs_without: LineNumber? = none,
 }
 
+pub spec fn steps_of(attempts: [Attempt]) -> [Step] { attempts.map(attempt => attempt.step) }
+
 pub fn Attempt.has_passed(self) -> Bool { @step.expected.accepts(@reply) }
 
 pub fn Attempt.is_broken_setup(self) -> Bool { @step.role is :setup and not @has_passed() }
