@@ -2,8 +2,26 @@
 
 import ./document { is_ascending }
 import ./reply { Reply }
-import ./session { is_rerun_of, play }
+import ./session { is_rerun_of, passed_without, play }
 import ./verdict { Attempt, Evidence, steps_of }
+
+// Whether the line is an earlier example's, and the attempt at this position passed without it.
+pub spec fn may_blame(attempts: [Attempt], at: Int, line: Int) -> Bool {
+  0 <= at < attempts.size
+    and (any earlier in 0..at {
+      attempts[earlier].step.role is not :setup and attempts[earlier].step.line == line
+    })
+    and passed_without(steps_of(attempts), attempts[at].step, line)
+}
+
+// Whether a rerun bears out each blame that has been added to the evidence.
+spec fn is_new_blame_tested(before: [Evidence], after: [Evidence], attempts: [Attempt]) -> Bool {
+  after.size == before.size and every at, found in after {
+    if found.passes_without is some(line) {
+      before[at].passes_without == line or may_blame(attempts, at, line)
+    }
+  }
+}
 
 // Returns what the reruns showed about each attempt.
 pub fn investigate<State, E>(
@@ -14,6 +32,12 @@ pub fn investigate<State, E>(
   proved require is_ascending(steps_of(attempts))
 
   claim before play(script) { is_rerun_of(script, steps_of(attempts)) }
+
+  claim if succeeds {
+    result.size == attempts.size and every at, found in result {
+      if found.passes_without is some(line) { may_blame(attempts, at, line) }
+    }
+  }
 
   // What changes when nothing is left out can't be put down to an earlier example.
   again = play(attempts.map(attempt => attempt.step), start, evaluate)
@@ -37,10 +61,16 @@ fn omit_each<State, E>(
 
   claim before play(script) { is_rerun_of(script, steps_of(attempts)) }
 
+  claim if succeeds { is_new_blame_tested(old evidence, evidence, attempts) }
+
   last = attempts.find_last_where(attempt => attempt.step.role is :example) else return
   for omitted in 0..last {
+    invariant is_new_blame_tested(old evidence, evidence, attempts)
+
     if attempts[omitted].step.role is :setup { continue }
     for (at, reply) in rerun(attempts[..last + 1], other => other == omitted, start, evaluate) {
+      invariant is_new_blame_tested(old evidence, evidence, attempts)
+
       if at > omitted {
         note_omission(edit evidence[at], attempts[at], attempts[omitted], reply)
       }
@@ -61,6 +91,8 @@ fn omit_several<State, E>(
 
   claim before play(script) { is_rerun_of(script, steps_of(attempts)) }
 
+  claim if succeeds { is_new_blame_tested(old evidence, evidence, attempts) }
+
   passed = attempts.map(attempt => attempt.has_passed())
   var unexplained = List<Size>()
   for at, attempt in attempts {
@@ -69,11 +101,15 @@ fn omit_several<State, E>(
   }
 
   for first in reverse 0..attempts.size {
+    invariant is_new_blame_tested(old evidence, evidence, attempts)
+
     last = unexplained.last() else return
     if first >= last or attempts[first].step.role is :setup or not passed[first] { continue }
 
     replies = rerun(attempts[..last + 1], at => at >= first and passed[at], start, evaluate)
     for (at, reply) in replies {
+      invariant is_new_blame_tested(old evidence, evidence, attempts)
+
       if at > first
           and evidence[at].passes_without is none
           and attempts[at].step.expected.accepts(reply) {
@@ -111,6 +147,26 @@ fn rerun<State, E>(
   proved require is_ascending(steps_of(attempts))
 
   claim before play(script) { is_rerun_of(script, steps_of(attempts)) }
+
+  claim if succeeds {
+    every (at, _) in result { at < attempts.size }
+  }
+
+  claim if succeeds {
+    any play(script) returned replies {
+      (every step in script {
+        any at, attempt in attempts {
+          attempt.step == step and (step.role is :setup or not is_omitted(at))
+        }
+      })
+        and (every at, attempt in attempts { is_omitted(at) or script.has(attempt.step) })
+        and script.size == result.size
+        and replies.size == result.size
+        and every index, (at, reply) in result {
+          script[index] == attempts[at].step and replies[index] == reply
+        }
+    }
+  }
 
   kept = kept_positions(attempts, is_omitted)
   replies = play(kept.map(at => attempts[at].step), start, evaluate)

@@ -72,6 +72,20 @@ pub proof fn reruns_may_run(document: Document, session: [Step]) {
   }
 }
 
+// Whether the example passed in some run that had every step of the session above this line, and
+// not the one on it.
+pub spec fn passed_without(session: [Step], example: Step, line: Int) -> Bool {
+  any play(script) returned replies {
+    (every step in script { step.line != line })
+      and (every step in session {
+        if step.line < line { script.has(step) }
+      })
+      and any at in 0..min(script.size, replies.size) {
+        script[at] == example and example.expected.accepts(replies[at])
+      }
+  }
+}
+
 // The sections whose state a section may see, in the document's order and ending with itself.
 fn lineage(document: Document, section: Size) -> List<Size> {
   require section < document.sections.size

@@ -53,6 +53,13 @@ pub fn judge(attempts: [Attempt], evidence: [Evidence]) -> List<Outcome> {
     }
   }
 
+  // Another example is blamed only on the evidence of a rerun.
+  claim every at, outcome in result {
+    if outcome is :failed(failure) and failure.cause is :broken_by(line) {
+      at < evidence.size and evidence[at].passes_without == line
+    }
+  }
+
   // Nobody is told to rewrite an example that comes after an input that should have worked.
   claim every at, outcome in result {
     if outcome is :failed(failure) and failure.cause is :outdated {
