@@ -6,8 +6,8 @@ import ./src/document as documents
 import ./src/invalid
 import ./src/reply
 import ./src/report
-import ./src/runner
-import ./src/session { may_run, play }
+import ./src/runner { first_run, has_earned }
+import ./src/session { is_whole_session, may_run, play }
 import ./src/syntax as syntaxes
 import ./src/transcript
 
@@ -58,6 +58,22 @@ pub fn check<State, E>(
   claim if succeeds {
     extract(markdown, syntax) returns document
       and result.findings.map(finding => finding.example) == document.examples()
+  }
+
+  // It's skipped only if the document says so. Any other has the outcome that it earned in a run of
+  // its whole session.
+  claim if succeeds {
+    every finding in result.findings {
+      if finding.example.role is :skipped(_) {
+        finding.outcome is :skipped
+      } else {
+        has_earned(finding.example, finding.outcome)
+      }
+    }
+  }
+
+  claim before first_run(script) {
+    extract(markdown, syntax) returns document and is_whole_session(document, script)
   }
 
   // No run shows a step what it isn't meant to see, has a skipped example, or lacks any setup.

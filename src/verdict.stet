@@ -40,6 +40,10 @@ pub fn judge(attempts: [Attempt], evidence: [Evidence]) -> List<Outcome> {
       and result[at] is not :skipped
   }
 
+  claim every at, outcome in result {
+    if outcome is :failed(failure) { failure.reply == attempts[at].reply }
+  }
+
   // A failure is blocked exactly when some setup before it broke, and it names that setup.
   claim every at, outcome in result {
     if outcome is :failed(failure) {
@@ -98,6 +102,6 @@ fn diagnose(evidence: read Evidence?, earlier_error: LineNumber?) -> Cause {
   if earlier_error is some(line) { :after_error(line) } else { :outdated }
 }
 
-spec fn is_broken(attempt: Attempt) -> Bool {
+pub spec fn is_broken(attempt: Attempt) -> Bool {
   attempt.step.role is :setup and not attempt.step.expected.accepts(attempt.reply)
 }

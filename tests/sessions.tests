@@ -72,6 +72,23 @@ test "a section sees only the ones that it continues, as they ended" {
   expect report.is_ok() and report.counts().passed == 7
 }
 
+test "an example that's in several sessions counts as it did in the first" {
+  manual = [
+    "# A\n    >>> x\n    1",
+    "# B\n<!-- examples: continues A -->\n    >>> y = 1",
+    "# C\n<!-- examples: continues A -->\n    >>> y = 2",
+  ].join("\n")
+
+  (first, verdict) = each((1, "passed"), (0, "failed"))
+  var sessions = 0
+  report = check(manual, () => {
+    sessions += 1
+    Map.of_pairs([("x", if sessions == 1 { first } else { 1 - first })])
+  }, evaluate, reruns: false)
+
+  expect sessions == 2 and verdicts(report) == [(2, verdict), (6, "passed"), (9, "passed")]
+}
+
 test "a manual with no examples isn't OK" {
   expect not check_lines(["```", "$ x = 1", "```"]).is_ok()
 }
