@@ -6,7 +6,7 @@ import ./src/document as documents
 import ./src/invalid
 import ./src/reply
 import ./src/report
-import ./src/runner { first_run, has_earned }
+import ./src/runner { first_run, has_earned, is_all_that_broke, was_run }
 import ./src/session { is_whole_session, may_run, play }
 import ./src/syntax as syntaxes
 import ./src/transcript
@@ -71,6 +71,15 @@ pub fn check<State, E>(
       }
     }
   }
+
+  // No setup is passed over, and the report lists just the setup that broke.
+  claim if succeeds {
+    extract(markdown, syntax) returns document and every step: Step {
+      if document.has(step) and step.role is :setup { was_run(step) }
+    }
+  }
+
+  claim if succeeds { is_all_that_broke(result.broken_setup) }
 
   claim before first_run(script) {
     extract(markdown, syntax) returns document and is_whole_session(document, script)

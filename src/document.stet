@@ -37,7 +37,15 @@ pub spec fn is_in_order(sections: [Section]) -> Bool {
 }
 
 pub spec fn Document.has(self, step: Step) -> Bool {
+  opaque
+
   any section in @sections { section.steps.has(step) }
+}
+
+pub proof fn lines_are_unique(document: Document) {
+  claim every one: Step, other: Step {
+    if document.has(one) and document.has(other) and one.line == other.line { one == other }
+  }
 }
 
 pub fn Section.examples(self) -> List<Step> { @steps.filter(step => step.role is not :setup) }

@@ -17,7 +17,9 @@ spec fn may_see(sections: [Section], section: Int, other: Int) -> Bool {
 }
 
 // Whether the step is in one of the sections that this one may see.
-spec fn may_see_step(sections: [Section], section: Int, step: Step) -> Bool {
+pub spec fn may_see_step(sections: [Section], section: Int, step: Step) -> Bool {
+  opaque
+
   any other, seen in sections { may_see(sections, section, other) and seen.steps.has(step) }
 }
 
@@ -33,6 +35,8 @@ pub spec fn follows(document: Document, step: Step, earlier: Step) -> Bool {
 
 // Whether each step of the script comes after exactly the steps that it follows, in order.
 pub spec fn is_whole_session(document: Document, script: [Step]) -> Bool {
+  opaque
+
   is_ascending(script) and every step in script {
     step.role is not :skipped(_) and document.has(step) and every earlier: Step {
       (script.has(earlier) and earlier.line < step.line) == follows(document, step, earlier)
@@ -42,6 +46,8 @@ pub spec fn is_whole_session(document: Document, script: [Step]) -> Bool {
 
 // The same, except that examples may be left out. Setup may not.
 pub spec fn may_run(document: Document, script: [Step]) -> Bool {
+  opaque
+
   is_ascending(script) and every step in script {
     step.role is not :skipped(_) and document.has(step) and every earlier: Step {
       if follows(document, step, earlier) {
@@ -56,6 +62,8 @@ pub spec fn may_run(document: Document, script: [Step]) -> Bool {
 // Whether the script is part of the session, in order, and has all of its setup up to where it
 // ends.
 pub spec fn is_rerun_of(script: [Step], session: [Step]) -> Bool {
+  opaque
+
   is_ascending(script) and every step in script {
     session.has(step) and every earlier in session {
       if earlier.role is :setup and earlier.line < step.line { script.has(earlier) }
@@ -129,6 +137,7 @@ pub fn script_for(document: Document, section: Size) -> List<Step> {
   }
 
   claim is_whole_session(document, result)
+  claim every step in result { document.has(step) }
 
   chain = lineage(document, section)
   steps = chain.flat_map(other => document.sections[other].steps)
@@ -191,13 +200,53 @@ proof fn joined_in_order(sections: [Section], chain: [Size]) {
 // The sections that no other continues. Their sessions cover the whole document between them, and
 // a long chain of sections is run once and not once for each link.
 pub fn last_sections(document: Document) -> List<Size> {
+  claim every section in result { section < document.sections.size }
+  claim every step: Step {
+    if document.has(step) {
+      any section in result { may_see_step(document.sections, section, step) }
+    }
+  }
+
   continued = Set.of(document.sections.filter_map(section => section.continues))
   var last = List<Size>()
   for section in 0..document.sections.size {
+    invariant every earlier in 0..section { continued.has(earlier) or last.has(earlier) }
+
     if not continued.has(section) { last.push(section) }
   }
 
+  prove every section in 0..document.sections.size {
+    last.has(section) or any later in document.sections { later.continues == section }
+  }
+
+  prove every section in 0..document.sections.size {
+    any end in last { may_see(document.sections, end, section) }
+  } by {
+    some_last_sees(document, last, section)
+  }
+
   last
+}
+
+// Following the sections that continue this one has to end at one that none continues.
+proof fn some_last_sees(document: Document, last: [Size], section: Int) {
+  require 0 <= section < document.sections.size
+  require every other in 0..document.sections.size {
+    last.has(other) or any later in document.sections { later.continues == other }
+  }
+
+  decreases document.sections.size - section
+
+  claim any end in last { may_see(document.sections, end, section) }
+
+  if document.sections.find_where(later => later.continues == section) is some(next) {
+    some_last_sees(document, last, next)
+    prove every end in last {
+      if may_see(document.sections, end, next) { may_see(document.sections, end, section) }
+    } by {
+      sees_the_rest(document.sections, end, next, section)
+    }
+  }
 }
 
 // Runs the steps in a new session, and returns the reply to each.

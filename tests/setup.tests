@@ -47,3 +47,25 @@ test "setup that only breaks in a later session is reported" {
   expect causes(report) == [(11, :blocked_by_setup(3))]
   expect report.broken_setup.map(setup => setup.step.line) == [3]
 }
+
+test "setup that only breaks in a later session doesn't block a failure in the first" {
+  manual = [
+    "# A\n<!-- examples: setup\n>>> x += 1\n-->\n    >>> x\n    2",
+    "# B\n<!-- examples: continues A -->\n    >>> y = 1",
+    "# C\n<!-- examples: continues A -->\n    >>> y = 2",
+  ].join("\n")
+
+  var sessions = 0
+  report = check(manual, () => {
+    sessions += 1
+    if sessions == 1 { Map.of_pairs([("x", 0)]) } else { Registers() }
+  }, evaluate, reruns: false)
+
+  expect causes(report) == [(5, :undiagnosed)]
+  expect report.broken_setup.map(setup => setup.step.line) == [3]
+}
+
+test "setup runs even if no example comes after it" {
+  report = check_lines(["    >>> x = 1", "# A\n<!-- examples: setup\n>>> x := 1\n-->"])
+  expect report.broken_setup.map(setup => setup.step.line) == [4] and not report.is_ok()
+}
