@@ -6,8 +6,8 @@ import ./src/document as documents
 import ./src/invalid
 import ./src/reply
 import ./src/report
-import ./src/runner { first_run, has_earned, is_all_that_broke, was_run }
-import ./src/session { is_whole_session, may_run, play }
+import ./src/runner { has_earned, is_all_that_broke, was_run, were_sessions_whole }
+import ./src/session { may_run, play }
 import ./src/syntax as syntaxes
 import ./src/transcript
 
@@ -72,6 +72,10 @@ pub fn check<State, E>(
     }
   }
 
+  claim if succeeds {
+    extract(markdown, syntax) returns document and were_sessions_whole(document)
+  }
+
   // No setup is passed over, and the report lists just the setup that broke.
   claim if succeeds {
     extract(markdown, syntax) returns document and every step: Step {
@@ -80,10 +84,6 @@ pub fn check<State, E>(
   }
 
   claim if succeeds { is_all_that_broke(result.broken_setup) }
-
-  claim before first_run(script) {
-    extract(markdown, syntax) returns document and is_whole_session(document, script)
-  }
 
   // No run shows a step what it isn't meant to see, has a skipped example, or lacks any setup.
   claim before play(script) {

@@ -2,8 +2,9 @@
 // package a tool about which nothing is known: it may reply with anything, or fail, at any call.
 // Users can't import this file. It has an export because a rule can only say `inside` beside one.
 
-import ./doc_examples { InvalidDocument, Reply, Report, Step, Syntax, check }
-import ./src/session { play }
+import ./doc_examples { InvalidDocument, Reply, Report, Step, Syntax, check, extract }
+import ./src/runner { first_run }
+import ./src/session { follows, play }
 
 pub data Disconnected {}
 
@@ -28,6 +29,80 @@ claim before Tool.evaluate(state, _) inside play {
 export fn check_with_any_tool(markdown: Str, syntax: Syntax, reruns: Bool) -> Report
     fails InvalidDocument | Disconnected {
   check(markdown, start, evaluate, syntax, reruns)
+}
+
+// A build never passes unless each step that isn't skipped got the reply in the manual.
+fn only_a_true_manual_is_ok(markdown: Str, syntax: Syntax, reruns: Bool) -> Report {
+  claim if succeeds and result.is_ok() {
+    every finding in result.findings {
+      finding.example.role is :skipped(_) or has_passed(finding.example)
+    }
+  }
+
+  claim if succeeds and result.is_ok() and extract(markdown, syntax) returns document {
+    every step: Step {
+      if document.has(step) and step.role is :setup { has_passed(step) }
+    }
+  }
+
+  check(markdown, start, evaluate, syntax, reruns)
+}
+
+// Nobody is sent to mend setup that the report doesn't list, or that the example never saw.
+fn blocking_setup_is_listed(markdown: Str, syntax: Syntax, reruns: Bool) -> Report {
+  claim if succeeds and extract(markdown, syntax) returns document {
+    every finding in result.findings {
+      if finding.outcome is :failed(failure) and failure.cause is :blocked_by_setup(line) {
+        any setup in result.broken_setup {
+          setup.step.line == line and follows(document, finding.example, setup.step)
+        }
+      }
+    }
+  }
+
+  check(markdown, start, evaluate, syntax, reruns)
+}
+
+// Nobody is sent to mend an example whose setup never worked.
+fn other_failures_had_their_setup(markdown: Str, syntax: Syntax, reruns: Bool) -> Report {
+  claim if succeeds and extract(markdown, syntax) returns document {
+    every finding in result.findings {
+      if finding.outcome is :failed(failure) and failure.cause is not :blocked_by_setup(_) {
+        every setup: Step {
+          if setup.role is :setup and follows(document, finding.example, setup) {
+            has_passed(setup)
+          }
+        }
+      }
+    }
+  }
+
+  check(markdown, start, evaluate, syntax, reruns)
+}
+
+// Nobody is sent to mend an example that the failed one never saw.
+fn a_culprit_came_before(markdown: Str, syntax: Syntax, reruns: Bool) -> Report {
+  claim if succeeds and extract(markdown, syntax) returns document {
+    every finding in result.findings {
+      if finding.outcome is :failed(failure) and failure.cause is :broken_by(line) {
+        any section in document.sections, culprit in section.steps {
+          culprit.line == line
+            and culprit.role is :example
+            and follows(document, finding.example, culprit)
+        }
+      }
+    }
+  }
+
+  check(markdown, start, evaluate, syntax, reruns)
+}
+
+spec fn has_passed(step: Step) -> Bool {
+  any first_run(_) returned attempts {
+    any attempt in attempts {
+      attempt.step == step and step.expected.accepts(attempt.reply)
+    }
+  }
 }
 
 // The package's other claims speak of what `play` was given and returned. These say that the tool

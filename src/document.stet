@@ -50,7 +50,33 @@ pub proof fn lines_are_unique(document: Document) {
 
 pub fn Section.examples(self) -> List<Step> { @steps.filter(step => step.role is not :setup) }
 
-pub fn Document.examples(self) -> List<Step> { @sections.flat_map(section => section.examples()) }
+pub fn Document.examples(self) -> List<Step> {
+  claim every step: Step { result.has(step) == (@has(step) and step.role is not :setup) }
+  claim is_ascending(result)
+
+  proof examples_ascend(@sections)
+  @sections.flat_map(section => section.examples())
+}
+
+proof fn examples_ascend(sections: [Section]) {
+  require is_in_order(sections)
+
+  claim is_ascending(
+    sections.flat_map(section => section.steps.filter(step => step.role is not :setup))
+  )
+
+  prove every section in sections {
+    is_ascending(section.steps.filter(step => step.role is not :setup))
+  }
+
+  if sections.last() is some(last) {
+    before = sections[..sections.size - 1]
+    examples_ascend(before)
+    prove every above in before.flat_map(
+      section => section.steps.filter(step => step.role is not :setup)
+    ), below in last.steps { above.line < below.line }
+  }
+}
 
 pub fn extract(markdown: Str, syntax: Syntax) -> Document fails InvalidDocument {
   var builder = Builder { syntax }

@@ -5,7 +5,7 @@ import ./reply { Reply }
 import ./report { BrokenSetup, Finding, Outcome, Report }
 import ./rerun { investigate, may_blame }
 import ./session {
-  is_whole_session, last_sections, may_run, may_see_step, play, reruns_may_run, script_for,
+  follows, is_whole_session, last_sections, may_run, may_see_step, play, reruns_may_run, script_for,
 }
 import ./transcript { LineNumber }
 import ./verdict { Attempt, Evidence, is_broken, judge, steps_of }
@@ -28,6 +28,26 @@ pub spec fn is_fair(attempts: [Attempt], at: Int, outcome: Outcome) -> Bool {
           every earlier in 0..at { not is_broken(attempts[earlier]) }
         })
     }
+}
+
+// In a whole session, a step follows just those that are before it.
+pub proof fn whole_sessions_follow(document: Document, attempts: [Attempt], at: Int) {
+  about is_complete(document, attempts), attempts[at]
+
+  claim if is_complete(document, attempts) and 0 <= at < attempts.size {
+    attempts[at].step.role is not :skipped(_)
+      and document.has(attempts[at].step)
+      and (every before in 0..at { follows(document, attempts[at].step, attempts[before].step) })
+      and every earlier: Step {
+        if follows(document, attempts[at].step, earlier) {
+          any before in 0..at { attempts[before].step == earlier }
+        }
+      }
+  }
+}
+
+pub spec fn is_complete(document: Document, attempts: [Attempt]) -> Bool {
+  is_whole_session(document, steps_of(attempts))
 }
 
 // Whether the step was in a session's first run, and deserved this outcome there.
@@ -70,6 +90,11 @@ pub spec fn is_all_that_broke(listed: [BrokenSetup]) -> Bool {
   }
 }
 
+// Whether each first run had all that its steps are meant to see, and nothing else.
+pub spec fn were_sessions_whole(document: Document) -> Bool {
+  every first_run(_) returned attempts { is_complete(document, attempts) }
+}
+
 pub fn run<State, E>(
   document: Document,
   start: fn() -> State fails E,
@@ -97,7 +122,7 @@ pub fn run<State, E>(
     }
   }
 
-  claim before first_run(script) { is_whole_session(document, script) }
+  claim if succeeds { were_sessions_whole(document) }
   claim before play(script) { may_run(document, script) }
 
   proof lines_are_unique(document)
@@ -105,6 +130,7 @@ pub fn run<State, E>(
   ends = last_sections(document)
   for done, section in ends {
     invariant tally.is_true_to_the_runs(document)
+    invariant were_sessions_whole(document)
     invariant every end in ends[..done] {
       every step: Step {
         if may_see_step(document.sections, end, step) and step.role is not :skipped(_) {
