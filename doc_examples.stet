@@ -6,8 +6,9 @@ import ./src/document as documents
 import ./src/invalid
 import ./src/reply
 import ./src/report
-import ./src/runner { has_earned, is_all_that_broke, was_run, were_sessions_whole }
-import ./src/session { may_run, play }
+import ./src/rules { has_earned, is_all_that_broke, may_run, was_run, were_sessions_whole }
+import ./src/runner
+import ./src/session { play }
 import ./src/syntax as syntaxes
 import ./src/transcript
 

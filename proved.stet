@@ -3,8 +3,9 @@
 // Users can't import this file. It has an export because a rule can only say `inside` beside one.
 
 import ./doc_examples { InvalidDocument, Reply, Report, Step, Syntax, check, extract }
+import ./src/rules { follows }
 import ./src/runner { first_run }
-import ./src/session { follows, play }
+import ./src/session { play }
 
 pub data Disconnected {}
 

@@ -2,17 +2,9 @@
 
 import ./document { is_ascending }
 import ./reply { Reply }
-import ./session { is_rerun_of, passed_without, play }
+import ./rules { is_rerun_of, may_blame }
+import ./session { play }
 import ./verdict { Attempt, Evidence, steps_of }
-
-// Whether the line is an earlier example's, and the attempt at this position passed without it.
-pub spec fn may_blame(attempts: [Attempt], at: Int, line: Int) -> Bool {
-  0 <= at < attempts.size
-    and (any earlier in 0..at {
-      attempts[earlier].step.role is not :setup and attempts[earlier].step.line == line
-    })
-    and passed_without(steps_of(attempts), attempts[at].step, line)
-}
 
 // Whether a rerun bears out each blame that has been added to the evidence.
 spec fn is_new_blame_tested(before: [Evidence], after: [Evidence], attempts: [Attempt]) -> Bool {

@@ -1,0 +1,173 @@
+// Defines the words that the claims use for NOTES.md's rules. None of this runs.
+//
+// Some of them ask about the calls of `play`, which is every run of the tool, or of `first_run`,
+// which is the run of each session that decides what passed.
+
+part proofs/rules
+
+import ./document { Document, Section, Step, is_ascending, is_in_order }
+import ./report { BrokenSetup, Outcome }
+import ./runner { first_run }
+import ./session { play }
+import ./verdict { Attempt, is_broken, steps_of }
+
+// Whether a section is `other`, or declares that it continues it, directly or through others.
+pub spec fn may_see(sections: [Section], section: Int, other: Int) -> Bool {
+  decreases section
+
+  claim if result { 0 <= other <= section }
+
+  if section < 0 or section >= sections.size { return false }
+  section == other
+    or (sections[section].continues is some(earlier)
+      and earlier < section
+      and may_see(sections, earlier, other))
+}
+
+// Whether the step is in one of the sections that this one may see.
+pub spec fn may_see_step(sections: [Section], section: Int, step: Step) -> Bool {
+  opaque
+
+  any other, seen in sections { may_see(sections, section, other) and seen.steps.has(step) }
+}
+
+// Whether a step is meant to see the effect of another: one above it that isn't skipped, in a
+// section that its own may see.
+pub spec fn follows(document: Document, step: Step, earlier: Step) -> Bool {
+  earlier.line < step.line
+    and earlier.role is not :skipped(_)
+    and any own, section in document.sections {
+      section.steps.has(step) and may_see_step(document.sections, own, earlier)
+    }
+}
+
+// Whether each step of the script comes after exactly the steps that it follows, in order.
+pub spec fn is_whole_session(document: Document, script: [Step]) -> Bool {
+  opaque
+
+  is_ascending(script) and every step in script {
+    step.role is not :skipped(_) and document.has(step) and every earlier: Step {
+      (script.has(earlier) and earlier.line < step.line) == follows(document, step, earlier)
+    }
+  }
+}
+
+// The same, except that examples may be left out. Setup may not.
+pub spec fn may_run(document: Document, script: [Step]) -> Bool {
+  opaque
+
+  is_ascending(script) and every step in script {
+    step.role is not :skipped(_) and document.has(step) and every earlier: Step {
+      if follows(document, step, earlier) {
+        earlier.role is :example or script.has(earlier)
+      } else {
+        not (script.has(earlier) and earlier.line < step.line)
+      }
+    }
+  }
+}
+
+// Whether the script is part of the session, in order, and has all of its setup up to where it
+// ends.
+pub spec fn is_rerun_of(script: [Step], session: [Step]) -> Bool {
+  opaque
+
+  is_ascending(script) and every step in script {
+    session.has(step) and every earlier in session {
+      if earlier.role is :setup and earlier.line < step.line { script.has(earlier) }
+    }
+  }
+}
+
+// Whether each first run had all that its steps are meant to see, and nothing else.
+pub spec fn were_sessions_whole(document: Document) -> Bool {
+  every first_run(_) returned attempts { is_whole_session(document, steps_of(attempts)) }
+}
+
+// Whether the step was in a session's first run.
+pub spec fn was_run(step: Step) -> Bool {
+  any first_run(_) returned attempts {
+    any attempt in attempts { attempt.step == step }
+  }
+}
+
+// Whether the step was in a session's first run, and deserved this outcome there.
+pub spec fn has_earned(step: Step, outcome: Outcome) -> Bool {
+  any first_run(_) returned attempts {
+    any at, attempt in attempts {
+      attempt.step == step
+        and is_fair(attempts, at, outcome)
+        and if outcome is :failed(failure) and failure.cause is :broken_by(line) {
+          may_blame(attempts, at, line)
+        }
+    }
+  }
+}
+
+// Whether this is what the attempt at this position of a session deserves.
+pub spec fn is_fair(attempts: [Attempt], at: Int, outcome: Outcome) -> Bool {
+  opaque
+
+  0 <= at < attempts.size
+    and if attempts[at].step.expected.accepts(attempts[at].reply) {
+      outcome is :passed(_)
+    } else {
+      outcome is :failed(failure)
+        and failure.reply == attempts[at].reply
+        and (if failure.cause is :blocked_by_setup(line) {
+          any earlier in 0..at {
+            is_broken(attempts[earlier]) and attempts[earlier].step.line == line
+          }
+        } else {
+          every earlier in 0..at { not is_broken(attempts[earlier]) }
+        })
+    }
+}
+
+// Whether the line is an earlier example's, and the attempt at this position passed without it.
+pub spec fn may_blame(attempts: [Attempt], at: Int, line: Int) -> Bool {
+  0 <= at < attempts.size
+    and (any earlier in 0..at {
+      attempts[earlier].step.role is not :setup and attempts[earlier].step.line == line
+    })
+    and passed_without(steps_of(attempts), attempts[at].step, line)
+}
+
+// Whether the example passed in some run that had every step of the session above this line, and
+// not the one on it.
+spec fn passed_without(session: [Step], example: Step, line: Int) -> Bool {
+  any play(script) returned replies {
+    (every step in script { step.line != line })
+      and (every step in session {
+        if step.line < line { script.has(step) }
+      })
+      and any at in 0..min(script.size, replies.size) {
+        script[at] == example and example.expected.accepts(replies[at])
+      }
+  }
+}
+
+// Whether the list has the setup that broke in any session's first run, and no other.
+pub spec fn is_all_that_broke(listed: [BrokenSetup]) -> Bool {
+  (every setup in listed { has_broken(setup) })
+    and every first_run(_) returned attempts { lists_broken_setup(listed, attempts) }
+}
+
+pub spec fn lists_broken_setup(listed: [BrokenSetup], attempts: [Attempt]) -> Bool {
+  opaque
+
+  every attempt in attempts {
+    if is_broken(attempt) {
+      any setup in listed { setup.step == attempt.step }
+    }
+  }
+}
+
+// Whether this setup got this reply in a session's first run, and shouldn't have.
+pub spec fn has_broken(setup: BrokenSetup) -> Bool {
+  any first_run(_) returned attempts {
+    any attempt in attempts {
+      is_broken(attempt) and attempt.step == setup.step and attempt.reply == setup.reply
+    }
+  }
+}
