@@ -4,7 +4,7 @@ import ./invalid { InvalidDocument, Mistake }
 import ./markdown { Directive, Heading, read_blocks }
 import ./reply { Expected, Reply }
 import ./syntax { Syntax }
-import ./transcript { Exchange, Line, LineNumber, is_consecutive, read_exchanges }
+import ./transcript { Exchange, Line, LineNumber, is_consecutive, is_on_line, read_exchanges }
 
 // A skipped example holds the reason that the document gives, which may be empty.
 pub type Role = setup | example | skipped(Text)
@@ -79,9 +79,15 @@ proof fn examples_ascend(sections: [Section]) {
 }
 
 pub fn extract(markdown: Str, syntax: Syntax) -> Document fails InvalidDocument {
-  var builder = Builder { syntax }
+  // Each step's line has a prompt on it.
+  claim if succeeds {
+    every section in result.sections { have_prompts(section.steps, markdown.lines(), syntax) }
+  }
+
+  var builder = Builder { syntax, source: proof_only(markdown.lines()) }
   blocks = read_blocks(markdown, syntax)
   for at, block in blocks {
+    invariant builder.source == markdown.lines() and builder.syntax == syntax
     invariant every later in at..blocks.size {
       every line in blocks[later].lines() { builder.last_line < line.number }
     }
@@ -98,6 +104,10 @@ pub fn extract(markdown: Str, syntax: Syntax) -> Document fails InvalidDocument 
   Document { sections: take builder.finished }
 }
 
+spec fn have_prompts(steps: [Step], source: [Str], syntax: Syntax) -> Bool {
+  every step in steps { is_on_line(source, step.line, syntax.prompt.trim()) }
+}
+
 data Skip { line: LineNumber, reason: Text }
 
 type Builder {
@@ -106,8 +116,11 @@ type Builder {
   last_with_title: Map<Text, Size> = Map(),
   current: Section = Section { title: "" },
   pending_skip: Skip? = none,
+  source: ProofOnly<List<Str>>,
   last_line: ProofOnly<Int> = proof_only(0),
 }
+  claim every section in @finished { have_prompts(section.steps, @source, @syntax) }
+  claim have_prompts(@current.steps, @source, @syntax)
   claim is_in_order(@finished) and is_ascending(@current.steps)
   claim every section in @finished {
     every above in section.steps, below in @current.steps { above.line < below.line }
@@ -116,6 +129,13 @@ type Builder {
     every step in section.steps { step.line <= @last_line }
   }
   claim every step in @current.steps { step.line <= @last_line }
+
+// Whether these are lines of the document, below every step so far.
+spec fn Builder.may_read(self, lines: [Line]) -> Bool {
+  is_consecutive(lines) and every line in lines {
+    @last_line < line.number and is_on_line(@source, line.number, line.text)
+  }
+}
 
 fn Builder.begin_section(edit self, heading: Heading) fails InvalidDocument {
   @end_section()
@@ -129,7 +149,7 @@ fn Builder.end_section(edit self) fails InvalidDocument {
 }
 
 fn Builder.add_code(edit self, lines: [Line]) fails InvalidDocument {
-  proved require is_consecutive(lines) and every line in lines { @last_line < line.number }
+  proved require @may_read(lines)
 
   claim @last_line == old @last_line or any line in lines { line.number == @last_line }
 
@@ -144,8 +164,7 @@ fn Builder.add_code(edit self, lines: [Line]) fails InvalidDocument {
 }
 
 fn Builder.obey(edit self, directive: Directive) fails InvalidDocument {
-  proved require is_consecutive(directive.body)
-    and every line in directive.body { @last_line < line.number }
+  proved require @may_read(directive.body)
 
   claim @last_line == old @last_line or any line in directive.body { line.number == @last_line }
 
@@ -169,8 +188,7 @@ fn Builder.obey(edit self, directive: Directive) fails InvalidDocument {
 }
 
 fn Builder.add_setup(edit self, directive: Directive) fails InvalidDocument {
-  proved require is_consecutive(directive.body)
-    and every line in directive.body { @last_line < line.number }
+  proved require @may_read(directive.body)
 
   claim @last_line == old @last_line or any line in directive.body { line.number == @last_line }
 
@@ -206,6 +224,7 @@ fn Builder.continue_section(edit self, line: LineNumber, title: Str) fails Inval
 
 fn Builder.add_step(edit self, exchange: Exchange, role: Role) {
   proved require exchange.line > @last_line
+  proved require is_on_line(@source, exchange.line, @syntax.prompt.trim())
 
   claim @last_line == exchange.line
 

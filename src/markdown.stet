@@ -2,7 +2,7 @@
 
 import ./invalid { InvalidDocument }
 import ./syntax { Syntax }
-import ./transcript { Line, LineNumber, indentation, is_consecutive, without_margin }
+import ./transcript { Line, LineNumber, indentation, is_consecutive, is_on_line, without_margin }
 
 pub type Block = heading(Heading) | code(List<Line>) | other_language | directive(Directive)
 
@@ -30,6 +30,12 @@ pub fn read_blocks(markdown: Str, syntax: Syntax) -> List<Block> fails InvalidDo
     every block in result { is_consecutive(block.lines()) }
   }
 
+  claim if succeeds {
+    every block in result {
+      every line in block.lines() { is_on_line(markdown.lines(), line.number, line.text) }
+    }
+  }
+
   // No line is read twice.
   claim if succeeds {
     every later in 0..result.size, earlier in 0..later {
@@ -44,6 +50,10 @@ pub fn read_blocks(markdown: Str, syntax: Syntax) -> List<Block> fails InvalidDo
   while at < lines.size {
     decreases lines.size - at
     invariant every block in blocks {
+      every line in block.lines() { is_on_line(markdown.lines(), line.number, line.text) }
+    }
+
+    invariant every block in blocks {
       every line in block.lines() { line.number <= at }
     }
 
@@ -56,7 +66,8 @@ pub fn read_blocks(markdown: Str, syntax: Syntax) -> List<Block> fails InvalidDo
 }
 
 fn numbered_lines(markdown: Str) -> List<Line> {
-  claim every at, line in result { line.number == at + 1 }
+  claim result.size == markdown.lines().size
+  claim every at, line in result { line.number == at + 1 and line.text == markdown.lines()[at] }
 
   var lines = List<Line>()
   for index, text in markdown.lines() { lines.push(Line { number: index + 1, text }) }
@@ -103,7 +114,9 @@ fn read_block(lines: [Line], syntax: Syntax) -> (Block?, Int) fails InvalidDocum
 // Whether these are neighboring lines of the source, in order.
 spec fn is_part_of(part: [Line], source: [Line]) -> Bool {
   is_consecutive(part) and every line in part {
-    source.size > 0 and source[0].number <= line.number < source[0].number + source.size
+    source.size > 0
+      and source[0].number <= line.number < source[0].number + source.size
+      and source[line.number - source[0].number].text.bytes.contains(line.text)
   }
 }
 
@@ -173,7 +186,9 @@ fn fenced_code(lines: [Line], margin: Str, marks: Str) -> List<Line> fails Inval
 
   claim if succeeds { result.size + 2 <= lines.size }
   claim if succeeds {
-    every at, line in result { line.number == lines[at + 1].number }
+    every at, line in result {
+      line.number == lines[at + 1].number and lines[at + 1].text.bytes.contains(line.text)
+    }
   }
 
   var code = List<Line>()
@@ -203,7 +218,9 @@ fn read_comment(lines: [Line], margin: Str, opening: Str) -> (Block?, Int) fails
 
   var inside = List<Line>()
   for index, line in lines {
-    invariant inside.size == index and every at, kept in inside { kept.number == lines[at].number }
+    invariant inside.size == index and every at, kept in inside {
+      kept.number == lines[at].number and (at == 0 or lines[at].text.bytes.contains(kept.text))
+    }
 
     whole = if index == 0 { opening } else { without_margin(line.text, margin) }
     (text, after) = whole.cut_text("-->")

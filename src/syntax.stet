@@ -22,6 +22,8 @@ fn after_marker(line: Str, marker: Str) -> Str? {
 }
 
 pub fn Syntax.after_prompt(self, line: Str) -> Str? {
+  claim if result is not none { line.bytes.contains(@prompt.trim()) }
+
   after_marker(line.trim_start(), @prompt.trim_start())
 }
 

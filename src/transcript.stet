@@ -15,6 +15,21 @@ pub spec fn is_consecutive(lines: [Line]) -> Bool {
   every at, line in lines { line.number == lines[0].number + at }
 }
 
+// Whether the text is on the line of the source that has this number.
+pub spec fn is_on_line(source: [Str], number: Int, text: [u8]) -> Bool {
+  opaque
+
+  1 <= number <= source.size and source[number - 1].bytes.contains(text)
+}
+
+pub proof fn part_is_on_line(source: [Str], number: Int, text: [u8], part: [u8]) {
+  about is_on_line(source, number, text), text.contains(part)
+
+  claim if is_on_line(source, number, text) and text.contains(part) {
+    is_on_line(source, number, part)
+  }
+}
+
 // Whatever comes before the first prompt, such as a tool's banner, belongs to no exchange.
 pub fn read_exchanges(lines: [Line], syntax: Syntax) -> List<Exchange> {
   proved require is_consecutive(lines)
@@ -24,14 +39,19 @@ pub fn read_exchanges(lines: [Line], syntax: Syntax) -> List<Exchange> {
   }
 
   claim every exchange in result {
-    any line in lines { line.number == exchange.line }
+    any line in lines {
+      line.number == exchange.line and line.text.bytes.contains(syntax.prompt.trim())
+    }
   }
 
   var exchanges = List<Exchange>(), at = 0
   while at < lines.size {
     decreases lines.size - at
     invariant every exchange in exchanges {
-      any before in 0..min(at, lines.size) { lines[before].number == exchange.line }
+      any before in 0..min(at, lines.size) {
+        lines[before].number == exchange.line
+          and lines[before].text.bytes.contains(syntax.prompt.trim())
+      }
     }
 
     first = lines[at]
@@ -72,6 +92,8 @@ pub fn indentation(text: Str) -> Str { text.trim_suffix(text.trim_start()) }
 // Removes as much of the margin as the line has.
 pub fn without_margin(text: Str, margin: Str) -> Str {
   from text
+
+  claim text.bytes.contains(result)
 
   text.trim_prefix(text.common_prefix(margin))
 }
