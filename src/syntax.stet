@@ -34,3 +34,11 @@ pub fn Syntax.after_continuation(self, line: Str) -> Str? {
   is_prompt = @after_prompt(line) is not none and @prompt.trim().size >= @continuation.trim().size
   if is_prompt { none } else { rest }
 }
+
+// Returns the message, if a reply is an expected error.
+pub fn Syntax.after_error(self, reply: Str) -> Str? {
+  text = reply.trim_start()
+  (first_line, _) = text.cut('\n')
+  if after_marker(first_line.trim_end(), @error.trim_start()) is none { return none }
+  text.strip_prefix(@error.trim())
+}

@@ -80,9 +80,7 @@ pub fn read_exchanges(lines: [Line], syntax: Syntax) -> List<Exchange> {
 }
 
 fn read_reply(written: Str, syntax: Syntax) -> Reply {
-  if written.trim_start().strip_prefix(syntax.error.trim()) is some(message) {
-    return Reply.error(message).tidied()
-  }
+  if syntax.after_error(written) is some(message) { return Reply.error(message).tidied() }
 
   Reply.output(written).tidied()
 }

@@ -50,3 +50,8 @@ test "where one marker begins with the other, the longer one wins" {
 test "an empty continuation marker means that the tool has none" {
   expect read(">>> a\n... b", Syntax { continuation: "" }) == [(1, "a", :output("... b"))]
 }
+
+test "output can begin like an error marker that ends in a space" {
+  expect read(">>> a\nEven\n>>> b\nE odd\n>>> c\nE\nodd", Syntax { error: "E " })
+    == [(1, "a", :output("Even")), (3, "b", :error("odd")), (5, "c", :error("odd"))]
+}
