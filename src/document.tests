@@ -23,6 +23,12 @@ test "setup accepts any output unless it gives a reply" {
   expect steps[1].expected.accepts(:output("2")) and not steps[1].expected.accepts(:output("3"))
 }
 
+test "setup accepts any output whatever the wildcard is" {
+  syntax = Syntax { wildcard: each("*", "* ", " * ", "error:") }
+  step = extract("<!-- examples: setup\n>>> a\n-->", syntax).sections[0].steps[0]
+  expect step.expected.accepts(:output(each("", "3", "3\n4")))
+}
+
 test "skip covers the next block only" {
   document =
     read(["<!-- examples: skip too", "  slow -->", "```", ">>> a", ">>> b", "```", "    >>> c"])

@@ -23,14 +23,20 @@ pub fn Reply.tidied(self) -> Reply {
 }
 
 fn tidy(text: Str) -> Text {
-  text.lines().map(line => line.trim_end()).join("\n").trim_chars("\n")
+  // `lines` would also drop a byte order mark.
+  text.split('\n').map(line => line.trim_end()).join("\n").trim_chars("\n")
 }
 
 pub fn Expected.new(written: Reply, wildcard: Str) -> Expected {
-  require not wildcard.is_empty()
+  require not wildcard.is_blank()
 
   reply = written.tidied()
-  Expected { reply, pieces: reply.content().split_text(wildcard).map(piece => copy piece) }
+
+  // Tidying took any trailing space off a wildcard that's alone on its line.
+  alone = wildcard.trim_end()
+  pattern =
+    reply.content().split('\n').map(line => if line == alone { wildcard } else { line }).join("\n")
+  Expected { reply, pieces: pattern.split_text(wildcard).map(piece => copy piece) }
 }
 
 // The actual reply has to have been tidied.

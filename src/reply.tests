@@ -24,6 +24,15 @@ test "line endings, trailing spaces and blank lines at either end are ignored" {
   expect not output_fits("a\n\n  b", each("a\n  b", "a\n\nb"))
 }
 
+test "a wildcard that ends in a space only needs it beside other text" {
+  expect Expected(:output("a\n*\nb* c"), "* ").accepts(:output("a\n1\n2\nb3c"))
+  expect not Expected(:output("2*3"), "* ").accepts(:output("2+3"))
+}
+
+test "a byte order mark is part of a reply" {
+  expect not output_fits("a", "\u{feff}a") and not output_fits("\u{feff}a", "a")
+}
+
 test "an error and output never pass for each other" {
   expect accepts(:error(" no * here"), :error("no table here"))
   expect not accepts(:error("no table"), :error("no column"))
