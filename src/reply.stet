@@ -7,6 +7,8 @@ pub type Reply = output(Text) | error(Text)
 pub type Expected { pub readonly reply: Reply, pieces: List<Text> }
 
 pub fn Reply.content(self) -> Str {
+  claim self == :output(result) or self == :error(result)
+
   match self {
     :output(text) | :error(text) => text
   }
@@ -30,13 +32,23 @@ fn tidy(text: Str) -> Text {
 pub fn Expected.new(written: Reply, wildcard: Str) -> Expected {
   require not wildcard.is_blank()
 
-  reply = written.tidied()
+  claim result.reply == written.tidied()
 
+  // With no wildcard in it, there's only one reply that it accepts.
+  claim if not result.reply.content().bytes.contains(wildcard.trim_end()) {
+    every actual: Reply { result.accepts(actual) == (actual == result.reply) }
+  }
+
+  reply = written.tidied()
+  Expected { reply, pieces: pieces_around(reply.content(), wildcard) }
+}
+
+fn pieces_around(text: Str, wildcard: Str) -> List<Text> {
   // Tidying took any trailing space off a wildcard that's alone on its line.
   alone = wildcard.trim_end()
-  pattern =
-    reply.content().split('\n').map(line => if line == alone { wildcard } else { line }).join("\n")
-  Expected { reply, pieces: pattern.split_text(wildcard).map(piece => copy piece) }
+  if not text.contains(alone) { return [copy text] }
+  pattern = text.split('\n').map(line => if line == alone { wildcard } else { line }).join("\n")
+  pattern.split_text(wildcard).map(piece => copy piece)
 }
 
 // The actual reply has to have been tidied.

@@ -68,3 +68,32 @@ test "every short pattern agrees with a search that backtracks" {
     }
   }
 }
+
+// Goes through the text a character at a time, holding whitespace back until something follows it.
+fn tidy_slowly(text: Str) -> Text {
+  var tidy_text = "", line_breaks = 0, spaces = ""
+  for letter in text.chars {
+    match letter {
+      '\n' => {
+        line_breaks += 1
+        spaces.clear()
+      }
+      ' ' | '\t' | '\r' => spaces.push_char(letter)
+      else => {
+        if not tidy_text.is_empty() { tidy_text.add("\n".repeat(line_breaks)) }
+        tidy_text.add("{spaces}{letter}")
+        line_breaks = 0
+        spaces.clear()
+      }
+    }
+  }
+
+  tidy_text
+}
+
+test "tidying any short reply drops just the whitespace that can't be seen" {
+  for text in every_text(["a", " ", "\t", "\r", "\n", "\u{feff}"], 5) {
+    expect Reply.output(text).tidied() == :output(tidy_slowly(text))
+    expect Reply.error(text).tidied() == :error(tidy_slowly(text).trim_start())
+  }
+}
