@@ -1,0 +1,145 @@
+// Writes manuals in each layout that Markdown allows, and expects to extract just what was written.
+// The proofs start from the extracted document, so they can't tell if an example is lost.
+
+import doc_examples { Reply, Role, Syntax, extract }
+import random
+
+data Written { line: Int, role: Role, input: Text, reply: Reply }
+data Chapter { title: Text, continues: Int? = none, steps: List<Written> = [] }
+data Writer { syntax: Syntax, rng: random.Rng, lines: List<Text> = [], chapters: List<Chapter> }
+
+// What a block has in front of its first line, and in front of the others.
+table Container | first: Str | rest: Str {
+  plain         | ""         | ""
+  indented      | "  "       | "  "
+  quote         | "> "       | "> "
+  item          | "- "       | "  "
+  numbered_item | "10. "     | "    "
+  quoted_item   | "> * "     | ">   "
+}
+
+// None of these begins a section, or has an example or a directive.
+const decoys: List<Text> = [
+  "Some prose.",
+  "#tag",
+  "---",
+  "> # Quoted",
+  "- # Listed",
+  "    # Code",
+  ">>> A deep quote",
+  "Write `<!-- examples: skip -->` there.",
+  "```\n# A\n<!-- examples: continues -->\n```",
+  "<!--\n# A\n    >>> hidden\n-->",
+]
+
+fn Writer.pick<T: Copy>(edit self, choices: [T]) -> T { choices[@rng.below(choices.size)] }
+
+fn Writer.add_heading(edit self) {
+  title = @pick<Text>(["A", "B", "A b", "C#"])
+  hashes = "#".repeat(1 + @rng.below(6))
+  @add_text(@pick<Text>([
+    "{hashes} {title}",
+    "   {hashes}\t{title} ##",
+    "{title}\n===",
+    "{title}\n--",
+  ]))
+
+  var chapter = Chapter { title }
+  named = @chapters[@rng.below(@chapters.size)].title
+  if @rng.below(2) == 0 {
+    @add_text("<!-- examples: continues {named} -->")
+    chapter.continues = @chapters.find_last_where(earlier => named == "" or earlier.title == named)
+  }
+
+  @chapters.push(chapter)
+}
+
+fn Writer.add_text(edit self, text: Str) {
+  for line in text.lines() { @lines.push(line) }
+  @lines.push("")
+}
+
+fn Writer.add_step(edit self, margin: Str, role: Role) {
+  line = @lines.size + 1
+  input = @pick<Text>(["a {line}", "é {line}\nb", "f({line}\n  # c\n)"])
+  for at, text in input.lines() {
+    @lines.push("{margin}{if at == 0 { @syntax.prompt } else { @syntax.continuation }}{text}")
+  }
+
+  reply =
+    @pick<Reply>([:output(""), :output("1"), :output("  a\n\n# b\n---"), :error("no\n  good")])
+  shown = match reply {
+    :output(text) => text
+    :error(message) => "{@syntax.error} {message}"
+  }
+
+  for text in shown.lines() { @lines.push("{margin}{text}".trim_end()) }
+  is_open = role is :setup and shown == ""
+  @chapters[@chapters.size - 1].steps.push(Written {
+    line,
+    role,
+    input,
+    reply: if is_open { :output(@syntax.wildcard) } else { reply },
+  })
+}
+
+fn Writer.add_steps(edit self, margin: Str, role: Role) {
+  for _ in 0..1 + @rng.below(3) { @add_step(margin, role) }
+}
+
+fn Writer.add_enclosed(edit self, opening: Str, closing: Str, role: Role) {
+  container = @pick(Container.all)
+  @lines.push(container.first + opening)
+  @add_steps(container.rest, role)
+  @add_text(container.rest + closing)
+}
+
+fn Writer.add_examples(edit self) {
+  var role = Role.example
+  if @rng.below(3) == 0 {
+    reason = @pick<Text>(["", "too slow"])
+    @add_text("{@pick(Container.all).first}<!-- examples: skip {reason} -->")
+    role = :skipped(reason)
+  }
+
+  if @rng.below(3) == 0 {
+    @add_steps(@pick<Text>(["    ", "\t", "      "]), role)
+    @add_text("That was indented.")
+  } else {
+    fence = @pick<Text>(["```", "~~~", "````"])
+    @add_enclosed(fence + @pick<Text>(["", "sql"]), fence, role)
+  }
+}
+
+test "a generated manual is extracted as it was written" {
+  syntax = each(
+    Syntax {},
+    Syntax { prompt: "sql> ", continuation: "  -> ", error: "ERROR", wildcard: "…" },
+    Syntax { prompt: "$", continuation: "$$" },
+  )
+  line_break = each("\n", "\r\n")
+  for seed in 0..300 {
+    var writer = Writer { syntax, rng: random.new(u64(seed)), chapters: [Chapter { title: "" }] }
+    for _ in 0..writer.rng.below(16) {
+      match writer.rng.below(6) {
+        0 | 1 => writer.add_heading()
+        2 => writer.add_text(writer.pick(decoys))
+        3 => writer.add_enclosed("<!-- examples: setup", "-->", :setup)
+        else => writer.add_examples()
+      }
+    }
+
+    extracted = extract(writer.lines.join(line_break), syntax).sections.map(section => Chapter {
+      title: section.title,
+      continues: section.continues,
+      steps: section.steps.map(step => Written {
+        line: step.line,
+        role: step.role,
+        input: step.input,
+        reply: step.expected.reply,
+      }),
+    })
+
+    expect extracted == writer.chapters
+  }
+}
