@@ -1,4 +1,5 @@
-import ./registers { check_lines }
+import doc_examples { InvalidDocument, Reply, check }
+import ./registers { Registers, check_lines, evaluate }
 
 test "each problem is shown at its line, with what was expected and what came" {
   report = check_lines([
@@ -49,6 +50,45 @@ test "a good manual gets its dependencies and its counts" {
       m.md:3: note: needs the examples at lines 1, 2
       m.md: 3 passed, 0 failed, 0 skipped
       """
+}
+
+fn headlines(text: Str) -> List<Str> { text.lines().filter(line => not line.starts_with(" ")) }
+
+test "a failure that another one affects names it" {
+  report = check_lines(["    >>> x = 1\n    ok", "    >>> x\n    2"])
+  expect headlines(report.describe("m.md")) == [
+    "m.md:1: outdated",
+    "m.md:3: affected by the failed example at line 1",
+    "m.md: 0 passed, 2 failed, 0 skipped",
+  ]
+}
+
+test "replies that change from run to run are pointed out" {
+  var calls = 0
+  report = check(
+    "    >>> a\n    1\n    >>> b\n    0",
+    () => 0,
+    (edit _, _) => {
+      calls += 1
+      Reply.output("{calls}")
+    },
+  )
+  expect headlines(report.describe("m.md")) == [
+    "m.md:3: failed, and its reply changes from run to run",
+    "m.md:1: note: passed, but failed when it was run again",
+    "m.md: 1 passed, 1 failed, 0 skipped",
+  ]
+}
+
+test "without reruns, a failure is shown with no cause" {
+  report = check("    >>> x = 1\n    >>> x", () => Registers(), evaluate, reruns: false)
+  expect headlines(report.describe("m.md"))
+    == ["m.md:2: failed", "m.md: 1 passed, 1 failed, 0 skipped"]
+}
+
+test "a refusal gives its line" {
+  problem = InvalidDocument { line: 2, mistake: :unclosed_fence }
+  expect "{problem}" == "line 2: this code block is never closed"
 }
 
 test "a manual with no examples says so" {

@@ -162,6 +162,18 @@ test "every example gets the outcome that it has when it's run from scratch" {
 
     broken = inputs.filter(input => input.kind is :setup and not manual.passes(input.line))
     expect report.broken_setup.map(setup => Int(setup.step.line)) == broken.map(input => input.line)
+
+    // The text has each failure and each broken setup once, at its own line.
+    wrong = inputs.filter(input => input.kind is not :skipped and not manual.passes(input.line))
+    problems = report.describe("m")
+      .lines()
+      .filter(
+        line => line.starts_with("m:")
+          and not line.starts_with("m: ")
+          and not line.contains("note:")
+      )
+    expect problems.map(line => line.split(':').get(1)?.to_int())
+      == wrong.map(input => some(input.line))
   }
 }
 

@@ -113,6 +113,46 @@ test "the evaluator's own failure stops the check" {
   expect check("    >>> x", () => 0, (edit _, _) => fail Disconnected {}) fails Disconnected {}
 }
 
+test "so does a failure at any point of the reruns, and nothing runs after it" {
+  // The first run, its repeat, two reruns without one example, and two without several.
+  manual = "    >>> x = 1\n    >>> x = 2\n    >>> x\n    3"
+  all_calls = 3 + 3 + 2 + 2 + 2 + 1
+  fatal = each(1..=all_calls)
+  var calls = 0
+  expect check(
+    manual,
+    () => Registers(),
+    (edit registers, input) => {
+      calls += 1
+      if calls == fatal { fail Disconnected {} }
+      evaluate(edit registers, input)
+    },
+  ) fails Disconnected {}
+
+  expect calls == fatal
+}
+
+port Database {
+  close()
+}
+
+unique type Lease {} cleanup Database.close()
+
+test "each session is dropped before the next one starts" {
+  var starts = 0
+  _ = check(
+    "    >>> a\n    >>> b\n    1\n# Next\n    >>> c",
+    () => {
+      expect Database.close.calls.size == starts
+      starts += 1
+      Lease {}
+    },
+    (edit _, _) => Reply.output(""),
+  )
+
+  expect starts == 6 and Database.close.calls.size == starts
+}
+
 unique type Connection { queries: Int }
 
 test "a session needn't be copyable" {
