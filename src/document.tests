@@ -23,6 +23,11 @@ test "setup accepts any output unless it gives a reply" {
   expect steps[1].expected.accepts(:output("2")) and not steps[1].expected.accepts(:output("3"))
 }
 
+test "setup that expects an error with no message accepts no output" {
+  step = read(["<!-- examples: setup", ">>> a", "error:", "-->"]).sections[0].steps[0]
+  expect step.expected.accepts(:error("")) and not step.expected.accepts(:output(""))
+}
+
 test "setup accepts any output whatever the wildcard is" {
   syntax = Syntax { wildcard: each("*", "* ", " * ", "error:") }
   step = extract("<!-- examples: setup\n>>> a\n-->", syntax).sections[0].steps[0]
@@ -34,6 +39,12 @@ test "skip covers the next block only" {
     read(["<!-- examples: skip too", "  slow -->", "```", ">>> a", ">>> b", "```", "    >>> c"])
   expect roles(document.sections[0])
     == [(4, :skipped("too slow")), (5, :skipped("too slow")), (7, :example)]
+}
+
+test "a skip reaches past prose and setup, and doesn't cover the setup" {
+  document =
+    read(["<!-- examples: skip -->", "Prose.", "<!-- examples: setup\n>>> a\n-->", "    >>> b"])
+  expect roles(document.sections[0]) == [(4, :setup), (6, :skipped(""))]
 }
 
 test "a skip before another language's block doesn't pass on to the next" {
@@ -76,6 +87,11 @@ test "a section can't continue itself, a later one or one that's missing" {
 test "continues comes once, and first" {
   before = each("<!-- examples: continues -->", "    >>> a")
   expect_refusal(["# A", before, "<!-- examples: continues -->"], 3, :late_continues)
+  expect_refusal(
+    ["# A", "<!-- examples: setup\n>>> a\n-->", "<!-- examples: continues -->"],
+    5,
+    :late_continues,
+  )
 }
 
 test "a skip that covers nothing is refused" {

@@ -21,6 +21,15 @@ test "hashtags, code and horizontal rules aren't headings" {
   expect outline(["#tag", "####### seven", "    # code", "", "---", "---", "- item", "---"]) == []
 }
 
+test "an underline makes no heading if it or its title is indented as code" {
+  expect outline(["a", "    ==="]) == [] and outline(["    a", "==="]) == []
+}
+
+test "a fence takes three marks, and only one of tildes can have backticks after it" {
+  expect outline(["``", "~~", "# a"]) == ["heading 3:a"]
+  expect outline(["~~~ `x`", "# a", "~~~"]) == ["code 2:# a"]
+}
+
 test "a fence hides headings and comments, and only a fence like it closes it" {
   expect outline(["````", "# a", "<!--", "```", "~~~~", "```` x", "    ````", "`````", "# b"])
     == ["code 2:# a|3:<!--|4:```|5:~~~~|6:```` x|7:    ````", "heading 9:b"]

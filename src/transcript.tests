@@ -25,6 +25,7 @@ test "a prompt's indentation is taken off the lines below it" {
 
 test "a bare prompt is an example only if it has a reply" {
   expect read(">>>\n>>> \n\n>>>\nagain\n>>>") == [(4, "", :output("again"))]
+  expect read(">>>   \n...\n") == []
 }
 
 test "a reply can begin like a prompt that ends in a space" {

@@ -14,7 +14,9 @@ table Container | first: Str | rest: Str {
   indented      | "  "       | "  "
   quote         | "> "       | "> "
   item          | "- "       | "  "
+  plus_item     | "+ "       | "  "
   numbered_item | "10. "     | "    "
+  bracket_item  | "1) "      | "   "
   quoted_item   | "> * "     | ">   "
 }
 
