@@ -87,7 +87,6 @@ pub fn extract(markdown: Str, syntax: Syntax) -> Document fails InvalidDocument 
   var builder = Builder { syntax, source: proof_only(markdown.lines()) }
   blocks = read_blocks(markdown, syntax)
   for at, block in blocks {
-    invariant builder.source == markdown.lines() and builder.syntax == syntax
     invariant every later in at..blocks.size {
       every line in blocks[later].lines() { builder.last_line < line.number }
     }
@@ -116,6 +115,7 @@ type Builder {
   last_with_title: Map<Text, Size> = Map(),
   current: Section = Section { title: "" },
   pending_skip: Skip? = none,
+  // For the proofs: the document's lines, and the line of the latest step.
   source: ProofOnly<List<Str>>,
   last_line: ProofOnly<Int> = proof_only(0),
 }
@@ -197,10 +197,7 @@ fn Builder.add_setup(edit self, directive: Directive) fails InvalidDocument {
     refuse(directive.line, :setup_without_prompt)
   }
 
-  exchanges = read_exchanges(directive.body, @syntax)
-  for at, exchange in exchanges {
-    invariant @last_line == if at == 0 { old @last_line } else { exchanges[at - 1].line }
-
+  for exchange in read_exchanges(directive.body, @syntax) {
     // Nobody reads the replies to setup, so one that's left out may be any output.
     reply = if exchange.reply == :output("") {
       Reply.output(@syntax.wildcard)

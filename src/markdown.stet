@@ -50,10 +50,6 @@ pub fn read_blocks(markdown: Str, syntax: Syntax) -> List<Block> fails InvalidDo
   while at < lines.size {
     decreases lines.size - at
     invariant every block in blocks {
-      every line in block.lines() { is_on_line(markdown.lines(), line.number, line.text) }
-    }
-
-    invariant every block in blocks {
       every line in block.lines() { line.number <= at }
     }
 

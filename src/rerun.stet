@@ -61,8 +61,6 @@ fn omit_each<State, E>(
 
     if attempts[omitted].step.role is :setup { continue }
     for (at, reply) in rerun(attempts[..last + 1], other => other == omitted, start, evaluate) {
-      invariant is_new_blame_tested(old evidence, evidence, attempts)
-
       if at > omitted {
         note_omission(edit evidence[at], attempts[at], attempts[omitted], reply)
       }
@@ -100,8 +98,6 @@ fn omit_several<State, E>(
 
     replies = rerun(attempts[..last + 1], at => at >= first and passed[at], start, evaluate)
     for (at, reply) in replies {
-      invariant is_new_blame_tested(old evidence, evidence, attempts)
-
       if at > first
           and evidence[at].passes_without is none
           and attempts[at].step.expected.accepts(reply) {

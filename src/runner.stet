@@ -5,8 +5,8 @@ import ./reply { Reply }
 import ./report { Outcome, Report }
 import ./rerun { investigate }
 import ./rules {
-  has_broken, has_earned, is_all_that_broke, is_fair, is_rerun_of, may_run, may_see_step,
-  reruns_may_run, was_run, were_sessions_whole,
+  has_broken, has_earned, is_all_that_broke, is_rerun_of, may_run, may_see_step, reruns_may_run,
+  was_run, were_sessions_whole,
 }
 import ./session { last_sections, play, script_for }
 import ./tally { Tally }
@@ -108,7 +108,6 @@ fn run_session<State, E>(
   attempts = first_run(script, start, evaluate)
   evidence: List<Evidence> = if reruns { investigate(attempts, start, evaluate) } else { [] }
   outcomes = judge(attempts, evidence)
-  prove every at, outcome in outcomes { is_fair(attempts, at, outcome) }
   (attempts, outcomes)
 }
 

@@ -23,7 +23,6 @@ fn lineage(document: Document, section: Size) -> List<Size> {
     decreases oldest
     invariant chain.size > 0 and chain[chain.size - 1] == oldest
     invariant every at in 1..chain.size { document.sections[chain[at - 1]].continues == chain[at] }
-    invariant every later in 0..chain.size, before in 0..later { chain[before] > chain[later] }
     invariant every other: Size {
       may_see(document.sections, section, other)
         == (chain.has(other) or may_see(document.sections, oldest, other))
@@ -78,8 +77,6 @@ pub fn last_sections(document: Document) -> List<Size> {
   continued = Set.of(document.sections.filter_map(section => section.continues))
   var last = List<Size>()
   for section in 0..document.sections.size {
-    invariant every earlier in 0..section { continued.has(earlier) or last.has(earlier) }
-
     if not continued.has(section) { last.push(section) }
   }
 

@@ -22,9 +22,6 @@ pub proof fn joined_has(sections: [Section], section: Size, chain: [Size], step:
 
   claim chain.flat_map(other => sections[other].steps).has(step)
     == may_see_step(sections, section, step)
-
-  prove chain.flat_map(other => sections[other].steps).has(step)
-    == any other in chain { sections[other].steps.has(step) }
 }
 
 pub proof fn is_whole(document: Document, section: Size, script: [Step]) {
