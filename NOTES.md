@@ -5,6 +5,9 @@
 - **Is hidden setup an example?** We say no. It's in none of the three counts, and broken setup is listed by itself and makes the report bad.
 - **Is a blocked example failed or skipped?** We say failed. Examples after broken setup still run, and one that gives the right reply passes.
 - **Is a failure after an earlier example's unexpected error outdated?** No rerun can tell, since leaving an example out can't supply the effect that it should have had. We name the earlier error as a possible cause, and don't call the example outdated.
+- **Does setup that only breaks in a later session block a failure in an earlier one?** We say no, since that failure came after setup that worked. It takes a tool whose replies vary, and a section that several others continue. The report then has broken setup above a failure that isn't marked as blocked.
+- **Should a manual whose examples are all skipped be OK?** We say yes, although nothing was checked.
+- **Does a `skip` count inside a code block?** We say no, since readers see it as code. So one that directly follows an indented example, with the same indentation, becomes part of that example's reply, and the examples after it run.
 - **Does a hidden dependency fail an example?** We say no, since sections share a session on purpose. It's only reported.
 
 ## Rules that must always hold
@@ -23,12 +26,12 @@
 - A marker is matched as it's given, with its trailing space, unless it's alone on its line. If a line fits both the prompt and the continuation marker, the longer one wins. An empty continuation marker means that there is none.
 - Text before a block's first prompt is ignored, and so is a bare prompt with no reply.
 - An indented block begins at a prompt that has four spaces or a tab before it, and ends at a line with less indentation.
-- Fences and comments count at any indentation, and in lists and quotes. Headings in lists and quotes don't, and nor do HTML's headings and `<pre>`, or indented code in a quote.
+- Outside of code, fences and comments count at any indentation, and in lists and quotes. Headings in lists and quotes don't, and nor do HTML's headings and `<pre>`, or indented code in a quote.
 - Examples and headings in an ordinary comment are ignored.
 - A comment ends at the first `-->`, as in HTML, so setup can't contain that.
 - What comes before the first heading is a section with no title. Titles are compared as they're written, with their case and markup.
 - `continues` comes at most once in a section, before its setup and examples.
-- A `skip` that isn't followed by examples in its section is refused, unless the next block is in another language.
+- A `skip` reaches past prose and setup to the next code block. One that isn't followed by examples in its section is refused, unless the next block is in another language.
 - A skipped example isn't named as a cause, so one that needs it may be called outdated.
 - The first run decides whether an example passed. If it fails when the session is repeated, it only gets a note.
 - A section that several others continue is run again for each. Its examples count in the first of those sessions, and its setup is reported if it breaks in any.

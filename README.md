@@ -94,10 +94,30 @@ An example that passes lists the earlier ones that it fails without, which are i
 **Inputs run many times, with earlier examples left out.** So `start` has to give a session that shares nothing with the last one, which includes resetting any database or folder. Put whatever makes the examples safe to run in `start` or in setup, which is never left out. A session of n inputs takes about n² evaluations, and up to twice that if some fail. Pass `reruns: false` to run each session once. The package has no time limit, and doesn't catch a panic in your evaluator.
 
 ## What's proved
-- The report has one finding for each extracted example, in order, and the three counts add up to their number.
-- The inputs that are chosen for a session come only from its last section and those that it continues, directly or through others. They include all of those sections' setup and examples, and no skipped example. That the runner and its reruns then use just those inputs is only tested.
-- When a session is judged, a failure is marked as blocked exactly when earlier setup broke, and it names setup that did. It's never called outdated after an unexpected error. Carrying those verdicts into the report is only tested.
-- A reply is accepted exactly when it's of the expected kind, output or error, and fits the text around the wildcards. Splitting at the wildcards and tidying whitespace are only tested.
-- The steps that are chosen for a rerun include all of the setup up to where it ends.
+These hold for any document and syntax, whatever your tool replies, even if its replies change from run to run. A *step* is an example or a piece of setup.
 
-Reading Markdown, line numbers, hidden dependencies, the other causes and the report's text are only tested. Outcomes are compared with a slow model on 1,500 generated manuals, and test/large.stet runs manuals of 100,000 examples. That every example which isn't skipped was given an outcome is checked on every call.
+**The report**
+- It has one finding for each extracted example, in order, and the three counts add up to their number.
+- An example is counted as skipped exactly when it was extracted as one to skip. Any other was run, after just the steps that it's meant to see, and it passed exactly if its reply in that run was accepted. A failure holds that reply.
+- A failure is marked as blocked exactly when setup before it broke in that run, and it names such setup.
+- All setup is run. `broken_setup` has all that broke in the first run of any session, and no other.
+- `broken_by` names an earlier example of the same session, and the failed one did pass in a rerun that had every step above that example, but not the example itself.
+- `is_ok()` is true exactly when there are findings, none failed and no setup broke. So it's never true unless every step that isn't skipped got an accepted reply.
+
+**Every run, including the reruns**
+- It calls `start` once, and `evaluate` is only ever given that session.
+- Its steps come once each, in the document's order. Before each step come only steps from its own section and those that it continues, directly or through others, and among them is all of their setup above it.
+- A skipped example never runs.
+
+**Lines and replies**
+- Each step is on a later line than the one before it, and that line of the document has a prompt on it.
+- A reply is accepted exactly when it's of the expected kind, output or error, and fits the text around the wildcards. If the manual's reply has no wildcard, the two have to be the same once their whitespace is tidied.
+
+**Where the proofs stop**
+- They start from what `extract` found. That it finds every example, heading and directive, with the right input and reply, is only tested, by examples and on 1,800 generated manuals in different layouts. So are splitting at wildcards and tidying whitespace, which are compared with slow models on all short texts.
+- Hidden dependencies, the other causes, and which line is named when several could be are only tested, mostly against a slow model on 1,500 generated manuals. So is finding a culprit whenever there is one, and so that an `outdated` example has none. It's proved that no failure after an unexpected error is judged `outdated`, but not that this reaches the report.
+- Also only tested are the text of `describe`, the order of `broken_setup`, which session an example counts in if it's in several, and that a session is dropped before the next starts.
+- A claim about the report says nothing if `check` fails or panics, so that a valid document isn't refused is only tested. Nothing is proved about time. test/large.stet runs manuals of 100,000 examples, and limits the number of evaluations.
+- `check` is generic, and is proved for a stand-in tool in proved.stet, whose state is a number and which may give any reply or fail. Nothing checks that your `start` shares nothing with earlier sessions.
+
+Each indexing and sum that the compiler couldn't prove safe is checked at run time, and so is that a section continues an earlier one. The claims are on `check` and in proved.stet, and src/rules.stet defines their words.

@@ -50,6 +50,11 @@ test "indented code starts at a prompt, and ends at a line with less indentation
     == ["code 1:      >>> a|2:|3:      1", "code 6:\t>>> b"]
 }
 
+test "a directive that's indented like the code above it is part of that code" {
+  expect outline(["    >>> a", "    <!-- examples: skip -->"])
+    == ["code 1:    >>> a|2:    <!-- examples: skip -->"]
+}
+
 test "a language picks out its own fences" {
   lines = ["```sql x", "a", "```", "```sh", "# b", "```", "```", "c", "```", "    >>> d"]
   expect outline(lines, Syntax { language: "sql" }) == ["code 2:a", "other", "other", "other"]
