@@ -16,7 +16,7 @@ spec fn is_new_blame_tested(before: [Evidence], after: [Evidence], attempts: [At
 }
 
 // Returns what the reruns showed about each attempt.
-pub fn investigate<State, E>(
+internal fn investigate<State, E>(
   attempts: [Attempt],
   start: fn() -> State fails E,
   evaluate: fn(edit State, Str) -> Reply fails E,

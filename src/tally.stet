@@ -18,7 +18,7 @@ pub fn Tally.new(document: Document) -> Tally { Tally { document: proof_only(doc
 
 // A section that several others continue is in each of their sessions. An example counts in the
 // first, but setup is reported if it breaks in any, since it may block an example there.
-pub fn Tally.add(edit self, attempts: [Attempt], outcomes: [Outcome]) {
+internal fn Tally.add(edit self, attempts: [Attempt], outcomes: [Outcome]) {
   require outcomes.size == attempts.size
   proved require is_whole_session(@document, steps_of(attempts))
 
@@ -59,7 +59,7 @@ pub fn Tally.add(edit self, attempts: [Attempt], outcomes: [Outcome]) {
   }
 }
 
-pub fn Tally.report(self, document: Document) -> Report {
+internal fn Tally.report(self, document: Document) -> Report {
   proved require identical(document, @document)
   proved require every step: Step {
     if document.has(step) and step.role is not :skipped(_) { @outcomes.has(step.line) }

@@ -31,7 +31,7 @@ pub proof fn part_is_on_line(source: [Str], number: Int, text: [u8], part: [u8])
 }
 
 // Whatever comes before the first prompt, such as a tool's banner, belongs to no exchange.
-pub fn read_exchanges(lines: [Line], syntax: Syntax) -> List<Exchange> {
+internal fn read_exchanges(lines: [Line], syntax: Syntax) -> List<Exchange> {
   proved require is_consecutive(lines)
 
   claim every later in 0..result.size {
