@@ -61,21 +61,40 @@ fn Writer.add_text(edit self, text: Str) {
   @lines.push("")
 }
 
+// Writes the margin in any of the ways that look the same to a reader.
+fn Writer.add_line(edit self, margin: Str, text: Str) {
+  shifted = if margin.starts_with(">") { @pick<Text>(["", " "]) + margin } else { copy margin }
+  var line = "", rest = shifted[..]
+  while rest.size >= 4 {
+    to_tab_stop = rest.first_bytes(4)
+    has_tab = to_tab_stop.ends_with(" ") and @rng.below(3) == 0
+    line.add(if has_tab { "{to_tab_stop.trim_end()}\t" } else { copy to_tab_stop })
+    rest = rest.trim_prefix(to_tab_stop)
+  }
+
+  @lines.push("{line}{rest}{text}".trim_end())
+}
+
 fn Writer.add_step(edit self, margin: Str, role: Role) {
   line = @lines.size + 1
   input = @pick<Text>(["a {line}", "é {line}\nb", "f({line}\n  # c\n)"])
   for at, text in input.lines() {
-    @lines.push("{margin}{if at == 0 { @syntax.prompt } else { @syntax.continuation }}{text}")
+    @add_line(margin, "{if at == 0 { @syntax.prompt } else { @syntax.continuation }}{text}")
   }
 
-  reply =
-    @pick<Reply>([:output(""), :output("1"), :output("  a\n\n# b\n---"), :error("no\n  good")])
+  reply = @pick<Reply>([
+    :output(""),
+    :output("1"),
+    :output("\t1"),
+    :output("  a\n\n# b\n---"),
+    :error("no\n  good"),
+  ])
   shown = match reply {
     :output(text) => text
     :error(message) => "{@syntax.error} {message}"
   }
 
-  for text in shown.lines() { @lines.push("{margin}{text}".trim_end()) }
+  for text in shown.lines() { @add_line(margin, text) }
   is_open = role is :setup and shown == ""
   @chapters[@chapters.size - 1].steps.push(Written {
     line,
@@ -91,9 +110,10 @@ fn Writer.add_steps(edit self, margin: Str, role: Role) {
 
 fn Writer.add_enclosed(edit self, opening: Str, closing: Str, role: Role) {
   container = @pick(Container.all)
-  @lines.push(container.first + opening)
+  @add_line(container.first, opening)
   @add_steps(container.rest, role)
-  @add_text(container.rest + closing)
+  @add_line(container.rest, closing)
+  @lines.push("")
 }
 
 fn Writer.add_examples(edit self) {
