@@ -1,8 +1,9 @@
 // Finds the parts of a Markdown document that matter to examples: headings, code and directives.
 
 import ./invalid { InvalidDocument }
+import ./margin { Container, blanks, code_indent, open_container, without_margin }
 import ./syntax { Syntax }
-import ./transcript { Line, LineNumber, indentation, is_consecutive, is_on_line, without_margin }
+import ./transcript { Line, LineNumber, is_consecutive, is_on_line }
 
 pub type Block = heading(Heading) | code(List<Line>) | other_language | directive(Directive)
 
@@ -12,9 +13,6 @@ pub data Heading { line: LineNumber, title: Str }
 pub data Directive { line: LineNumber, command: Str, body: List<Line> }
 
 const directive_label = "examples:"
-const code_indent = 4
-const blanks = ascii_set(" \t")
-const digits = ascii_set("0123456789")
 
 // The lines of a block that may have prompts.
 pub spec fn Block.lines(self) -> [Line] {
@@ -79,28 +77,28 @@ fn read_block(lines: [Line], syntax: Syntax) -> (Block?, Int) fails InvalidDocum
   claim if succeeds and result.0 is some(block) { is_part_of(block.lines(), lines[..result.1]) }
 
   first = lines[0]
-  if is_indented(first.text) and syntax.after_prompt(first.text) is not none {
+  if is_indented(first) and syntax.after_prompt(first.text) is not none {
     code = indented_code(lines)
     return (if syntax.language is none { :code(code) } else { :other_language }, code.size)
   }
 
-  (margin, content) = split_margin(first.text)
+  (margin, inner) = split_margin(first)
+  content = inner.text.trim_start()
   if opening_fence(content) is some(fence) {
-    code = fenced_code(lines, margin, fence.marks)
+    code = fenced_code(lines, margin, inner.indent(), fence.marks)
     is_wanted = syntax.language is none or syntax.language == fence.language
     return (if is_wanted { :code(code) } else { :other_language }, code.size + 2)
   }
 
-  if content.strip_prefix("<!--") is some(opening) { return read_comment(lines, margin, opening) }
+  if content.starts_with("<!--") { return read_comment(lines, margin, inner) }
 
   refuse_inline_directive(first)
-  if hashed_title(first.text) is some(title) {
+  if hashed_title(first) is some(title) {
     return (:heading(Heading { line: first.number, title }), 1)
   }
 
-  is_nested = margin != indentation(first.text)
-  is_prose = not is_nested and not is_indented(first.text) and not content.is_empty()
-  if is_prose and not is_underline(content) and lines.size > 1 and is_underline(lines[1].text) {
+  is_prose = margin.is_empty() and not content.is_empty()
+  if is_prose and not is_underline(first) and lines.size > 1 and is_underline(lines[1]) {
     return (:heading(Heading { line: first.number, title: content.trim() }), 2)
   }
 
@@ -116,39 +114,17 @@ spec fn is_part_of(part: [Line], source: [Line]) -> Bool {
   }
 }
 
-fn is_indented(text: Str) -> Bool {
-  indent = indentation(text)
-  indent.size >= code_indent or indent.has('\t')
-}
+fn is_indented(line: Line) -> Bool { line.indent() >= code_indent }
 
-// Takes the marks of quotes and list items off a line. The margin is what a block that starts
-// there has in front of its later lines, where spaces stand in for a list item's mark.
-fn split_margin(text: Str) -> (Text, Str) {
-  var margin = "", rest = text
-  loop {
-    decreases rest.size
-
-    margin.add(indentation(rest))
-    content = rest.trim_start()
-    if content.strip_prefix(">") is some(quoted) {
-      margin.add(">")
-      rest = quoted
-    } else if after_list_mark(content) is some(item) {
-      margin.add(" ".repeat(content.size - item.size))
-      rest = item
-    } else {
-      return (margin, content)
-    }
+// Returns the containers that a line begins with, and the rest of it.
+fn split_margin(line: Line) -> (List<Container>, Line) {
+  var margin = List<Container>(), rest = line
+  while open_container(rest) is some((container, inner)) {
+    margin.push(container)
+    rest = inner
   }
-}
 
-fn after_list_mark(text: Str) -> Str? {
-  claim if result is some(item) { item.size < text.size }
-
-  unnumbered = text.trim_start_chars(digits)
-  marks = if unnumbered.size < text.size { ".)" } else { "-+*" }
-  if not marks.has(try unnumbered.get(0)) or not blanks.has(try unnumbered.get(1)) { return none }
-  unnumbered.slice(1, unnumbered.size)
+  (margin, rest)
 }
 
 fn indented_code(lines: [Line]) -> List<Line> {
@@ -157,10 +133,8 @@ fn indented_code(lines: [Line]) -> List<Line> {
   claim 1 <= result.size <= lines.size
   claim result == lines[..result.size]
 
-  margin = indentation(lines[0].text)
-  end = lines[1..].find_where(
-    line => not line.text.is_blank() and not line.text.starts_with(margin)
-  )
+  margin = lines[0].indent()
+  end = lines[1..].find_where(line => not line.text.is_blank() and line.indent() < margin)
   copy lines[..(end else lines.size - 1) + 1]
 }
 
@@ -176,35 +150,35 @@ fn opening_fence(content: Str) -> Fence? {
   Fence { marks, language: info.words().first() else "" }
 }
 
-fn fenced_code(lines: [Line], margin: Str, marks: Str) -> List<Line> fails InvalidDocument {
+fn fenced_code(lines: [Line], margin: [Container], indent: Int, marks: Str) -> List<Line>
+    fails InvalidDocument {
   from lines
   require lines.size > 0
 
   claim if succeeds { result.size + 2 <= lines.size }
   claim if succeeds {
-    every at, line in result {
-      line.number == lines[at + 1].number and lines[at + 1].text.bytes.contains(line.text)
-    }
+    every at, line in result { line.is_part_of(lines[at + 1]) }
   }
 
   var code = List<Line>()
   for line in lines[1..] {
-    if margin.has('>') and not line.text.trim_start().starts_with(">") { break }
-    text = without_margin(line.text, margin)
-    if is_closing_fence(text, marks) { return code }
-    code.push(Line { number: line.number, text })
+    (inner, depth) = without_margin(line, margin)
+    if margin[depth..].has(:quote) { break }
+    if is_closing_fence(inner.outdented(indent), marks) { return code }
+    code.push(inner.outdented(indent))
   }
 
   fail InvalidDocument { line: lines[0].number, mistake: :unclosed_fence }
 }
 
-fn is_closing_fence(text: Str, marks: Str) -> Bool {
-  fence = opening_fence(text.trim()) else return false
-  not is_indented(text) and fence.language.is_empty() and fence.marks.starts_with(marks)
+fn is_closing_fence(line: Line, marks: Str) -> Bool {
+  fence = opening_fence(line.text.trim()) else return false
+  not is_indented(line) and fence.language.is_empty() and fence.marks.starts_with(marks)
 }
 
-// `opening` is the rest of the first line, after the mark that opens the comment.
-fn read_comment(lines: [Line], margin: Str, opening: Str) -> (Block?, Int) fails InvalidDocument {
+// `opening` is the first line without its margin.
+fn read_comment(lines: [Line], margin: [Container], opening: Line) -> (Block?, Int)
+    fails InvalidDocument {
   from lines, opening
   require lines.size > 0
   proved require is_consecutive(lines)
@@ -218,9 +192,14 @@ fn read_comment(lines: [Line], margin: Str, opening: Str) -> (Block?, Int) fails
       kept.number == lines[at].number and (at == 0 or lines[at].text.bytes.contains(kept.text))
     }
 
-    whole = if index == 0 { opening } else { without_margin(line.text, margin) }
-    (text, after) = whole.cut_text("-->")
-    inside.push(Line { number: line.number, text })
+    whole = if index == 0 {
+      Line { ..line, text: opening.text.trim_start().trim_prefix("<!--") }
+    } else {
+      without_margin(line, margin).0.outdented(opening.indent())
+    }
+
+    (text, after) = whole.text.cut_text("-->")
+    inside.push(Line { ..whole, text })
     trailing = after else continue
 
     directive = read_directive(inside)
@@ -258,10 +237,10 @@ fn refuse_inline_directive(line: Line) fails InvalidDocument {
 }
 
 // Reads a heading such as "## Title" or "## Title ##".
-fn hashed_title(text: Str) -> Str? {
-  content = text.trim()
+fn hashed_title(line: Line) -> Str? {
+  content = line.text.trim()
   title = content.trim_start_chars("#")
-  if is_indented(text) or not (1 <= content.size - title.size <= 6) { return none }
+  if is_indented(line) or not (1 <= content.size - title.size <= 6) { return none }
   if title.get(0) is some(first) and not blanks.has(first) { return none }
 
   // Closing hashes need a space before them, so "C#" keeps its own.
@@ -269,9 +248,9 @@ fn hashed_title(text: Str) -> Str? {
   if unclosed.trim_end().size < unclosed.size { unclosed.trim() } else { title.trim() }
 }
 
-fn is_underline(text: Str) -> Bool {
-  marks = text.trim()
-  not is_indented(text)
+fn is_underline(line: Line) -> Bool {
+  marks = line.text.trim()
+  not is_indented(line)
     and not marks.is_empty()
     and (marks.trim_chars("=").is_empty() or marks.trim_chars("-").is_empty())
 }

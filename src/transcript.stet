@@ -6,7 +6,15 @@ import ./syntax { Syntax }
 // A line of the document, counted from 1.
 pub type LineNumber = Int where it >= 1
 
-pub data Line { number: LineNumber, text: Str }
+// What's left of a line, from this column on. If a margin ends within a tab, the text keeps the
+// tab.
+pub data Line { number: LineNumber, text: Str, column: Int = 0, has_split_tab: Bool = false }
+
+const tab_width = 4
+
+pub spec fn Line.is_part_of(self, whole: Line) -> Bool {
+  @number == whole.number and whole.text.bytes.contains(@text)
+}
 
 pub data Exchange { line: LineNumber, input: Text, reply: Reply }
 
@@ -57,17 +65,18 @@ internal fn read_exchanges(lines: [Line], syntax: Syntax) -> List<Exchange> {
     first = lines[at]
     at += 1
     var input: Text = syntax.after_prompt(first.text) else continue
-    margin = indentation(first.text)
+    margin = first.indent()
 
     while at < lines.size {
-      more = syntax.after_continuation(without_margin(lines[at].text, margin)) else break
+      shown = lines[at].outdented(margin).shown()
+      more = syntax.after_continuation(shown) else break
       input.add("\n{more}")
       at += 1
     }
 
     var written = ""
     while at < lines.size and syntax.after_prompt(lines[at].text) is none {
-      written.add("{without_margin(lines[at].text, margin)}\n")
+      written.add("{lines[at].outdented(margin).shown()}\n")
       at += 1
     }
 
@@ -85,13 +94,45 @@ fn read_reply(written: Str, syntax: Syntax) -> Reply {
   Reply.output(written).tidied()
 }
 
-pub fn indentation(text: Str) -> Str { text.trim_suffix(text.trim_start()) }
+// The number of columns of whitespace that the text begins with.
+pub fn Line.indent(self) -> Int { @outdented(Int.max_value()).column - @column }
 
-// Removes as much of the margin as the line has.
-pub fn without_margin(text: Str, margin: Str) -> Str {
-  from text
+// Removes up to this many columns of whitespace.
+pub fn Line.outdented(self, columns: Int) -> Line {
+  claim result.is_part_of(self)
 
-  claim text.bytes.contains(result)
+  var rest = self
+  while rest.column - @column < columns {
+    decreases rest.text.size
 
-  text.trim_prefix(text.common_prefix(margin))
+    text = rest.text.strip_prefix(" ") else rest.text.strip_prefix("\t") else break
+    column = (rest.column + 1).round_up(if rest.text.starts_with("\t") { tab_width } else { 1 })
+    if column - @column > columns {
+      return Line { ..rest, column: @column + columns, has_split_tab: true }
+    }
+
+    rest = Line { number: @number, text, column }
+  }
+
+  rest
+}
+
+// Returns what follows a mark that has only whitespace before it.
+pub fn Line.after(self, mark: Str) -> Line? {
+  from self
+
+  claim if result is some(rest) { rest.is_part_of(self) }
+
+  start = @outdented(@indent())
+  Line {
+    number: @number,
+    text: try start.text.strip_prefix(mark),
+    column: start.column + mark.size,
+  }
+}
+
+// Readers see what's left of a tab as spaces.
+fn Line.shown(self) -> Text {
+  if not @has_split_tab { return @text }
+  " ".repeat(@column.round_up(tab_width) - @column) + @text.trim_prefix("\t")
 }

@@ -1,0 +1,65 @@
+// Reads what quotes, list items and indentation put in front of a line.
+
+import ./transcript { Line }
+
+pub const code_indent = 4
+pub const blanks = ascii_set(" \t")
+const digits = ascii_set("0123456789")
+
+// A margin is a list of these, from the outermost inward. A number is a width in columns.
+pub type Container = quote | item(Int) | indented(Int)
+
+// Returns the container that the line begins with, and the rest of the line.
+pub fn open_container(line: Line) -> (Container, Line)? {
+  claim if result is some((_, inner)) { inner.is_part_of(line) }
+
+  if line.text.is_blank() { return none }
+  levels = line.indent() / code_indent
+  if levels > 0 {
+    return (:indented(levels * code_indent), line.outdented(levels * code_indent))
+  }
+
+  if after_quote_mark(line) is some(quoted) { return (:quote, quoted) }
+
+  // If code follows an item's mark, only one space belongs to the mark.
+  rest = try after_list_mark(line)
+  gap = if rest.text.is_blank() or rest.indent() > code_indent { 1 } else { rest.indent() }
+  (:item(rest.column - line.column + gap), rest.outdented(gap))
+}
+
+// Removes as much of the margin as the line has, and returns how many containers that was.
+pub fn without_margin(line: Line, margin: [Container]) -> (Line, Size) {
+  from line
+
+  claim result.0.is_part_of(line) and result.1 <= margin.size
+
+  var inner = line
+  for depth, container in margin { inner = enter(container, inner) else return (inner, depth) }
+  (inner, margin.size)
+}
+
+// Returns the rest of the line, if it's in a container that's already open.
+fn enter(container: Container, line: Line) -> Line? {
+  claim if result is some(inner) { inner.is_part_of(line) }
+
+  (least, most) = match container {
+    :quote => return after_quote_mark(line)
+    :item(width) => (width, width)
+    :indented(width) => (code_indent, width)
+  }
+
+  inner = line.outdented(most)
+  if inner.column - line.column >= least or line.text.is_blank() { inner } else { none }
+}
+
+fn after_quote_mark(line: Line) -> Line? {
+  if line.indent() >= code_indent { return none }
+  (try line.after(">")).outdented(1)
+}
+
+fn after_list_mark(line: Line) -> Line? {
+  mark = try line.text.words().first()
+  sign = mark.trim_start_chars(digits)
+  is_mark = if sign.size < mark.size { sign is "." | ")" } else { sign is "-" | "+" | "*" }
+  if is_mark { line.after(mark) } else { none }
+}
