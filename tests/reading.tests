@@ -33,3 +33,28 @@ test "a quote's marks needn't line up" {
 test "a reply keeps its own tabs, and what the margin leaves of one" {
   expect exchanges(["- ```", "  >>> a", "  \t1", "\t2", "  ```"]) == [("a", "\t1\n  2")]
 }
+
+fn titles(lines: [Str]) -> List<Text> {
+  extract(lines.join("\n")).sections[1..].map(section => section.title)
+}
+
+test "a horizontal rule begins no section, whatever is just above it" {
+  above = each(
+    "- An item\n  that wraps",
+    "- An item\n\n  with more",
+    "> A quote\nthat wraps",
+    "| a |\n|-|\n| b |",
+    "[home]: /index.html",
+    "***",
+  )
+  expect titles([above, "---"]) == []
+}
+
+test "a quote or a list inside a list isn't an example, even if its mark is the prompt" {
+  expect exchanges(["1.  Log in.", "", "    > Take care."], Syntax { prompt: "> " }) == []
+  expect exchanges(["* Numbers", "    * Integers"], Syntax { prompt: "* " }) == []
+}
+
+test "indented code counts in a quote, and just after an item's mark" {
+  expect exchanges([each(">     >>> a\n>     1", "-     >>> a\n      1")]) == [("a", "1")]
+}
