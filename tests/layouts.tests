@@ -61,6 +61,23 @@ fn Writer.add_text(edit self, text: Str) {
   @lines.push("")
 }
 
+// Writes prose of several blocks in a container, and perhaps a horizontal rule just below it.
+fn Writer.add_prose(edit self) {
+  container = @pick(Container.all)
+  is_nested = not container.first.is_blank()
+  var blocks: List<Text> = ["- a", "> a", "***", "_ _ _", "a | b\n-|-\nc | d", "[a]: /b 'c'"]
+  if is_nested { blocks.extend(["a", "a\nb"]) }
+
+  @add_line(container.first, "Prose")
+  if @rng.below(2) == 0 { @add_line(@pick(["", container.rest]), "that wraps.") }
+  for _ in 0..1 + @rng.below(2) {
+    @add_line(container.rest, "")
+    for text in @pick(blocks).lines() { @add_line(container.rest, text) }
+  }
+
+  @add_text(@pick<Text>(["", "---"]))
+}
+
 // Writes the margin in any of the ways that look the same to a reader.
 fn Writer.add_line(edit self, margin: Str, text: Str) {
   shifted = if margin.starts_with(">") { @pick<Text>(["", " "]) + margin } else { copy margin }
@@ -125,7 +142,9 @@ fn Writer.add_examples(edit self) {
   }
 
   if @rng.below(3) == 0 {
-    @add_steps(@pick<Text>(["    ", "\t", "      "]), role)
+    // In a list, this prompt would begin a quote.
+    if @syntax.prompt == "> " { @add_text("That was the last item.") }
+    @add_steps(@pick<Text>(["    ", "\t", "      ", ">     ", "> >     "]), role)
     @add_text("That was indented.")
   } else {
     fence = @pick<Text>(["```", "~~~", "````"])
@@ -138,15 +157,17 @@ test "a generated manual is extracted as it was written" {
     Syntax {},
     Syntax { prompt: "sql> ", continuation: "  -> ", error: "ERROR", wildcard: "…" },
     Syntax { prompt: "$", continuation: "$$" },
+    Syntax { prompt: "> ", continuation: "+ " },
   )
   line_break = each("\n", "\r\n")
   for seed in 0..300 {
     var writer = Writer { syntax, rng: random.new(u64(seed)), chapters: [Chapter { title: "" }] }
     for _ in 0..writer.rng.below(16) {
-      match writer.rng.below(6) {
+      match writer.rng.below(7) {
         0 | 1 => writer.add_heading()
         2 => writer.add_text(writer.pick(decoys))
         3 => writer.add_enclosed("<!-- examples: setup", "-->", :setup)
+        4 => writer.add_prose()
         else => writer.add_examples()
       }
     }
