@@ -5,9 +5,19 @@ import ./transcript { Line }
 pub const code_indent = 4
 pub const blanks = ascii_set(" \t")
 const digits = ascii_set("0123456789")
+const rule_marks = [ascii_set("- \t"), ascii_set("* \t"), ascii_set("_ \t")]
 
 // A margin is a list of these, from the outermost inward. A number is a width in columns.
 pub type Container = quote | item(Int) | indented(Int)
+
+pub fn is_indented(line: Line) -> Bool { line.indent() >= code_indent }
+
+// A horizontal rule, such as "---" or "* * *".
+pub fn is_rule(line: Line) -> Bool {
+  not is_indented(line)
+    and rule_marks.any(marks => line.text.trim_end_chars(marks).is_empty())
+    and line.text.bytes.count(byte => not blanks.has(byte)) >= 3
+}
 
 // Returns the container that the line begins with, and the rest of the line.
 pub fn open_container(line: Line) -> (Container, Line)? {
@@ -53,7 +63,7 @@ fn enter(container: Container, line: Line) -> Line? {
 }
 
 fn after_quote_mark(line: Line) -> Line? {
-  if line.indent() >= code_indent { return none }
+  if is_indented(line) { return none }
   (try line.after(">")).outdented(1)
 }
 
@@ -61,5 +71,5 @@ fn after_list_mark(line: Line) -> Line? {
   mark = try line.text.words().first()
   sign = mark.trim_start_chars(digits)
   is_mark = if sign.size < mark.size { sign is "." | ")" } else { sign is "-" | "+" | "*" }
-  if is_mark { line.after(mark) } else { none }
+  if is_mark and not is_rule(line) { line.after(mark) } else { none }
 }

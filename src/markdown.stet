@@ -1,7 +1,8 @@
 // Finds the parts of a Markdown document that matter to examples: headings, code and directives.
 
 import ./invalid { InvalidDocument }
-import ./margin { Container, blanks, code_indent, open_container, without_margin }
+import ./margin { Container, is_indented, open_container, without_margin }
+import ./prose { Prose, classify, hashed_title, is_underline }
 import ./syntax { Syntax }
 import ./transcript { Line, LineNumber, is_consecutive, is_on_line }
 
@@ -11,6 +12,9 @@ pub data Heading { line: LineNumber, title: Str }
 
 // A comment that begins with "examples:". The command is the rest of that line.
 pub data Directive { line: LineNumber, command: Str, body: List<Line> }
+
+// The quotes and items that the lines so far have left open, and what the last one was part of.
+data Context { margin: List<Container> = [], prose: Prose = :other }
 
 const directive_label = "examples:"
 
@@ -44,14 +48,14 @@ pub fn read_blocks(markdown: Str, syntax: Syntax) -> List<Block> fails InvalidDo
   }
 
   lines = numbered_lines(markdown)
-  var blocks = List<Block>(), at = 0
+  var blocks = List<Block>(), context = Context {}, at = 0
   while at < lines.size {
     decreases lines.size - at
     invariant every block in blocks {
       every line in block.lines() { line.number <= at }
     }
 
-    (block, size) = read_block(lines[at..], syntax)
+    (block, size) = read_block(edit context, lines[at..], syntax)
     if block is some(found) { blocks.push(found) }
     at += size
   }
@@ -69,40 +73,63 @@ fn numbered_lines(markdown: Str) -> List<Line> {
 }
 
 // Returns the block that the lines begin with, unless it's of no interest, and how many it takes.
-fn read_block(lines: [Line], syntax: Syntax) -> (Block?, Int) fails InvalidDocument {
+fn read_block(edit context: Context, lines: [Line], syntax: Syntax) -> (Block?, Int)
+    fails InvalidDocument {
+  from lines
   require lines.size > 0
   proved require is_consecutive(lines)
 
   claim if succeeds { 1 <= result.1 <= lines.size }
   claim if succeeds and result.0 is some(block) { is_part_of(block.lines(), lines[..result.1]) }
 
-  first = lines[0]
-  if is_indented(first) and syntax.after_prompt(first.text) is not none {
-    code = indented_code(lines)
+  start = split_margin(lines[0], context.margin, syntax)
+  above = replace(edit context, Context { margin: start.open_margin() })
+  if start.is_code {
+    code = indented_code(lines, start)
     return (if syntax.language is none { :code(code) } else { :other_language }, code.size)
   }
 
-  (margin, inner) = split_margin(first)
-  content = inner.text.trim_start()
+  content = start.line.text.trim()
   if opening_fence(content) is some(fence) {
-    code = fenced_code(lines, margin, inner.indent(), fence.marks)
+    code = fenced_code(lines, start, fence.marks)
     is_wanted = syntax.language is none or syntax.language == fence.language
     return (if is_wanted { :code(code) } else { :other_language }, code.size + 2)
   }
 
-  if content.starts_with("<!--") { return read_comment(lines, margin, inner) }
+  if content.starts_with("<!--") { return read_comment(lines, start) }
 
-  refuse_inline_directive(first)
-  if hashed_title(first) is some(title) {
-    return (:heading(Heading { line: first.number, title }), 1)
+  refuse_inline_directive(lines[0])
+  context = above.after_prose(start)
+  if hashed_title(lines[0]) is some(title) {
+    return (:heading(Heading { line: lines[0].number, title }), 1)
   }
 
-  is_prose = margin.is_empty() and not content.is_empty()
-  if is_prose and not is_underline(first) and lines.size > 1 and is_underline(lines[1]) {
-    return (:heading(Heading { line: first.number, title: content.trim() }), 2)
+  if lines.size > 1 and context.is_underlined(lines[0], lines[1]) {
+    context.prose = :other
+    return (:heading(Heading { line: lines[0].number, title: content }), 2)
   }
 
   (none, 1)
+}
+
+fn Context.after_prose(self, start: Start) -> Context {
+  // Indentation doesn't end a paragraph, and nor does leaving out its margin.
+  opened = start.margin.get(start.depth)
+  if opened is some(:indented(_)) {
+    return if @prose is :paragraph { self } else { Context { margin: start.open_margin() } }
+  }
+
+  prose = classify(start.line, if opened is none { @prose } else { :other })
+  is_wrapped = opened is none and @prose is :paragraph and prose is :paragraph
+  if is_wrapped { self } else { Context { margin: start.open_margin(), prose } }
+}
+
+// Below a quote or an item, and not in it, an underline is a horizontal rule.
+fn Context.is_underlined(self, title: Line, below: Line) -> Bool {
+  @prose is :paragraph
+    and open_container(title) is none
+    and is_underline(below)
+    and without_margin(below, @margin).1 == @margin.size
 }
 
 // Whether these are neighboring lines of the source, in order.
@@ -114,28 +141,57 @@ spec fn is_part_of(part: [Line], source: [Line]) -> Bool {
   }
 }
 
-fn is_indented(line: Line) -> Bool { line.indent() >= code_indent }
+// A block's first line. The first `depth` containers of its margin were already open.
+data Start { margin: List<Container>, depth: Size, line: Line, is_code: Bool }
 
-// Returns the containers that a line begins with, and the rest of it.
-fn split_margin(line: Line) -> (List<Container>, Line) {
-  var margin = List<Container>(), rest = line
-  while open_container(rest) is some((container, inner)) {
+fn split_margin(whole: Line, open: [Container], syntax: Syntax) -> Start {
+  from whole
+
+  claim result.line.is_part_of(whole)
+
+  (rest, depth) = without_margin(whole, open)
+  var margin = copy open[..depth], line = rest
+  while not begins_code(line, whole, syntax) {
+    (container, inner) = open_container(line)
+      else return Start { margin, depth, line, is_code: false }
     margin.push(container)
-    rest = inner
+    line = inner
   }
 
-  (margin, rest)
+  Start { margin, depth, line, is_code: true }
 }
 
-fn indented_code(lines: [Line]) -> List<Line> {
+// What's indented may be code, so the marks in it don't affect later blocks.
+fn Start.open_margin(self) -> List<Container> {
+  @margin.first_items(@margin.find_where(container => container is :indented(_)) else @margin.size)
+}
+
+fn begins_code(inner: Line, whole: Line, syntax: Syntax) -> Bool {
+  if syntax.after_prompt(inner.text) is none { return false }
+
+  // Authors forget that code in a list needs more than four spaces. Their examples still count,
+  // unless the prompt could just as well begin a quote, a list or a heading.
+  is_markup = syntax.prompt.trim() is ">" | "-" | "+" | "*" | "#"
+  is_indented(inner)
+    or (not is_markup and is_indented(whole) and syntax.after_prompt(whole.text) is not none)
+}
+
+fn indented_code(lines: [Line], start: Start) -> List<Line> {
   require lines.size > 0
+  proved require start.line.is_part_of(lines[0])
 
   claim 1 <= result.size <= lines.size
-  claim result == lines[..result.size]
+  claim every at, line in result { line.is_part_of(lines[at]) }
 
-  margin = lines[0].indent()
-  end = lines[1..].find_where(line => not line.text.is_blank() and line.indent() < margin)
-  copy lines[..(end else lines.size - 1) + 1]
+  var code: List<Line> = [start.line]
+  for line in lines[1..] {
+    (inner, depth) = without_margin(line, start.margin)
+    if depth < start.margin.size { break }
+    if not inner.text.is_blank() and inner.indent() < start.line.indent() { break }
+    code.push(inner)
+  }
+
+  code
 }
 
 data Fence { marks: Str, language: Str }
@@ -150,8 +206,7 @@ fn opening_fence(content: Str) -> Fence? {
   Fence { marks, language: info.words().first() else "" }
 }
 
-fn fenced_code(lines: [Line], margin: [Container], indent: Int, marks: Str) -> List<Line>
-    fails InvalidDocument {
+fn fenced_code(lines: [Line], start: Start, marks: Str) -> List<Line> fails InvalidDocument {
   from lines
   require lines.size > 0
 
@@ -162,10 +217,11 @@ fn fenced_code(lines: [Line], margin: [Container], indent: Int, marks: Str) -> L
 
   var code = List<Line>()
   for line in lines[1..] {
-    (inner, depth) = without_margin(line, margin)
-    if margin[depth..].has(:quote) { break }
-    if is_closing_fence(inner.outdented(indent), marks) { return code }
-    code.push(inner.outdented(indent))
+    (inner, depth) = without_margin(line, start.margin)
+    if start.margin[depth..].has(:quote) { break }
+    content = inner.outdented(start.line.indent())
+    if is_closing_fence(content, marks) { return code }
+    code.push(content)
   }
 
   fail InvalidDocument { line: lines[0].number, mistake: :unclosed_fence }
@@ -176,10 +232,7 @@ fn is_closing_fence(line: Line, marks: Str) -> Bool {
   not is_indented(line) and fence.language.is_empty() and fence.marks.starts_with(marks)
 }
 
-// `opening` is the first line without its margin.
-fn read_comment(lines: [Line], margin: [Container], opening: Line) -> (Block?, Int)
-    fails InvalidDocument {
-  from lines, opening
+fn read_comment(lines: [Line], start: Start) -> (Block?, Int) fails InvalidDocument {
   require lines.size > 0
   proved require is_consecutive(lines)
 
@@ -193,9 +246,9 @@ fn read_comment(lines: [Line], margin: [Container], opening: Line) -> (Block?, I
     }
 
     whole = if index == 0 {
-      Line { ..line, text: opening.text.trim_start().trim_prefix("<!--") }
+      Line { ..line, text: start.line.text.trim_start().trim_prefix("<!--") }
     } else {
-      without_margin(line, margin).0.outdented(opening.indent())
+      without_margin(line, start.margin).0.outdented(start.line.indent())
     }
 
     (text, after) = whole.text.cut_text("-->")
@@ -234,23 +287,4 @@ fn refuse_inline_directive(line: Line) fails InvalidDocument {
 
     if part.count("`") % 2 == 1 { is_quoted = not is_quoted }
   }
-}
-
-// Reads a heading such as "## Title" or "## Title ##".
-fn hashed_title(line: Line) -> Str? {
-  content = line.text.trim()
-  title = content.trim_start_chars("#")
-  if is_indented(line) or not (1 <= content.size - title.size <= 6) { return none }
-  if title.get(0) is some(first) and not blanks.has(first) { return none }
-
-  // Closing hashes need a space before them, so "C#" keeps its own.
-  unclosed = title.trim_end_chars("#")
-  if unclosed.trim_end().size < unclosed.size { unclosed.trim() } else { title.trim() }
-}
-
-fn is_underline(line: Line) -> Bool {
-  marks = line.text.trim()
-  not is_indented(line)
-    and not marks.is_empty()
-    and (marks.trim_chars("=").is_empty() or marks.trim_chars("-").is_empty())
 }
