@@ -58,3 +58,12 @@ test "a quote or a list inside a list isn't an example, even if its mark is the 
 test "indented code counts in a quote, and just after an item's mark" {
   expect exchanges([each(">     >>> a\n>     1", "-     >>> a\n      1")]) == [("a", "1")]
 }
+
+test "a stray space before a prompt doesn't cut off its reply" {
+  expect exchanges(["     >>> a", "    1"]) == [("a", "1")]
+}
+
+test "a skip covers a block whose first prompt is indented further than the rest" {
+  first = "{" ".repeat(each(5, 8))}>>> a"
+  expect roles([skip, first, "    >>> erase"]) == [:skipped(""), :skipped("")]
+}
