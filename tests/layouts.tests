@@ -122,7 +122,7 @@ fn Writer.add_step(edit self, margin: Str, role: Role) {
 }
 
 fn Writer.add_steps(edit self, margin: Str, role: Role) {
-  for _ in 0..1 + @rng.below(3) { @add_step(margin, role) }
+  for _ in 0..1 + @rng.below(3) { @add_step(margin + " ".repeat(@pick([0, 0, 1, 3, 4])), role) }
 }
 
 fn Writer.add_enclosed(edit self, opening: Str, closing: Str, role: Role) {
