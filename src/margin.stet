@@ -2,7 +2,7 @@
 
 import ./transcript { Line }
 
-pub const code_indent = 4
+const code_indent = 4
 pub const blanks = ascii_set(" \t")
 const digits = ascii_set("0123456789")
 const rule_marks = [ascii_set("- \t"), ascii_set("* \t"), ascii_set("_ \t")]
@@ -11,6 +11,12 @@ const rule_marks = [ascii_set("- \t"), ascii_set("* \t"), ascii_set("_ \t")]
 pub type Container = quote | item(Int) | indented(Int)
 
 pub fn is_indented(line: Line) -> Bool { line.indent() >= code_indent }
+
+// The indentation that a block needs if this line is in it. Spaces beyond a whole level don't
+// count.
+pub fn code_margin(line: Line) -> Int {
+  if is_indented(line) { line.indent() / code_indent * code_indent } else { line.indent() }
+}
 
 // A horizontal rule, such as "---" or "* * *".
 pub fn is_rule(line: Line) -> Bool {
@@ -24,9 +30,8 @@ pub fn open_container(line: Line) -> (Container, Line)? {
   claim if result is some((_, inner)) { inner.is_part_of(line) }
 
   if line.text.is_blank() { return none }
-  levels = line.indent() / code_indent
-  if levels > 0 {
-    return (:indented(levels * code_indent), line.outdented(levels * code_indent))
+  if is_indented(line) {
+    return (:indented(code_margin(line)), line.outdented(code_margin(line)))
   }
 
   if after_quote_mark(line) is some(quoted) { return (:quote, quoted) }

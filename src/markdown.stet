@@ -1,7 +1,7 @@
 // Finds the parts of a Markdown document that matter to examples: headings, code and directives.
 
 import ./invalid { InvalidDocument }
-import ./margin { Container, is_indented, open_container, without_margin }
+import ./margin { Container, code_margin, is_indented, open_container, without_margin }
 import ./prose { Prose, classify, hashed_title, is_underline }
 import ./syntax { Syntax }
 import ./transcript { Line, LineNumber, is_consecutive, is_on_line }
@@ -75,7 +75,7 @@ fn numbered_lines(markdown: Str) -> List<Line> {
 // Returns the block that the lines begin with, unless it's of no interest, and how many it takes.
 fn read_block(edit context: Context, lines: [Line], syntax: Syntax) -> (Block?, Int)
     fails InvalidDocument {
-  from lines
+  from lines, syntax
   require lines.size > 0
   proved require is_consecutive(lines)
 
@@ -85,7 +85,7 @@ fn read_block(edit context: Context, lines: [Line], syntax: Syntax) -> (Block?, 
   start = split_margin(lines[0], context.margin, syntax)
   above = replace(edit context, Context { margin: start.open_margin() })
   if start.is_code {
-    code = indented_code(lines, start)
+    code = indented_code(lines, start, syntax)
     return (if syntax.language is none { :code(code) } else { :other_language }, code.size)
   }
 
@@ -176,18 +176,21 @@ fn begins_code(inner: Line, whole: Line, syntax: Syntax) -> Bool {
     or (not is_markup and is_indented(whole) and syntax.after_prompt(whole.text) is not none)
 }
 
-fn indented_code(lines: [Line], start: Start) -> List<Line> {
+// Text that's a level further out than the prompts ends the code, since some kinds of Markdown
+// indent the prose of a note or a tab.
+fn indented_code(lines: [Line], start: Start, syntax: Syntax) -> List<Line> {
   require lines.size > 0
   proved require start.line.is_part_of(lines[0])
 
   claim 1 <= result.size <= lines.size
   claim every at, line in result { line.is_part_of(lines[at]) }
 
-  var code: List<Line> = [start.line]
+  var code: List<Line> = [start.line], indent = code_margin(start.line)
   for line in lines[1..] {
     (inner, depth) = without_margin(line, start.margin)
     if depth < start.margin.size { break }
-    if not inner.text.is_blank() and inner.indent() < start.line.indent() { break }
+    if begins_code(inner, line, syntax) { indent = min(indent, code_margin(inner)) }
+    if inner.indent() < indent and not inner.text.is_blank() { break }
     code.push(inner)
   }
 

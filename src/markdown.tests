@@ -45,9 +45,9 @@ test "fences in lists and quotes lose their margins" {
   expect outline(["> - ```", ">   >>> a", ">", ">   ```"]) == ["code 2:>>> a|3:"]
 }
 
-test "indented code starts at a prompt, and ends at a line with less indentation" {
-  expect outline(["      >>> a", "", "      1", "    prose", ">>> quote", "\t>>> b"])
-    == ["code 1:      >>> a|2:|3:      1", "code 6:\t>>> b"]
+test "indented code starts at a prompt, and ends at a line that's a level further out" {
+  expect outline(["        >>> a", "", "        1", "    prose", ">>> quote", "\t>>> b"])
+    == ["code 1:        >>> a|2:|3:        1", "code 6:\t>>> b"]
 }
 
 test "a directive that's indented like the code above it is part of that code" {

@@ -82,7 +82,7 @@ fn Writer.add_prose(edit self) {
 fn Writer.add_line(edit self, margin: Str, text: Str) {
   shifted = if margin.starts_with(">") { @pick<Text>(["", " "]) + margin } else { copy margin }
   var line = "", rest = shifted[..]
-  while rest.size >= 4 {
+  while rest.size >= 4 and not rest.has('\t') {
     to_tab_stop = rest.first_bytes(4)
     has_tab = to_tab_stop.ends_with(" ") and @rng.below(3) == 0
     line.add(if has_tab { "{to_tab_stop.trim_end()}\t" } else { copy to_tab_stop })
