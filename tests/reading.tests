@@ -1,6 +1,6 @@
 // Manuals that are easy to read differently from the way that their readers see them.
 
-import doc_examples { Role, Syntax, extract }
+import doc_examples { InvalidDocument, Role, Syntax, extract }
 
 // Each example's input and reply.
 fn exchanges(lines: [Str], syntax: Syntax = Syntax {}) -> List<(Text, Text)> {
@@ -66,4 +66,17 @@ test "a stray space before a prompt doesn't cut off its reply" {
 test "a skip covers a block whose first prompt is indented further than the rest" {
   first = "{" ".repeat(each(5, 8))}>>> a"
   expect roles([skip, first, "    >>> erase"]) == [:skipped(""), :skipped("")]
+}
+
+test "tildes that underline some indented code don't hide the rest of the manual" {
+  message = "    total + name\n    {each("~~~~~", "~~~~~~^~~~~~")}"
+  manual = [message, "# Next", "    >>> a\n    1", "Likewise:\n", message].join("\n")
+  expect titles([manual]) == ["Next"] and exchanges([manual]) == [("a", "1")]
+}
+
+test "a fence that's left open in a list doesn't join two sections" {
+  expect titles(["- ```", "  a", "# Next", "```sql", ">>> b", "```"]) fails InvalidDocument {
+    line: 1,
+    mistake: :unclosed_fence,
+  }
 }
