@@ -1,7 +1,7 @@
 // Writes manuals in each layout that Markdown allows, and expects to extract just what was written.
 // The proofs start from the extracted document, so they can't tell if an example is lost.
 
-import doc_examples { Reply, Role, Syntax, extract }
+import doc_examples { InvalidDocument, Reply, Role, Syntax, extract }
 import random
 
 data Written { line: Int, role: Role, input: Text, reply: Reply }
@@ -76,6 +76,17 @@ fn Writer.add_prose(edit self) {
   }
 
   @add_text(@pick<Text>(["", "---"]))
+}
+
+// Writes indented code that has no prompt, and whose lines look like Markdown.
+fn Writer.add_listing(edit self) {
+  margin = @pick<Text>(["    ", "        ", ">     "])
+  @add_text("It prints:")
+  for _ in 0..1 + @rng.below(3) {
+    @add_line(margin, @pick<Text>(["~~~", "  ~~~^~~", "```", "- ```", "> ~~~", "# a", "a", "---"]))
+  }
+
+  @add_text("That was all.")
 }
 
 // Writes the margin in any of the ways that look the same to a reader.
@@ -163,11 +174,12 @@ test "a generated manual is extracted as it was written" {
   for seed in 0..300 {
     var writer = Writer { syntax, rng: random.new(u64(seed)), chapters: [Chapter { title: "" }] }
     for _ in 0..writer.rng.below(16) {
-      match writer.rng.below(7) {
+      match writer.rng.below(8) {
         0 | 1 => writer.add_heading()
         2 => writer.add_text(writer.pick(decoys))
         3 => writer.add_enclosed("<!-- examples: setup", "-->", :setup)
         4 => writer.add_prose()
+        5 => writer.add_listing()
         else => writer.add_examples()
       }
     }
@@ -184,5 +196,14 @@ test "a generated manual is extracted as it was written" {
     })
 
     expect extracted == writer.chapters
+  }
+}
+
+test "a fence can't be closed outside of its quote or item" {
+  container = each(Container.all.filter(candidate => not candidate.first.is_blank()))
+  closing = each("", container.rest)
+  expect extract("{container.first}```\n\n# A\n{closing}```") fails InvalidDocument {
+    line: 1,
+    mistake: :unclosed_fence,
   }
 }
