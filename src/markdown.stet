@@ -84,16 +84,18 @@ fn read_block(edit context: Context, lines: [Line], syntax: Syntax) -> (Block?, 
 
   start = split_margin(lines[0], context.margin, syntax)
   above = replace(edit context, Context { margin: start.open_margin() })
-  if start.is_code {
-    code = indented_code(lines, start, syntax)
-    return (if syntax.language is none { :code(code) } else { :other_language }, code.size)
-  }
+  if start.is_code { return read_indented(lines, start, syntax) }
 
   content = start.line.text.trim()
   if opening_fence(content) is some(fence) {
-    code = fenced_code(lines, start, fence.marks)
-    is_wanted = syntax.language is none or syntax.language == fence.language
-    return (if is_wanted { :code(code) } else { :other_language }, code.size + 2)
+    if fenced_code(lines, start, fence.marks) is some(code) {
+      is_wanted = syntax.language is none or syntax.language == fence.language
+      return (if is_wanted { :code(code) } else { :other_language }, code.size + 2)
+    }
+
+    // Indented code can look like a fence, as when tildes underline a mistake.
+    if start.open_margin() != start.margin { return read_indented(lines, start, syntax) }
+    fail InvalidDocument { line: lines[0].number, mistake: :unclosed_fence }
   }
 
   if content.starts_with("<!--") { return read_comment(lines, start) }
@@ -178,14 +180,15 @@ fn begins_code(inner: Line, whole: Line, syntax: Syntax) -> Bool {
 
 // Text that's a level further out than the prompts ends the code, since some kinds of Markdown
 // indent the prose of a note or a tab.
-fn indented_code(lines: [Line], start: Start, syntax: Syntax) -> List<Line> {
+fn read_indented(lines: [Line], start: Start, syntax: Syntax) -> (Block?, Int) {
   require lines.size > 0
   proved require start.line.is_part_of(lines[0])
 
-  claim 1 <= result.size <= lines.size
-  claim every at, line in result { line.is_part_of(lines[at]) }
+  claim 1 <= result.1 <= lines.size
+  claim if result.0 is some(block) { is_part_of(block.lines(), lines[..result.1]) }
 
-  var code: List<Line> = [start.line], indent = code_margin(start.line)
+  var code: List<Line> = [start.line]
+  var indent = if start.is_code { code_margin(start.line) } else { 0 }
   for line in lines[1..] {
     (inner, depth) = without_margin(line, start.margin)
     if depth < start.margin.size { break }
@@ -194,7 +197,7 @@ fn indented_code(lines: [Line], start: Start, syntax: Syntax) -> List<Line> {
     code.push(inner)
   }
 
-  code
+  (if syntax.language is none { :code(code) } else { :other_language }, code.size)
 }
 
 data Fence { marks: Str, language: Str }
@@ -209,25 +212,25 @@ fn opening_fence(content: Str) -> Fence? {
   Fence { marks, language: info.words().first() else "" }
 }
 
-fn fenced_code(lines: [Line], start: Start, marks: Str) -> List<Line> fails InvalidDocument {
+// Returns none unless the fence is closed within its margin.
+fn fenced_code(lines: [Line], start: Start, marks: Str) -> List<Line>? {
   from lines
   require lines.size > 0
 
-  claim if succeeds { result.size + 2 <= lines.size }
-  claim if succeeds {
-    every at, line in result { line.is_part_of(lines[at + 1]) }
+  claim if result is some(code) {
+    code.size + 2 <= lines.size and every at, line in code { line.is_part_of(lines[at + 1]) }
   }
 
   var code = List<Line>()
   for line in lines[1..] {
     (inner, depth) = without_margin(line, start.margin)
-    if start.margin[depth..].has(:quote) { break }
+    if depth < start.margin.size { break }
     content = inner.outdented(start.line.indent())
     if is_closing_fence(content, marks) { return code }
     code.push(content)
   }
 
-  fail InvalidDocument { line: lines[0].number, mistake: :unclosed_fence }
+  none
 }
 
 fn is_closing_fence(line: Line, marks: Str) -> Bool {

@@ -83,7 +83,7 @@ fn Writer.add_listing(edit self) {
   margin = @pick<Text>(["    ", "        ", ">     "])
   @add_text("It prints:")
   for _ in 0..1 + @rng.below(3) {
-    @add_line(margin, @pick<Text>(["~~~", "  ~~~^~~", "```", "- ```", "> ~~~", "# a", "a", "---"]))
+    @add_line(margin, @pick<Text>(["~~~", "  ~~~^~~", "```", "- ```", ">~~~", "# a", "a", "---"]))
   }
 
   @add_text("That was all.")
