@@ -80,3 +80,41 @@ test "a fence that's left open in a list doesn't join two sections" {
     mistake: :unclosed_fence,
   }
 }
+
+test "a directive after other text is never passed over" {
+  text = each("Careful. <!--\nexamples: skip -->", "Press ` first. {skip}")
+  expect roles([text, "", "    >>> erase"]) fails InvalidDocument {
+    line: 1,
+    mistake: :directive_shares_line,
+  }
+}
+
+test "a directive can be quoted in any code span" {
+  text = each("Write ``{skip}``.", "Put `a\nb` after `{skip}`.")
+  expect roles([text, "", "    >>> a"]) == [:example]
+}
+
+test "a comment that begins after other text still hides an example" {
+  expect exchanges(["Prose. <!-- old", "    >>> erase", "-->", "    >>> a"]) == [("a", "")]
+}
+
+test "a comment that's left open doesn't swallow the next directive" {
+  opening = each("<!-- Reword this.", "<!-- examples: setup\n>>> a")
+  expect roles([opening, "", skip, "    >>> erase"]) fails InvalidDocument {
+    line: 1,
+    mistake: :unclosed_comment,
+  }
+}
+
+test "nor does one in indented code swallow the examples below it" {
+  expect roles([
+    "    <!-- begins one",
+    "# Next",
+    "    >>> a",
+    "<!-- Reword this. -->",
+  ]) fails InvalidDocument { line: 1, mistake: :unclosed_comment }
+}
+
+test "an empty comment hides nothing" {
+  expect roles([each("<!-->", "<!--->"), "    >>> a", "<!-- Reword this. -->"]) == [:example]
+}
