@@ -1,5 +1,8 @@
 // Finds the parts of a Markdown document that matter to examples: headings, code and directives.
 
+import ./comment {
+  Paragraph, after_opening, comment_closing, comment_opening, directive_label, is_directive,
+}
 import ./invalid { InvalidDocument }
 import ./margin { Container, code_margin, is_indented, open_container, without_margin }
 import ./prose { Prose, classify, hashed_title, is_underline }
@@ -14,9 +17,11 @@ pub data Heading { line: LineNumber, title: Str }
 pub data Directive { line: LineNumber, command: Str, body: List<Line> }
 
 // The quotes and items that the lines so far have left open, and what the last one was part of.
-data Context { margin: List<Container> = [], prose: Prose = :other }
-
-const directive_label = "examples:"
+data Context {
+  margin: List<Container> = [],
+  prose: Prose = :other,
+  paragraph: Paragraph = Paragraph { line: 1, text: "" },
+}
 
 // The lines of a block that may have prompts.
 pub spec fn Block.lines(self) -> [Line] {
@@ -60,6 +65,7 @@ pub fn read_blocks(markdown: Str, syntax: Syntax) -> List<Block> fails InvalidDo
     at += size
   }
 
+  context.paragraph.refuse_directives()
   blocks
 }
 
@@ -83,47 +89,56 @@ fn read_block(edit context: Context, lines: [Line], syntax: Syntax) -> (Block?, 
   claim if succeeds and result.0 is some(block) { is_part_of(block.lines(), lines[..result.1]) }
 
   start = split_margin(lines[0], context.margin, syntax)
-  above = replace(edit context, Context { margin: start.open_margin() })
+  if context.wraps_onto(start) {
+    context.paragraph.text.add("\n{start.line.text}")
+    return read_heading(edit context, lines)
+  }
+
+  context.paragraph.refuse_directives()
+  above = if start.depth == start.margin.size { context.prose } else { Prose.other }
+  context = Context { margin: start.open_margin() }
   if start.is_code { return read_indented(lines, start, syntax) }
 
-  content = start.line.text.trim()
-  if opening_fence(content) is some(fence) {
+  if opening_fence(start.line.text.trim()) is some(fence) {
     if fenced_code(lines, start, fence.marks) is some(code) {
       is_wanted = syntax.language is none or syntax.language == fence.language
       return (if is_wanted { :code(code) } else { :other_language }, code.size + 2)
     }
 
     // Indented code can look like a fence, as when tildes underline a mistake.
-    if start.open_margin() != start.margin { return read_indented(lines, start, syntax) }
+    if start.is_indented() { return read_indented(lines, start, syntax) }
     fail InvalidDocument { line: lines[0].number, mistake: :unclosed_fence }
   }
 
-  if content.starts_with("<!--") { return read_comment(lines, start) }
-
-  refuse_inline_directive(lines[0])
-  context = above.after_prose(start)
-  if hashed_title(lines[0]) is some(title) {
-    return (:heading(Heading { line: lines[0].number, title }), 1)
+  if after_opening(start.line.text) is some(opening) {
+    return read_comment(edit context, lines, start, opening)
   }
 
-  if lines.size > 1 and context.is_underlined(lines[0], lines[1]) {
-    context.prose = :other
-    return (:heading(Heading { line: lines[0].number, title: content }), 2)
-  }
-
-  (none, 1)
+  context.paragraph = Paragraph { line: start.line.number, text: start.line.text }
+  if not start.is_indented() { context.prose = classify(start.line, above) }
+  read_heading(edit context, lines)
 }
 
-fn Context.after_prose(self, start: Start) -> Context {
-  // Indentation doesn't end a paragraph, and nor does leaving out its margin.
-  opened = start.margin.get(start.depth)
-  if opened is some(:indented(_)) {
-    return if @prose is :paragraph { self } else { Context { margin: start.open_margin() } }
-  }
+// The context already has the first line.
+fn read_heading(edit context: Context, lines: [Line]) -> (Block?, Int) {
+  from lines
+  require lines.size > 0
 
-  prose = classify(start.line, if opened is none { @prose } else { :other })
-  is_wrapped = opened is none and @prose is :paragraph and prose is :paragraph
-  if is_wrapped { self } else { Context { margin: start.open_margin(), prose } }
+  line = lines[0].number
+  if hashed_title(lines[0]) is some(title) { return (:heading(Heading { line, title }), 1) }
+  if lines.size == 1 or not context.is_underlined(lines[0], lines[1]) { return (none, 1) }
+  context.prose = :other
+  (:heading(Heading { line, title: lines[0].text.trim() }), 2)
+}
+
+// Whether the line is more of the paragraph above. It may be indented, or leave out the margin.
+fn Context.wraps_onto(self, start: Start) -> Bool {
+  if @prose is not :paragraph { return false }
+  if start.is_code { return @paragraph.has_open_comment() }
+  text = start.line.text.trim()
+  if opening_fence(text) is not none or after_opening(text) is not none { return false }
+  opened = start.margin.get(start.depth) else return classify(start.line, @prose) is :paragraph
+  opened is :indented(_)
 }
 
 // Below a quote or an item, and not in it, an underline is a horizontal rule.
@@ -162,6 +177,8 @@ fn split_margin(whole: Line, open: [Container], syntax: Syntax) -> Start {
 
   Start { margin, depth, line, is_code: true }
 }
+
+fn Start.is_indented(self) -> Bool { @margin.any(container => container is :indented(_)) }
 
 // What's indented may be code, so the marks in it don't affect later blocks.
 fn Start.open_margin(self) -> List<Container> {
@@ -238,7 +255,9 @@ fn is_closing_fence(line: Line, marks: Str) -> Bool {
   not is_indented(line) and fence.language.is_empty() and fence.marks.starts_with(marks)
 }
 
-fn read_comment(lines: [Line], start: Start) -> (Block?, Int) fails InvalidDocument {
+// `opening` is the rest of the first line, after the mark that opens the comment.
+fn read_comment(edit context: Context, lines: [Line], start: Start, opening: Str) -> (Block?, Int)
+    fails InvalidDocument {
   require lines.size > 0
   proved require is_consecutive(lines)
 
@@ -252,12 +271,12 @@ fn read_comment(lines: [Line], start: Start) -> (Block?, Int) fails InvalidDocum
     }
 
     whole = if index == 0 {
-      Line { ..line, text: start.line.text.trim_start().trim_prefix("<!--") }
+      Line { ..line, text: opening }
     } else {
-      without_margin(line, start.margin).0.outdented(start.line.indent())
+      comment_line(line, start, inside) else break
     }
 
-    (text, after) = whole.text.cut_text("-->")
+    (text, after) = whole.text.cut_text(comment_closing)
     inside.push(Line { ..whole, text })
     trailing = after else continue
 
@@ -266,11 +285,32 @@ fn read_comment(lines: [Line], start: Start) -> (Block?, Int) fails InvalidDocum
       fail InvalidDocument { line: line.number, mistake: :directive_shares_line }
     }
 
-    refuse_inline_directive(Line { number: line.number, text: trailing })
+    context.paragraph = Paragraph { line: line.number, text: trailing }
+    if context.paragraph.has_open_comment() { context.prose = :paragraph }
     return (directive, index + 1)
   }
 
   fail InvalidDocument { line: lines[0].number, mistake: :unclosed_comment }
+}
+
+// Returns a further line of a comment without its margin, or none if the comment was surely meant
+// to have ended by then. Reading on would hide examples, or the directive that skips them.
+fn comment_line(line: Line, start: Start, comment: [Line]) -> Line? {
+  from line
+
+  claim if result is some(inner) { inner.is_part_of(line) }
+
+  (inner, depth) = without_margin(line, start.margin)
+  if inner.text.cut_last_text(comment_opening).1 is some(next) and is_directive(next) {
+    return none
+  }
+
+  // Setup, and a comment's last line, are often written without the margin.
+  belongs = depth == start.margin.size
+    or inner.text.contains(comment_closing)
+    or (comment.first_where(above => not above.text.is_blank()) is some(first)
+      and is_directive(first.text))
+  if belongs { inner.outdented(start.line.indent()) } else { none }
 }
 
 fn read_directive(comment: [Line]) -> Block? {
@@ -281,16 +321,4 @@ fn read_directive(comment: [Line]) -> Block? {
     command: command.trim(),
     body: copy comment[at + 1..],
   })
-}
-
-// A directive after other text would be ignored. One that's quoted in a code span is meant to be.
-fn refuse_inline_directive(line: Line) fails InvalidDocument {
-  var is_quoted = false
-  for index, part in line.text.split_text("<!--") {
-    if index > 0 and not is_quoted and part.trim_start().starts_with(directive_label) {
-      fail InvalidDocument { line: line.number, mistake: :directive_shares_line }
-    }
-
-    if part.count("`") % 2 == 1 { is_quoted = not is_quoted }
-  }
 }
