@@ -118,3 +118,8 @@ test "nor does one in indented code swallow the examples below it" {
 test "an empty comment hides nothing" {
   expect roles([each("<!-->", "<!--->"), "    >>> a", "<!-- Reword this. -->"]) == [:example]
 }
+
+test "a prompt's own leading spaces aren't indentation" {
+  syntax = Syntax { prompt: " in> ", continuation: " ..> " }
+  expect exchanges(["```", " in> a", " ..> b", "  1", "```"], syntax) == [("a\nb", "  1")]
+}
