@@ -169,6 +169,8 @@ test "a generated manual is extracted as it was written" {
     Syntax { prompt: "sql> ", continuation: "  -> ", error: "ERROR", wildcard: "…" },
     Syntax { prompt: "$", continuation: "$$" },
     Syntax { prompt: "> ", continuation: "+ " },
+    Syntax { prompt: " in> ", continuation: " ..> " },
+    Syntax { prompt: "     ? ", continuation: "more ? " },
   )
   line_break = each("\n", "\r\n")
   for seed in 0..300 {
