@@ -12,10 +12,9 @@ pub type Container = quote | item(Int) | indented(Int)
 
 pub fn is_indented(line: Line) -> Bool { line.indent() >= code_indent }
 
-// The indentation that a block needs if this line is in it. Spaces beyond a whole level don't
-// count.
-pub fn code_margin(line: Line) -> Int {
-  if is_indented(line) { line.indent() / code_indent * code_indent } else { line.indent() }
+// The indentation that a block needs, if one of its lines has this much.
+pub fn code_margin(indent: Int) -> Int {
+  if indent < code_indent { indent } else { indent - indent % code_indent }
 }
 
 // A horizontal rule, such as "---" or "* * *".
@@ -31,7 +30,8 @@ pub fn open_container(line: Line) -> (Container, Line)? {
 
   if line.text.is_blank() { return none }
   if is_indented(line) {
-    return (:indented(code_margin(line)), line.outdented(code_margin(line)))
+    width = code_margin(line.indent())
+    return (:indented(width), line.outdented(width))
   }
 
   if after_quote_mark(line) is some(quoted) { return (:quote, quoted) }

@@ -205,11 +205,14 @@ fn read_indented(lines: [Line], start: Start, syntax: Syntax) -> (Block?, Int) {
   claim if result.0 is some(block) { is_part_of(block.lines(), lines[..result.1]) }
 
   var code: List<Line> = [start.line]
-  var indent = if start.is_code { code_margin(start.line) } else { 0 }
+  var indent = if start.is_code { code_margin(start.line.prompt_indent(syntax)) } else { 0 }
   for line in lines[1..] {
     (inner, depth) = without_margin(line, start.margin)
     if depth < start.margin.size { break }
-    if begins_code(inner, line, syntax) { indent = min(indent, code_margin(inner)) }
+    if begins_code(inner, line, syntax) {
+      indent = min(indent, code_margin(inner.prompt_indent(syntax)))
+    }
+
     if inner.indent() < indent and not inner.text.is_blank() { break }
     code.push(inner)
   }

@@ -65,7 +65,7 @@ internal fn read_exchanges(lines: [Line], syntax: Syntax) -> List<Exchange> {
     first = lines[at]
     at += 1
     var input: Text = syntax.after_prompt(first.text) else continue
-    margin = first.indent()
+    margin = first.prompt_indent(syntax)
 
     while at < lines.size {
       shown = lines[at].outdented(margin).shown()
@@ -96,6 +96,11 @@ fn read_reply(written: Str, syntax: Syntax) -> Reply {
 
 // The number of columns of whitespace that the text begins with.
 pub fn Line.indent(self) -> Int { @outdented(Int.max_value()).column - @column }
+
+// The same for a line with a prompt, whose own spaces don't count.
+pub fn Line.prompt_indent(self, syntax: Syntax) -> Int {
+  max(0, @indent() - Line { number: @number, text: syntax.prompt }.indent())
+}
 
 // Removes up to this many columns of whitespace.
 pub fn Line.outdented(self, columns: Int) -> Line {
