@@ -14,6 +14,12 @@ test "a wildcard stands for any text, even none or several lines" {
   expect not output_fits("took * ms", each("took 5 s", "it took 5 ms", "took ms"))
 }
 
+test "so does one that comes after a space, where the tool's line ends" {
+  expect output_fits("name: *", each("name: ", "name: \n  Ada"))
+  expect output_fits("name: *\nage: 3", "name: \nage: 3")
+  expect not output_fits("name: *", "name:Ada")
+}
+
 test "the text around a wildcard can't overlap" {
   expect not output_fits("ab*ba", "aba")
   expect not output_fits("*ab*b", "ab")
