@@ -75,6 +75,31 @@ test "every short pattern agrees with a search that backtracks" {
   }
 }
 
+test "a reply is accepted exactly if it looks like the manual's with the wildcards filled in" {
+  // The longest of these are only there for what they look like.
+  texts = every_text(["a", " ", "\n"], 7)
+  is_error = each(false, true)
+  for written in every_text(["a", " ", "\n", "*"], 4) {
+    expected = Expected(reply_of(is_error, written), "*")
+    pattern = expected.reply.content()
+
+    // NOTES.md has another rule for a first or last line that's only a wildcard.
+    lines = pattern.lines()
+    if lines.size > 1 and not (lines[0].has('a') and lines[lines.size - 1].has('a')) { continue }
+
+    filled = texts.filter(text => fits_slowly(pattern, text))
+    looks = Set.of(filled.map(text => copy reply_of(is_error, text).tidied().content()))
+    for text in filled + every_text(["a", " ", "\n"], 3) {
+      actual = reply_of(is_error, text).tidied()
+      expect expected.accepts(actual) == looks.has(actual.content())
+    }
+  }
+}
+
+fn reply_of(is_error: Bool, text: Str) -> Reply {
+  if is_error { :error(text) } else { :output(text) }
+}
+
 // Goes through the text a character at a time, holding whitespace back until something follows it.
 fn tidy_slowly(text: Str) -> Text {
   var tidy_text = "", line_breaks = 0, spaces = ""
