@@ -4,7 +4,14 @@
 pub type Reply = output(Text) | error(Text)
 
 // A reply as the document gives it. The pieces are the stretches of text around its wildcards.
-pub type Expected { pub readonly reply: Reply, pieces: List<Text> }
+pub type Expected {
+  pub readonly reply: Reply,
+  pieces: List<Text>,
+  // The spaces that tidying takes off an error's message, if wildcards at its start are empty.
+  lead: Text,
+}
+
+const blanks = ascii_set(" \t")
 
 pub fn Reply.content(self) -> Str {
   claim self == :output(result) or self == :error(result)
@@ -40,7 +47,10 @@ pub fn Expected.new(written: Reply, wildcard: Str) -> Expected {
   }
 
   reply = written.tidied()
-  Expected { reply, pieces: pieces_around(reply.content(), wildcard) }
+  pieces = pieces_around(reply.content(), wildcard)
+  if reply is :output(_) or pieces.size == 1 { return Expected { reply, pieces, lead: "" } }
+  shortest = pieces.join("")
+  Expected { reply, pieces, lead: shortest.trim_suffix(shortest.trim_start_chars(blanks)) }
 }
 
 fn pieces_around(text: Str, wildcard: Str) -> List<Text> {
@@ -54,16 +64,20 @@ fn pieces_around(text: Str, wildcard: Str) -> List<Text> {
 // The actual reply has to have been tidied.
 pub fn Expected.accepts(self, actual: Reply) -> Bool {
   claim result
-    == ((@reply is :error(_)) == (actual is :error(_)) and fits(@pieces, actual.content().bytes))
+    == ((@reply is :error(_)) == (actual is :error(_))
+      and fits(@pieces, @lead.bytes + actual.content().bytes))
 
-  (@reply is :error(_)) == (actual is :error(_)) and matches(@pieces, actual.content().bytes)
+  (@reply is :error(_)) == (actual is :error(_))
+    and matches(@pieces, @lead.bytes + actual.content().bytes)
 }
 
 // Whether the text is the pieces in order, with anything between them and nothing around them.
 spec fn fits(pieces: [Text], text: [u8]) -> Bool {
   if pieces.size == 0 { return false }
   if pieces.size == 1 { return text == pieces[0].bytes }
-  text.starts_with(pieces[0].bytes) and rest_fits(pieces, 1, text, pieces[0].size)
+  any end in 0..text.size + 1 {
+    is_piece(pieces[0], text, 0, end) and rest_fits(pieces, 1, text, end)
+  }
 }
 
 // The same for the pieces from `next` on, after a wildcard that begins at `start`.
@@ -71,14 +85,22 @@ spec fn rest_fits(pieces: [Text], next: Int, text: [u8], start: Int) -> Bool {
   decreases pieces.size - next
 
   if next < 0 or next >= pieces.size { return false }
-  piece = pieces[next].bytes
+  piece = pieces[next]
   if next == pieces.size - 1 {
-    return start + piece.size <= text.size and text.ends_with(piece)
+    return start + piece.size <= text.size and text.ends_with(piece.bytes)
   }
 
-  any at in start..text.size + 1 {
-    appears_at(text, piece, at) and rest_fits(pieces, next + 1, text, at + piece.size)
+  any at in start..text.size + 1, end in at..text.size + 1 {
+    is_piece(piece, text, at, end) and rest_fits(pieces, next + 1, text, end)
   }
+}
+
+// Whether this part of the text is the piece. At the end of a line, tidying took its last spaces.
+spec fn is_piece(piece: Text, text: [u8], at: Int, end: Int) -> Bool {
+  0 <= at <= end <= text.size
+    and (text[at..end] == piece.bytes
+      or (text[at..end] == piece.bytes.trim_end_chars(blanks)
+        and (end == text.size or text[end] == '\n')))
 }
 
 // Taking each piece at its first place leaves the most room for the rest, so nothing backtracks.
@@ -87,16 +109,41 @@ fn matches(pieces: [Text], text: [u8]) -> Bool {
 
   if pieces.is_empty() { return false }
   if pieces.size == 1 { return text == pieces[0].bytes }
-  if not text.starts_with(pieces[0].bytes) { return false }
 
-  var start = pieces[0].size
+  var start = find_end(pieces[0], text, 0, 0) else return false
   for next in 1..pieces.size - 1 {
     invariant fits(pieces, text) == rest_fits(pieces, next, text, start)
 
-    gap = text[start..].find_bytes(pieces[next].bytes) else return false
-    start += gap + pieces[next].size
+    start = find_end(pieces[next], text, start, text.size) else return false
   }
 
   last = pieces[pieces.size - 1].bytes
   start + last.size <= text.size and text.ends_with(last)
+}
+
+// Returns the first place where the piece can end, if it begins within these bounds.
+fn find_end(piece: Text, text: [u8], earliest: Size, latest: Size) -> Size? {
+  claim if result is some(end) {
+    any at in earliest..latest + 1 { is_piece(piece, text, at, end) }
+  }
+
+  claim every at in earliest..latest + 1, end in at..text.size + 1 {
+    if is_piece(piece, text, at, end) { result is some(first) and first <= end }
+  }
+
+  bare = piece.bytes.trim_end_chars(blanks)
+  for end in earliest..text.size + 1 {
+    if earliest <= end - piece.size <= latest and text[end - piece.size..end] == piece.bytes {
+      return end
+    }
+
+    is_line_end = end == text.size or text[end] == '\n'
+    if is_line_end
+        and earliest <= end - bare.size <= latest
+        and text[end - bare.size..end] == bare {
+      return end
+    }
+  }
+
+  none
 }

@@ -76,9 +76,11 @@ test "every short pattern agrees with a search that backtracks" {
 }
 
 test "a reply is accepted exactly if it looks like the manual's with the wildcards filled in" {
-  // The longest of these are only there for what they look like.
-  texts = every_text(["a", " ", "\n"], 7)
   is_error = each(false, true)
+
+  // Output's indentation counts, so a wildcard mustn't turn that into a blank first line.
+  texts = every_text(["a", " ", "\n"], 7)
+    .filter(text => is_error or text.is_blank() or not text.cut('\n').0.is_blank())
   for written in every_text(["a", " ", "\n", "*"], 4) {
     expected = Expected(reply_of(is_error, written), "*")
     pattern = expected.reply.content()
