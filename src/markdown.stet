@@ -89,7 +89,7 @@ fn read_block(edit context: Context, lines: [Line], syntax: Syntax) -> (Block?, 
   claim if succeeds and result.0 is some(block) { is_part_of(block.lines(), lines[..result.1]) }
 
   start = split_margin(lines[0], context.margin, syntax)
-  if context.wraps_onto(start) {
+  if context.wraps_onto(start, lines) {
     context.paragraph.text.add("\n{start.line.text}")
     return read_heading(edit context, lines)
   }
@@ -132,13 +132,29 @@ fn read_heading(edit context: Context, lines: [Line]) -> (Block?, Int) {
 }
 
 // Whether the line is more of the paragraph above. It may be indented, or leave out the margin.
-fn Context.wraps_onto(self, start: Start) -> Bool {
+fn Context.wraps_onto(self, start: Start, lines: [Line]) -> Bool {
   if @prose is not :paragraph { return false }
-  if start.is_code { return @paragraph.has_open_comment() }
-  text = start.line.text.trim()
-  if opening_fence(text) is not none or after_opening(text) is not none { return false }
+  if start.is_code {
+    return @paragraph.has_open_comment() and has_comment_end(lines)
+  }
+
+  if begins_fence_or_comment(start.line) { return false }
   opened = start.margin.get(start.depth) else return classify(start.line, @prose) is :paragraph
   opened is :indented(_)
+}
+
+// A comment that begins in a paragraph has to end there, or it's only text.
+fn has_comment_end(lines: [Line]) -> Bool {
+  for line in lines {
+    if line.text.is_blank() or begins_fence_or_comment(line) { break }
+    if line.text.contains(comment_closing) { return true }
+  }
+
+  false
+}
+
+fn begins_fence_or_comment(line: Line) -> Bool {
+  opening_fence(line.text.trim()) is not none or after_opening(line.text) is not none
 }
 
 // Below a quote or an item, and not in it, an underline is a horizontal rule.

@@ -98,6 +98,11 @@ test "a comment that begins after other text still hides an example" {
   expect exchanges(["Prose. <!-- old", "    >>> erase", "-->", "    >>> a"]) == [("a", "")]
 }
 
+test "but not if its paragraph never closes it, since readers see that as text" {
+  below = each("", "\nAnd --> ends it.", "<!-- Reword this. -->")
+  expect exchanges(["A comment begins with <!--", "    >>> a", below]) == [("a", "")]
+}
+
 test "a comment that's left open doesn't swallow the next directive" {
   opening = each("<!-- Reword this.", "<!-- examples: setup\n>>> a")
   expect roles([opening, "", skip, "    >>> erase"]) fails InvalidDocument {
