@@ -215,7 +215,7 @@ fn begins_code(inner: Line, whole: Line, syntax: Syntax) -> Bool {
 // indent the prose of a note or a tab.
 fn read_indented(lines: [Line], start: Start, syntax: Syntax) -> (Block?, Int) {
   require lines.size > 0
-  proved require start.line.is_part_of(lines[0])
+  proved require is_consecutive(lines) and start.line.is_part_of(lines[0])
 
   claim 1 <= result.1 <= lines.size
   claim if result.0 is some(block) { is_part_of(block.lines(), lines[..result.1]) }
