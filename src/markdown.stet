@@ -185,6 +185,8 @@ fn split_margin(whole: Line, open: [Container], syntax: Syntax) -> Start {
   (rest, depth) = without_margin(whole, open)
   var margin = copy open[..depth], line = rest
   while not begins_code(line, whole, syntax) {
+    decreases line.text.size
+
     (container, inner) = open_container(line)
       else return Start { margin, depth, line, is_code: false }
     margin.push(container)
