@@ -4,15 +4,15 @@ pub module
 
 import ./src/document as documents
 import ./src/invalid
+import ./src/line
 import ./src/reply
 import ./src/report
 import ./src/rules { has_earned, is_all_that_broke, may_run, was_run, were_sessions_whole }
 import ./src/runner
 import ./src/session { play }
 import ./src/syntax as syntaxes
-import ./src/transcript
 
-pub type LineNumber = transcript.LineNumber
+pub type LineNumber = line.LineNumber
 
 pub type Marker = syntaxes.Marker
 

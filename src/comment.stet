@@ -1,7 +1,7 @@
 // Finds where comments begin and end, even in the middle of a paragraph.
 
 import ./invalid { InvalidDocument }
-import ./transcript { LineNumber }
+import ./line { LineNumber }
 
 pub const comment_opening = "<!--"
 pub const comment_closing = "-->"

@@ -1,10 +1,11 @@
 // Extracts a document's sections, with the setup and the examples of each.
 
 import ./invalid { InvalidDocument, Mistake }
+import ./line { Line, LineNumber, is_consecutive, is_on_line }
 import ./markdown { Directive, Heading, read_blocks }
 import ./reply { Expected, Reply }
 import ./syntax { Syntax }
-import ./transcript { Exchange, Line, LineNumber, is_consecutive, is_on_line, read_exchanges }
+import ./transcript { Exchange, read_exchanges }
 
 // A skipped example holds the reason that the document gives, which may be empty.
 pub type Role = setup | example | skipped(Text)

@@ -1,4 +1,4 @@
-import ./transcript { LineNumber }
+import ./line { LineNumber }
 
 // A document is refused where reading on would lose examples, or run them in the wrong session.
 pub data InvalidDocument { line: LineNumber, mistake: Mistake }

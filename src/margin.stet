@@ -1,6 +1,6 @@
 // Reads what quotes, list items and indentation put in front of a line.
 
-import ./transcript { Line }
+import ./line { Line }
 
 const code_indent = 4
 pub const blanks = ascii_set(" \t")

@@ -4,10 +4,11 @@ import ./comment {
   Paragraph, after_opening, comment_closing, comment_opening, directive_label, is_directive,
 }
 import ./invalid { InvalidDocument }
+import ./line { Line, LineNumber, is_consecutive, is_on_line }
 import ./margin { Container, code_margin, is_indented, open_container, without_margin }
 import ./prose { Prose, classify, hashed_title, is_underline }
 import ./syntax { Syntax }
-import ./transcript { Line, LineNumber, is_consecutive, is_on_line }
+import ./transcript { prompt_indent }
 
 pub type Block = heading(Heading) | code(List<Line>) | other_language | directive(Directive)
 
@@ -223,12 +224,12 @@ fn read_indented(lines: [Line], start: Start, syntax: Syntax) -> (Block?, Int) {
   claim if result.0 is some(block) { is_part_of(block.lines(), lines[..result.1]) }
 
   var code: List<Line> = [start.line]
-  var indent = if start.is_code { code_margin(start.line.prompt_indent(syntax)) } else { 0 }
+  var indent = if start.is_code { code_margin(prompt_indent(start.line, syntax)) } else { 0 }
   for line in lines[1..] {
     (inner, depth) = without_margin(line, start.margin)
     if depth < start.margin.size { break }
     if begins_code(inner, line, syntax) {
-      indent = min(indent, code_margin(inner.prompt_indent(syntax)))
+      indent = min(indent, code_margin(prompt_indent(inner, syntax)))
     }
 
     if inner.indent() < indent and not inner.text.is_blank() { break }

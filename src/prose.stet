@@ -1,7 +1,7 @@
 // Tells apart the lines that aren't code or comments, to find the headings among them.
 
+import ./line { Line }
 import ./margin { blanks, is_indented, is_rule }
-import ./transcript { Line }
 
 // What a line is part of, as far as that matters to the line below it.
 pub type Prose = paragraph | table_row | other

@@ -1,8 +1,8 @@
 // What became of each example.
 
 import ./document { Step }
+import ./line { LineNumber }
 import ./reply { Reply }
-import ./transcript { LineNumber }
 
 pub type Outcome = passed(Reliance) | failed(Failure) | skipped
 

@@ -1,9 +1,9 @@
 // Gathers the outcomes of several sessions into one report.
 
 import ./document { Document, Step, lines_are_unique }
+import ./line { LineNumber }
 import ./report { BrokenSetup, Finding, Outcome, Report }
 import ./rules { is_whole_session, lists_broken_setup }
-import ./transcript { LineNumber }
 import ./verdict { Attempt, is_broken, steps_of }
 
 // What the sessions so far have found, by the line of each step.

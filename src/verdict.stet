@@ -1,9 +1,9 @@
 // Judges the replies of one session.
 
 import ./document { Step }
+import ./line { LineNumber }
 import ./reply { Reply }
 import ./report { Cause, Failure, Outcome, Reliance }
-import ./transcript { LineNumber }
 
 // A step, and the reply that it got when its whole session was run.
 pub data Attempt { step: Step, reply: Reply }
