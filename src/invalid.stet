@@ -4,8 +4,8 @@ import ./line { LineNumber }
 pub data InvalidDocument { line: LineNumber, mistake: Mistake }
 
 pub table Mistake       | message: Str {
-  unclosed_fence        | "this code block is never closed"
-  unclosed_comment      | "this comment is never closed"
+  unclosed_fence        | "this code block isn't closed within its quote, list item or document"
+  unclosed_comment      | "this comment isn't closed within its margin, and before the next directive"
   directive_shares_line | "a directive can't share its line with other text"
   unknown_directive     | "a directive has to be 'setup', 'skip' or 'continues'"
   unknown_section       | "there's no such section above this one"

@@ -88,7 +88,8 @@ test "without reruns, a failure is shown with no cause" {
 
 test "a refusal gives its line" {
   problem = InvalidDocument { line: 2, mistake: :unclosed_fence }
-  expect "{problem}" == "line 2: this code block is never closed"
+  expect "{problem}"
+    == "line 2: this code block isn't closed within its quote, list item or document"
 }
 
 test "a manual with no examples says so" {
