@@ -1,6 +1,10 @@
 # Notes
 
 ## Open questions
+- **Should a failure be diagnosed if its reply has a time or an id in it?** We call it unsteady, even if the manual has a wildcard there and it passes without an earlier example. So a tool that prints timings never gets "outdated" or "broken by". Trusting those reruns would sometimes blame an example for what was chance.
+- **Should a near miss be refused?** We ignore it without a word. `<!-- Examples: skip -->` and `<!--- examples: skip --->` are ordinary comments, so the example runs. A block's first prompt isn't one if it lacks its space, and with the language "sql", nor is a fence read that says `SQL`, `sql,x` or `{sql}`, so those examples aren't counted. Refusing them would also refuse some innocent text.
+- **Should HTML, and headings in quotes, count?** We read HTML as prose, and take a quoted heading for the title of a note. So an example in `<pre>` isn't counted, a session goes on past `<h2>` or `> # Title`, and a tag just above `---` is a heading.
+- **Should reruns try more combinations?** We keep the cost quadratic. So a dependency isn't reported if either of two examples supplies it, and an example that a failed one and a passing one each break is called outdated.
 - **Which kind of document?** SPEC.md names none. We read Markdown, where HTML comments give setup and declarations somewhere to hide.
 - **Is hidden setup an example?** We say no. It's in none of the three counts, and broken setup is listed by itself and makes the report bad.
 - **Is a blocked example failed or skipped?** We say failed. Examples after broken setup still run, and one that gives the right reply passes.
@@ -21,17 +25,22 @@
 
 ## Other rules
 - Replies are compared without regard to CR LF, spaces at the ends of lines, or blank lines at either end. Indentation and blank lines inside a reply count, apart from spaces before an error's message.
+- Spaces before a wildcard may be missing where the reply's line ends, and so may those after one that begins an error's message.
 - A wildcard on a line of its own stands for at least one line, since the line breaks around it have to match.
 - A reply can't have a line that begins with the prompt, or begin with the continuation marker, and output can't begin with the error marker. Put a wildcard in front of such text.
 - A marker is matched as it's given, with its trailing space, unless it's alone on its line. If a line fits both the prompt and the continuation marker, the longer one wins. An empty continuation marker means that there is none.
 - Text before a block's first prompt is ignored, and so is a bare prompt with no reply.
-- An indented block begins at a prompt that has four spaces or a tab before it, and ends at a line with less indentation.
-- Outside of code, fences and comments count at any indentation, and in lists and quotes. Headings in lists and quotes don't, and nor do HTML's headings and `<pre>`, or indented code in a quote.
-- Examples and headings in an ordinary comment are ignored.
+- Indentation is measured in columns, with a tab stop at every fourth. A prompt's own leading spaces aren't taken off the lines below it.
+- An indented block begins at a prompt that's four columns in from its quote, its list item or the page's edge. It ends at text that has fewer whole steps of four than any of its prompts so far.
+- In a list, four columns from the page's edge will do, unless the prompt is `>`, `-`, `+`, `*` or `#`, which readers see as Markdown there.
+- Outside of code, fences and comments count at any indentation, and in lists and quotes. A heading doesn't count if its line has four columns of indentation, or the mark of a quote or an item.
+- A fence is refused unless it's closed within its quote or list item. If it's indented as code and isn't closed there, it's just code.
+- Examples and headings in an ordinary comment are ignored. One that begins after other text is only a comment if its paragraph closes it.
+- A comment is refused if it runs into a directive. So is an ordinary one that leaves its quote, item or indentation before its last line.
 - A comment ends at the first `-->`, as in HTML, so setup can't contain that.
-- What comes before the first heading is a section with no title. Titles are compared as they're written, with their case and markup.
+- What comes before the first heading is a section with no title. Titles are compared as they're written, with their case and markup. An underlined title is just the line above the underline.
 - `continues` comes at most once in a section, before its setup and examples.
-- A `skip` reaches past prose and setup to the next code block. One that isn't followed by examples in its section is refused, unless the next block is in another language.
+- A `skip` reaches past prose and setup to the next code block, and indented text with no prompt counts as prose. One that isn't followed by examples in its section is refused, unless the next block is in another language.
 - A skipped example isn't named as a cause, so one that needs it may be called outdated.
 - The first run decides whether an example passed. If it fails when the session is repeated, it only gets a note.
 - A section that several others continue is run again for each. Its examples count in the first of those sessions, and its setup is reported if it breaks in any.

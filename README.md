@@ -51,7 +51,7 @@ Examples go in fenced or indented code blocks. An example is a prompt, any conti
 | `wildcard` | `"[...]"` | Stands for any text in a reply, even none or several lines. |
 | `language` | none | If it's set, only fenced blocks that name this language are read. |
 
-Every heading, of any level, begins a section with a new session. Directives are comments on lines of their own, so readers don't see them:
+Every Markdown heading, of any level, begins a section with a new session, unless it's in a quote or begins a list item. Nothing in HTML counts, such as `<h2>` or `<pre>`. Directives are comments on lines of their own, so readers don't see them:
 
 ```markdown
 ## Bigger totals
@@ -85,7 +85,7 @@ An example that passes lists the earlier ones that it fails without, which are i
 |-|-|
 | `blocked_by_setup(line)` | Earlier setup in its session broke. |
 | `undiagnosed` | Reruns were turned off. |
-| `unsteady` | Its reply changed when the whole session was repeated. |
+| `unsteady` | Its reply changed when the whole session was repeated, even if only where the manual has a wildcard. |
 | `broken_by(line)` | It passes without that example, or without that one and the passing ones between them. |
 | `affected_by(line)` | That example failed too, and this one's reply changes without it. |
 | `after_error(line)` | That example got an error in place of its output, so this one may lack its effect. Mend that one first. |
@@ -107,14 +107,14 @@ These hold for any document and syntax, whatever your tool replies, even if its 
 **Every run, including the reruns**
 - It calls `start` once, and `evaluate` is only ever given that session.
 - Its steps come once each, in the document's order. Before each step come only steps from its own section and those that it continues, directly or through others, and among them is all of their setup above it.
-- A skipped example never runs.
+- An example that was extracted as one to skip never runs.
 
 **Lines and replies**
 - Each step is on a later line than the one before it, and that line of the document has a prompt on it.
-- A reply is accepted exactly when it's of the expected kind, output or error, and fits the text around the wildcards. If the manual's reply has no wildcard, the two have to be the same once their whitespace is tidied.
+- A reply is accepted exactly when it's of the expected kind, output or error, and fits the text around the wildcards. Spaces before a wildcard may be missing where a line ends, and so may those after one that begins an error's message. If the manual's reply has no wildcard, the two have to be the same once their whitespace is tidied.
 
 **Where the proofs stop**
-- They start from what `extract` found. That it finds every example, heading and directive, with the right input and reply, is only tested, by examples and on 1,800 generated manuals in different layouts. So are splitting at wildcards and tidying whitespace, which are compared with slow models on all short texts.
+- They start from what `extract` found. That it finds every example, heading and directive, with the right input and reply, is only tested, by examples and on 3,600 generated manuals in different layouts. So are splitting at wildcards and tidying whitespace, which are compared with slow models on all short texts.
 - Hidden dependencies, the other causes, and which line is named when several could be are only tested, mostly against a slow model on 1,500 generated manuals. So is finding a culprit whenever there is one, and so that an `outdated` example has none. It's proved that no failure after an unexpected error is judged `outdated`, but not that this reaches the report.
 - Also only tested are the text of `describe`, the order of `broken_setup`, which session an example counts in if it's in several, and that a session is dropped before the next starts.
 - A claim about the report says nothing if `check` fails or panics, so that a valid document isn't refused is only tested. Nothing is proved about time. test/large.stet runs manuals of 100,000 examples, and limits the number of evaluations.
