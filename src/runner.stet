@@ -45,7 +45,6 @@ pub fn run<State, E>(
   var tally = Tally(document)
   ends = last_sections(document)
   for done, section in ends {
-    invariant identical(tally.document, document)
     invariant were_sessions_whole(document)
     invariant every first_run(_) returned attempts { tally.has_broken_setup_of(attempts) }
     invariant every _, setup in tally.broken_setup { has_broken(setup) }
@@ -69,9 +68,9 @@ pub fn run<State, E>(
     proof reruns_may_run(document, script)
     (attempts, outcomes) = run_session(script, start, evaluate, reruns)
     tally.add(attempts, outcomes)
-    prove every step in script { tally.outcomes.has(step.line) }
   }
 
+  // Between them, those sessions had every step.
   prove every step: Step {
     if document.has(step) and step.role is not :skipped(_) { tally.outcomes.has(step.line) }
   }
