@@ -1,6 +1,6 @@
 // Directives that can't be obeyed. Passing over one would run an example that was to be skipped.
 
-import doc_examples { InvalidDocument, Syntax, check }
+import doc_examples { InvalidDocument, Reply, Syntax, check }
 import ./registers { Registers, check_lines, evaluate, verdicts }
 
 const skip = "<!-- examples: skip -->"
@@ -30,4 +30,58 @@ test "a skip just inside a fence is refused, unless the fence is skipped" {
   fence = "```\n{skip}\n>>> a = 1\n```"
   expect refusal([fence]) == "line 2: {misplaced}"
   expect verdicts(check_lines([skip, fence])) == [(4, "skipped")]
+}
+
+const directives: List<Text> = [
+  skip,
+  "<!--examples:skip slow--> a",
+  "<!--\n\n  examples: skip\n-->",
+  "<!-- examples: continues -->",
+  "<!-- examples: setup",
+  "<!-- examples: nonsense -->",
+]
+
+fn with_margin(margin: Str, lines: [Str]) -> Text {
+  lines.join("\n").lines().map(line => "{margin}{line}").join("\n")
+}
+
+test "any directive is refused in indented code that has prompts, whether or not it would run" {
+  code = with_margin(each("    ", "\t", ">     "), [
+    each(">>> a", ">>>"),
+    with_margin(each("", " ", "\t"), [each(directives)]),
+    each("", ">>> b"),
+  ])
+  syntax = each(Syntax {}, Syntax { language: "sql" })
+  expect refusal([each("", skip), code], syntax) == "line 3: {misplaced}"
+}
+
+test "any directive is refused in a fence exactly if the fence's examples would run" {
+  (above, language, before, after) =
+    (each("", skip), each("sql", "sh"), each(">>> a", "a"), each(">>> b", "b"))
+  directive = with_margin(each("", "\t"), [each(directives)])
+  fence = with_margin(each("", "> ", "    "), ["```{language}", before, directive, after, "```"])
+  found = refusal([above, fence], Syntax { language: "sql" })
+
+  has_examples = before != "a" or after != "b"
+  if language == "sql" and above == "" and has_examples {
+    expect found == "line 4: {misplaced}"
+  } else if language == "sql" and above == skip and not has_examples {
+    expect found?.starts_with("line 1: 'skip' has to be followed by a code block") == true
+  } else {
+    expect found is none
+  }
+}
+
+test "a fence with only a bare prompt has no examples, so it may show a directive" {
+  expect refusal(["```", skip, ">>>", "```"]) is none
+}
+
+test "a reply can have an ordinary comment, or a directive after a wildcard" {
+  (written, reply) = each<(Text, Text)>(("[...]{skip}", skip), ("<!-- a -->", "<!-- a -->"))
+  manual = each("    >>> a\n    {written}", "```\n>>> a\n{written}\n```")
+  expect check(manual, () => 0, (edit _, _) => Reply.output(reply)).is_ok()
+}
+
+test "an indented skip that comes before the block's first prompt is obeyed" {
+  expect verdicts(check_lines(["    {skip}", "    >>> a = 1"])) == [(2, "skipped")]
 }

@@ -163,6 +163,22 @@ fn Writer.add_examples(edit self) {
   }
 }
 
+fn write_manual(syntax: Syntax, seed: u64) -> Writer {
+  var writer = Writer { syntax, rng: random.new(seed), chapters: [Chapter { title: "" }] }
+  for _ in 0..writer.rng.below(16) {
+    match writer.rng.below(8) {
+      0 | 1 => writer.add_heading()
+      2 => writer.add_text(writer.pick(decoys))
+      3 => writer.add_enclosed("<!-- examples: setup", "-->", :setup)
+      4 => writer.add_prose()
+      5 => writer.add_listing()
+      else => writer.add_examples()
+    }
+  }
+
+  writer
+}
+
 test "a generated manual is extracted as it was written" {
   syntax = each(
     Syntax {},
@@ -174,18 +190,7 @@ test "a generated manual is extracted as it was written" {
   )
   line_break = each("\n", "\r\n")
   for seed in 0..300 {
-    var writer = Writer { syntax, rng: random.new(u64(seed)), chapters: [Chapter { title: "" }] }
-    for _ in 0..writer.rng.below(16) {
-      match writer.rng.below(8) {
-        0 | 1 => writer.add_heading()
-        2 => writer.add_text(writer.pick(decoys))
-        3 => writer.add_enclosed("<!-- examples: setup", "-->", :setup)
-        4 => writer.add_prose()
-        5 => writer.add_listing()
-        else => writer.add_examples()
-      }
-    }
-
+    writer = write_manual(syntax, u64(seed))
     extracted = extract(writer.lines.join(line_break), syntax).sections.map(section => Chapter {
       title: section.title,
       continues: section.continues,
@@ -198,6 +203,25 @@ test "a generated manual is extracted as it was written" {
     })
 
     expect extracted == writer.chapters
+  }
+}
+
+test "a skip that's lined up with any prompt below it is obeyed, or refused at its line" {
+  for seed in 0..300 {
+    writer = write_manual(Syntax {}, u64(seed))
+    for step in writer.chapters.flat_map(chapter => chapter.steps) {
+      if step.role is not :example { continue }
+      margin = writer.lines[step.line - 1].cut_last_text(">>> ").0
+      var lines = copy writer.lines
+      lines.insert(step.line - 1, "{margin}<!-- examples: skip -->")
+      document = extract(lines.join("\n")) catch problem {
+        expect problem.line == step.line
+        continue
+      }
+
+      expect document.examples().first_where(example => example.line == step.line + 1)?.role
+        == :skipped("")
+    }
   }
 }
 
