@@ -11,7 +11,6 @@
 - **Is a failure after an earlier example's unexpected error outdated?** No rerun can tell, since leaving an example out can't supply the effect that it should have had. We name the earlier error as a possible cause, and don't call the example outdated.
 - **Does setup that only breaks in a later session block a failure in an earlier one?** We say no, since that failure came after setup that worked. It takes a tool whose replies vary, and a section that several others continue. The report then has broken setup above a failure that isn't marked as blocked.
 - **Should a manual whose examples are all skipped be OK?** We say yes, although nothing was checked.
-- **Does a `skip` count inside a code block?** We say no, since readers see it as code. So one that directly follows an indented example, with the same indentation, becomes part of that example's reply, and the examples after it run.
 - **Does a hidden dependency fail an example?** We say no, since sections share a session on purpose. It's only reported.
 
 ## Rules that must always hold
@@ -22,6 +21,7 @@
 5. An example that I marked to be skipped never runs, and my setup is never left out of a rerun.
 6. An example is only said to be broken by an earlier one if a rerun without that one passed.
 7. A failure is reported at the line of the document where its prompt is.
+8. If I begin a line with a skip in an indented block that has prompts, or in a fence whose examples would run, the manual is refused and nothing runs.
 
 ## Other rules
 - Replies are compared without regard to CR LF, spaces at the ends of lines, or blank lines at either end. Indentation and blank lines inside a reply count, apart from spaces before an error's message.
@@ -32,6 +32,7 @@
 - Text before a block's first prompt is ignored, and so is a bare prompt with no reply.
 - Indentation is measured in columns, with a tab stop at every fourth. A prompt's own leading spaces aren't taken off the lines below it.
 - An indented block begins at a prompt that's four columns in from its quote, its list item or the page's edge. It ends at text that has fewer whole steps of four than any of its prompts so far.
+- So an indented directive above a block's first prompt is obeyed. One below it is refused, even if the block is skipped or a language is set.
 - In a list, four columns from the page's edge will do, unless the prompt is `>`, `-`, `+`, `*` or `#`, which readers see as Markdown there.
 - Outside of code, fences and comments count at any indentation, and in lists and quotes. A heading doesn't count if its line has four columns of indentation, or the mark of a quote or an item.
 - A fence is refused unless it's closed within its quote or list item. If it's indented as code and isn't closed there, it's just code.

@@ -70,6 +70,8 @@ Every Markdown heading, of any level, begins a section with a new session, unles
 - `setup` runs inputs at that point. They aren't examples, and any output will do unless you write a reply.
 - `skip`, with a reason if you like, counts the next code block's examples as skipped.
 
+A directive goes outside the code, and isn't indented with it. The manual is refused if one begins a line of an indented block that has prompts, or of a fence whose examples would run. A fence that's skipped, is in another language or has no examples may show directives. If a reply really has such a line, put a wildcard in front.
+
 ## Calls
 | Call | What it does |
 |-|-|

@@ -1,7 +1,7 @@
 // Finds where comments begin and end, even in the middle of a paragraph.
 
 import ./invalid { InvalidDocument }
-import ./line { LineNumber }
+import ./line { Line, LineNumber }
 
 pub const comment_opening = "<!--"
 pub const comment_closing = "-->"
@@ -19,6 +19,27 @@ pub fn after_opening(text: Str) -> Str? {
 
 // The comment is given without its opening.
 pub fn is_directive(comment: Str) -> Bool { comment.trim_start().starts_with(directive_label) }
+
+// A directive that begins a line of code would be taken for a banner or a reply.
+pub fn refuse_directives_in_code(code: [Line]) fails InvalidDocument {
+  for at, line in code {
+    opening = after_opening(line.text) else continue
+    if is_directive(with_lines_below(opening, code[at + 1..])) {
+      fail InvalidDocument { line: line.number, mistake: :directive_in_code }
+    }
+  }
+}
+
+// A comment's first word may be on a later line. Stopping at the next comment keeps this linear.
+fn with_lines_below(opening: Str, below: [Line]) -> Text {
+  var text: Text = opening
+  for line in below {
+    if after_opening(line.text) is not none { break }
+    text.add("\n{line.text}")
+  }
+
+  text
+}
 
 // Lines of prose, without their margins. A code span or a comment can run from one to another.
 pub data Paragraph { line: LineNumber, text: Text }

@@ -1,5 +1,6 @@
 // Extracts a document's sections, with the setup and the examples of each.
 
+import ./comment { refuse_directives_in_code }
 import ./invalid { InvalidDocument, Mistake }
 import ./line { Line, LineNumber, is_consecutive, is_on_line }
 import ./markdown { Directive, Heading, read_blocks }
@@ -160,6 +161,8 @@ fn Builder.add_code(edit self, lines: [Line]) fails InvalidDocument {
     if exchanges.is_empty() { refuse(skip.line, :nothing_to_skip) }
     role = :skipped(skip.reason)
   }
+
+  if role is :example and not exchanges.is_empty() { refuse_directives_in_code(lines) }
 
   for exchange in exchanges { @add_step(exchange, role) }
 }

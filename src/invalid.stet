@@ -7,6 +7,7 @@ pub table Mistake       | message: Str {
   unclosed_fence        | "this code block isn't closed within its quote, list item or document"
   unclosed_comment      | "this comment isn't closed within its margin, and before the next directive"
   directive_shares_line | "a directive can't share its line with other text"
+  directive_in_code     | "a directive goes outside the code, and isn't indented with it"
   unknown_directive     | "a directive has to be 'setup', 'skip' or 'continues'"
   unknown_section       | "there's no such section above this one"
   late_continues        | "a section can say 'continues' once, before its setup and examples"

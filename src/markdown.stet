@@ -2,6 +2,7 @@
 
 import ./comment {
   Paragraph, after_opening, comment_closing, comment_opening, directive_label, is_directive,
+  refuse_directives_in_code,
 }
 import ./invalid { InvalidDocument }
 import ./line { Line, LineNumber, is_consecutive, is_on_line }
@@ -216,12 +217,13 @@ fn begins_code(inner: Line, whole: Line, syntax: Syntax) -> Bool {
 
 // Text that's a level further out than the prompts ends the code, since some kinds of Markdown
 // indent the prose of a note or a tab.
-fn read_indented(lines: [Line], start: Start, syntax: Syntax) -> (Block?, Int) {
+fn read_indented(lines: [Line], start: Start, syntax: Syntax) -> (Block?, Int)
+    fails InvalidDocument {
   require lines.size > 0
   proved require is_consecutive(lines) and start.line.is_part_of(lines[0])
 
-  claim 1 <= result.1 <= lines.size
-  claim if result.0 is some(block) { is_part_of(block.lines(), lines[..result.1]) }
+  claim if succeeds { 1 <= result.1 <= lines.size }
+  claim if succeeds and result.0 is some(block) { is_part_of(block.lines(), lines[..result.1]) }
 
   var code: List<Line> = [start.line]
   var indent = if start.is_code { code_margin(prompt_indent(start.line, syntax)) } else { 0 }
@@ -234,6 +236,11 @@ fn read_indented(lines: [Line], start: Start, syntax: Syntax) -> (Block?, Int) {
 
     if inner.indent() < indent and not inner.text.is_blank() { break }
     code.push(inner)
+  }
+
+  // Even if this block doesn't run, a skip in it may be meant for the next one.
+  if code.any(line => syntax.after_prompt(line.text) is not none) {
+    refuse_directives_in_code(code)
   }
 
   (if syntax.language is none { :code(code) } else { :other_language }, code.size)

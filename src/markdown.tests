@@ -50,9 +50,11 @@ test "indented code starts at a prompt, and ends at a line that's a level furthe
     == ["code 1:        >>> a|2:|3:        1", "code 6:\t>>> b"]
 }
 
-test "a directive that's indented like the code above it is part of that code" {
-  expect outline(["    >>> a", "    <!-- examples: skip -->"])
-    == ["code 1:    >>> a|2:    <!-- examples: skip -->"]
+test "a directive that's indented like the code above it is refused" {
+  expect outline(["    >>> a", "    <!-- examples: skip -->"]) fails InvalidDocument {
+    line: 2,
+    mistake: :directive_in_code,
+  }
 }
 
 test "a language picks out its own fences" {
