@@ -85,3 +85,25 @@ test "a reply can have an ordinary comment, or a directive after a wildcard" {
 test "an indented skip that comes before the block's first prompt is obeyed" {
   expect verdicts(check_lines(["    {skip}", "    >>> a = 1"])) == [(2, "skipped")]
 }
+
+const misspelled = "a directive is spelled '<!-- examples: skip -->', "
+  + "'<!-- examples: continues -->' or '<!-- examples: setup'"
+
+test "a mistyped directive is refused" {
+  comment = each(
+    "<!-- Examples: skip -->",
+    "<!--- examples: skip --->",
+    "<!-- example: skip -->",
+    "<!-- EXAMPLES : Continues -->",
+  )
+  expect refusal([comment, "    >>> a = 1"]) == "line 1: {misspelled}"
+}
+
+test "a comment that only talks about examples is ordinary" {
+  comment = each(
+    "<!-- Examples: these need work -->",
+    "<!-- Example setup for a laptop -->",
+    "<!-- Example: skipping rows -->",
+  )
+  expect verdicts(check_lines([comment, "    >>> a = 1"])) == [(2, "passed")]
+}
