@@ -2,7 +2,7 @@
 
 ## Open questions
 - **Should a failure be diagnosed if its reply has a time or an id in it?** We call it unsteady, even if the manual has a wildcard there and it passes without an earlier example. So a tool that prints timings never gets "outdated" or "broken by". Trusting those reruns would sometimes blame an example for what was chance.
-- **Should a near miss be refused?** We ignore it without a word. `<!-- Examples: skip -->` and `<!--- examples: skip --->` are ordinary comments, so the example runs. A block's first prompt isn't one if it lacks its space, and with the language "sql", nor is a fence read that says `SQL`, `sql,x` or `{sql}`, so those examples aren't counted. Refusing them would also refuse some innocent text.
+- **Should a near miss be refused?** We ignore it without a word. A block's first prompt isn't one if it lacks its space, and with the language "sql", nor is a fence read that says `SQL`, `sql,x` or `{sql}`, so those examples aren't counted. Refusing them would also refuse some innocent text.
 - **Should HTML, and headings in quotes, count?** We read HTML as prose, and take a quoted heading for the title of a note. So an example in `<pre>` isn't counted, a session goes on past `<h2>` or `> # Title`, and a tag just above `---` is a heading.
 - **Should reruns try more combinations?** We keep the cost quadratic. So a dependency isn't reported if either of two examples supplies it, and an example that a failed one and a passing one each break is called outdated.
 - **Which kind of document?** SPEC.md names none. We read Markdown, where HTML comments give setup and declarations somewhere to hide.
@@ -21,7 +21,7 @@
 5. An example that I marked to be skipped never runs, and my setup is never left out of a rerun.
 6. An example is only said to be broken by an earlier one if a rerun without that one passed.
 7. A failure is reported at the line of the document where its prompt is.
-8. If I begin a line with a skip in an indented block that has prompts, or in a fence whose examples would run, the manual is refused and nothing runs.
+8. If I begin a line with a skip in an indented block that has prompts, or in a fence whose examples would run, the manual is refused and nothing runs. So it is if I mistype a skip in one of the ways that README.md lists.
 
 ## Other rules
 - Replies are compared without regard to CR LF, spaces at the ends of lines, or blank lines at either end. Indentation and blank lines inside a reply count, apart from spaces before an error's message.
@@ -38,6 +38,7 @@
 - A fence is refused unless it's closed within its quote or list item. If it's indented as code and isn't closed there, it's just code.
 - Examples and headings in an ordinary comment are ignored. One that begins after other text is only a comment if its paragraph closes it.
 - A comment is refused if it runs into a directive. So is an ordinary one that leaves its quote, item or indentation before its last line.
+- In a mistyped directive, a line break counts as a space, and a word ends at anything but a letter, a digit or `_`. It's refused at the line where its comment opens. After a correct `examples:`, a mistyped word is refused as an unknown directive.
 - A comment ends at the first `-->`, as in HTML, so setup can't contain that.
 - What comes before the first heading is a section with no title. Titles are compared as they're written, with their case and markup. An underlined title is just the line above the underline.
 - `continues` comes at most once in a section, before its setup and examples.

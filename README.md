@@ -72,6 +72,8 @@ Every Markdown heading, of any level, begins a section with a new session, unles
 
 A directive goes outside the code, and isn't indented with it. The manual is refused if one begins a line of an indented block that has prompts, or of a fence whose examples would run. A fence that's skipped, is in another language or has no examples may show directives. If a reply really has such a line, put a wildcard in front.
 
+A mistyped directive is refused too, wherever a directive would be noticed. That's a comment that begins with any extra hyphens, "example" or "examples", a colon and the whole word "skip", "setup" or "continues", in any case and with or without spaces, such as `<!--- Example: skip --->`. **Any other comment is ordinary, unless it begins with `examples:`.** So the example below `<!-- examples skip -->` or `<!-- exmaples: skip -->` runs.
+
 ## Calls
 | Call | What it does |
 |-|-|

@@ -1,5 +1,6 @@
 // Finds where comments begin and end, even in the middle of a paragraph.
 
+import unicode
 import ./invalid { InvalidDocument }
 import ./line { Line, LineNumber }
 
@@ -20,11 +21,36 @@ pub fn after_opening(text: Str) -> Str? {
 // The comment is given without its opening.
 pub fn is_directive(comment: Str) -> Bool { comment.trim_start().starts_with(directive_label) }
 
+// A near miss would pass for an ordinary comment, so the example that it marks would run.
+pub fn refuse_near_miss(comment: Str, line: LineNumber) fails InvalidDocument {
+  if is_near_miss(comment) {
+    fail InvalidDocument { line, mistake: :misspelled_directive }
+  }
+}
+
+fn is_near_miss(comment: Str) -> Bool {
+  if is_directive(comment) { return false }
+  (label, rest) = split_word(comment.trim_start().trim_start_chars("-"))
+  (command, _) = split_word(rest.trim_start().strip_prefix(":") else return false)
+  label.lower_ascii() is "example" | "examples"
+    and command.lower_ascii() is "skip" | "setup" | "continues"
+}
+
+// Returns the word that the text begins with, after any whitespace, and what follows it.
+fn split_word(text: Str) -> (Str, Str) {
+  unicode.split_prefix_where(
+    text.trim_start(),
+    c => unicode.is_letter(c) or c.is_digit() or c == '_',
+  )
+}
+
 // A directive that begins a line of code would be taken for a banner or a reply.
 pub fn refuse_directives_in_code(code: [Line]) fails InvalidDocument {
   for at, line in code {
     opening = after_opening(line.text) else continue
-    if is_directive(with_lines_below(opening, code[at + 1..])) {
+    comment = with_lines_below(opening, code[at + 1..])
+    refuse_near_miss(comment, line.number)
+    if is_directive(comment) {
       fail InvalidDocument { line: line.number, mistake: :directive_in_code }
     }
   }
@@ -46,8 +72,9 @@ pub data Paragraph { line: LineNumber, text: Text }
 
 // A directive after other text would be ignored.
 pub fn Paragraph.refuse_directives(self) fails InvalidDocument {
-  directive = @comments().first_where(is_directive) else return
-  line = @line + @text.trim_suffix(directive).count("\n")
+  comment = @comments().first_where(found => is_directive(found) or is_near_miss(found)) else return
+  line = @line + @text.trim_suffix(comment).count("\n")
+  refuse_near_miss(comment, line)
   fail InvalidDocument { line, mistake: :directive_shares_line }
 }
 

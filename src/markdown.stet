@@ -2,7 +2,7 @@
 
 import ./comment {
   Paragraph, after_opening, comment_closing, comment_opening, directive_label, is_directive,
-  refuse_directives_in_code,
+  refuse_directives_in_code, refuse_near_miss,
 }
 import ./invalid { InvalidDocument }
 import ./line { Line, LineNumber, is_consecutive, is_on_line }
@@ -309,6 +309,7 @@ fn read_comment(edit context: Context, lines: [Line], start: Start, opening: Str
     inside.push(Line { ..whole, text })
     trailing = after else continue
 
+    refuse_near_miss(text_of(inside), lines[0].number)
     directive = read_directive(inside)
     if directive is not none and not trailing.is_blank() {
       fail InvalidDocument { line: line.number, mistake: :directive_shares_line }
@@ -319,19 +320,23 @@ fn read_comment(edit context: Context, lines: [Line], start: Start, opening: Str
     return (directive, index + 1)
   }
 
+  refuse_near_miss(text_of(inside), lines[0].number)
   fail InvalidDocument { line: lines[0].number, mistake: :unclosed_comment }
 }
 
+fn text_of(lines: [Line]) -> Text { lines.map(line => line.text).join("\n") }
+
 // Returns a further line of a comment without its margin, or none if the comment was surely meant
 // to have ended by then. Reading on would hide examples, or the directive that skips them.
-fn comment_line(line: Line, start: Start, comment: [Line]) -> Line? {
+fn comment_line(line: Line, start: Start, comment: [Line]) -> Line? fails InvalidDocument {
   from line
 
-  claim if result is some(inner) { inner.is_part_of(line) }
+  claim if succeeds and result is some(inner) { inner.is_part_of(line) }
 
   (inner, depth) = without_margin(line, start.margin)
-  if inner.text.cut_last_text(comment_opening).1 is some(next) and is_directive(next) {
-    return none
+  if inner.text.cut_last_text(comment_opening).1 is some(next) {
+    refuse_near_miss(next, line.number)
+    if is_directive(next) { return none }
   }
 
   // Setup, and a comment's last line, are often written without the margin.
