@@ -20,3 +20,29 @@ test "a fence that only mentions the language isn't read" {
 test "a language can have braces of its own" {
   expect fence_verdicts("\{sql}", "\{sql}") == [(2, "passed")]
 }
+
+test "a fence is read exactly if its name is the language's, whatever is around the name" {
+  (language, same, other) = each<(Text, Text, Text)>(
+    ("sql", "sQL", "sqlite"),
+    ("SQL", "sql", "mysql"),
+    ("c++", "C++", "c"),
+    ("a.b", "A.B", "a"),
+    ("éa", "éA", "Éa"),
+  )
+  name = each(language, same, other)
+  before = each("", " ", "\{", "\{.", " \{.")
+  after = each("", " a", "\ta", ",a", "}", "\{1}", " {language}", ",{language}}")
+  expect fence_verdicts(language, before + name + after).is_empty() == (name == other)
+}
+
+test "a fence whose first word is just the language is read, whatever is in that word" {
+  language = each("\{sql}", "\{.sql}", "sql,a", "sql\{1}", ".sql", ",")
+  expect fence_verdicts(language, language + each("", " a")) == [(2, "passed")]
+}
+
+test "a line with anything after its marks doesn't close a fence, even if it names no language" {
+  expect extract("```\n>>> a\n```{each("\{", "\{}", "\{.", ",a")}") fails InvalidDocument {
+    line: 1,
+    mistake: :unclosed_fence,
+  }
+}
