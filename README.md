@@ -51,6 +51,8 @@ Examples go in fenced or indented code blocks. An example is a prompt, any conti
 | `wildcard` | `"[...]"` | Stands for any text in a reply, even none or several lines. |
 | `language` | none | If it's set, only fenced blocks that name this language are read. |
 
+A fence's language begins after any `{` or `{.`, and ends at the first space, comma or brace. The case of A to Z doesn't matter. So `SQL`, `sql,linenos` and `{.sql}` all name "sql", but `sqlite` and `text,sql` don't. A fence is also read if its first word is exactly your `language`, as with "{sql}".
+
 Every Markdown heading, of any level, begins a section with a new session, unless it's in a quote or begins a list item. Nothing in HTML counts, such as `<h2>` or `<pre>`. Directives are comments on lines of their own, so readers don't see them:
 
 ```markdown

@@ -103,7 +103,7 @@ fn read_block(edit context: Context, lines: [Line], syntax: Syntax) -> (Block?, 
 
   if opening_fence(start.line.text.trim()) is some(fence) {
     if fenced_code(lines, start, fence.marks) is some(code) {
-      is_wanted = syntax.language is none or syntax.language == fence.language
+      is_wanted = syntax.language.map(language => fence.is_in(language)) else true
       return (if is_wanted { :code(code) } else { :other_language }, code.size + 2)
     }
 
@@ -246,7 +246,16 @@ fn read_indented(lines: [Line], start: Start, syntax: Syntax) -> (Block?, Int)
   (if syntax.language is none { :code(code) } else { :other_language }, code.size)
 }
 
-data Fence { marks: Str, language: Str }
+// The label is the first word after the marks.
+data Fence { marks: Str, label: Str }
+
+const language_ends = ascii_set(",\{}")
+
+// A language that has braces or commas of its own has to be the whole label.
+fn Fence.is_in(self, language: Str) -> Bool {
+  name = @label.strip_prefix("\{.") else @label.trim_prefix("\{")
+  @label == language or name.cut_in(language_ends).0.equals_no_case_ascii(language)
+}
 
 fn opening_fence(content: Str) -> Fence? {
   is_tildes = content.starts_with("~")
@@ -255,7 +264,7 @@ fn opening_fence(content: Str) -> Fence? {
 
   // With more backticks on the line, it's a code span in a paragraph.
   if marks.size < 3 or (not is_tildes and info.has('`')) { return none }
-  Fence { marks, language: info.words().first() else "" }
+  Fence { marks, label: info.words().first() else "" }
 }
 
 // Returns none unless the fence is closed within its margin.
@@ -281,7 +290,7 @@ fn fenced_code(lines: [Line], start: Start, marks: Str) -> List<Line>? {
 
 fn is_closing_fence(line: Line, marks: Str) -> Bool {
   fence = opening_fence(line.text.trim()) else return false
-  not is_indented(line) and fence.language.is_empty() and fence.marks.starts_with(marks)
+  not is_indented(line) and fence.label.is_empty() and fence.marks.starts_with(marks)
 }
 
 // `opening` is the rest of the first line, after the mark that opens the comment.
