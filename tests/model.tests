@@ -6,10 +6,26 @@ import random
 type Kind = setup | shown | skipped
 type Operation = set(Int) | add_one | print | nonsense
 
-// `history` has the earlier inputs that this one is entitled to see. A reply of none is an error.
-data Input { line: Int, kind: Kind, operation: Operation, reply: Int?, history: List<Int> }
+// What the manual has at the end of a reply. For the last two, the tool's time differs at each
+// call.
+table Timing | written: Str {
+  untimed    | ""
+  constant   | " in [...] ms"
+  covered    | " in [...] ms"
+  uncovered  | " in 0 ms"
+}
 
-data Manual { lines: List<Text> = [], inputs: Map<Int, Input> = Map() }
+// `history` has the earlier inputs that this one is entitled to see. A reply of none is an error.
+data Input {
+  line: Int,
+  kind: Kind,
+  operation: Operation,
+  timing: Timing,
+  reply: Int?,
+  history: List<Int>,
+}
+
+data Manual { is_timed: Bool, lines: List<Text> = [], inputs: Map<Int, Input> = Map() }
 
 // The tool has one number, which every operation prints.
 fn apply(edit number: Int, operation: Operation) -> Int? {
@@ -30,7 +46,7 @@ fn Manual.reply_after(self, history: [Int], line: Int) -> Int? {
 }
 
 fn Manual.passes_after(self, history: [Int], line: Int) -> Bool {
-  @reply_after(history, line) == @inputs[line].reply
+  @reply_after(history, line) == @inputs[line].reply and @inputs[line].timing is not :uncovered
 }
 
 fn Manual.passes(self, line: Int) -> Bool { @passes_after(@inputs[line].history, line) }
@@ -49,20 +65,23 @@ fn Manual.add_input(edit self, edit rng: random.Rng, edit history: List<Int>) {
     else => :print
   }
 
+  timing = if @is_timed { Timing.all[rng.below(Timing.all.size)] } else { Timing.untimed }
   if kind is :skipped { @lines.push("<!-- examples: skip -->") }
   @lines.push(if kind is :setup { "<!-- examples: setup" } else { "```" })
   line = @lines.size + 1
-  @inputs[line] = Input { line, kind, operation, reply: none, history }
+  @inputs[line] = Input { line, kind, operation, timing, reply: none, history }
   reply = if rng.below(4) == 0 { some(rng.below(3)) } else { @reply_after(history, line) }
   @inputs[line].reply = reply
   @lines.push(">>> {line}")
-  @lines.push(if reply is some(number) { "{number}" } else { "error: what?" })
+  @lines.push(
+    if reply is some(number) { "{number}{timing.written}" } else { "error: what?{timing.written}" }
+  )
   @lines.push(if kind is :setup { "-->" } else { "```" })
   if kind is not :skipped { history.push(line) }
 }
 
-fn generate(seed: u64) -> Manual {
-  var rng = random.new(seed), manual = Manual {}, histories = List<List<Int>>()
+fn generate(seed: u64, is_timed: Bool) -> Manual {
+  var rng = random.new(seed), manual = Manual { is_timed }, histories = List<List<Int>>()
   for section in 0..1 + rng.below(6) {
     manual.lines.push("# Part {section}")
     var history = List<Int>()
@@ -82,17 +101,23 @@ fn generate(seed: u64) -> Manual {
 data Session { number: Int = 0, seen: List<Int> = [] }
 
 // Besides evaluating, this watches what each session is given, in the reruns too.
-fn Manual.evaluate(self, edit session: Session, text: Str) -> Reply {
+fn Manual.evaluate(self, edit session: Session, text: Str, calls: Int) -> Reply {
   input = @inputs[text.to_int() else panic("an input is its line number")]
   expect input.kind is not :skipped
   expect session.seen
     == input.history.filter(line => @inputs[line].kind is :setup or session.seen.has(line))
 
   session.seen.push(input.line)
+  time: Text = match input.timing {
+    :untimed => ""
+    :constant => " in 1 ms"
+    :covered | :uncovered => " in {calls} ms"
+  }
+
   if apply(edit session.number, input.operation) is some(n) {
-    :output("{n}")
+    :output("{n}{time}")
   } else {
-    :error("what?")
+    :error("what?{time}")
   }
 }
 
@@ -132,8 +157,13 @@ fn Manual.expect_outcome(self, input: Input, outcome: Outcome) {
   errors =
     examples.filter(earlier => @inputs[earlier].operation is :nonsense and not @passes(earlier))
 
-  if (alone.last() else with_others.last()) is some(culprit) {
+  if input.timing is :uncovered {
+    expect failure.cause is :unsteady
+  } else if (alone.last() else with_others.last()) is some(culprit) {
     expect failure.cause is :broken_by(named) and named == culprit
+  } else if input.timing is :covered {
+    expect failure.cause
+      == if examples.all(earlier => @passes(earlier)) { :outdated } else { :unsteady }
   } else if felt.first() is some(culprit) {
     expect failure.cause is :affected_by(named) and named == culprit
   } else if errors.first() is some(culprit) {
@@ -146,12 +176,17 @@ fn Manual.expect_outcome(self, input: Input, outcome: Outcome) {
 fn without(lines: [Int], omitted: Int) -> List<Int> { lines.filter(line => line != omitted) }
 
 test "every example gets the outcome that it has when it's run from scratch" {
+  is_timed = each(false, true)
   for seed in 0..1500 {
-    manual = generate(u64(seed))
+    manual = generate(u64(seed), is_timed)
+    var calls = 0
     report = check(
       manual.lines.join("\n"),
       () => Session {},
-      (edit session, text) => { manual.evaluate(edit session, text) },
+      (edit session, text) => {
+        calls += 1
+        manual.evaluate(edit session, text, calls)
+      },
     )
 
     inputs = manual.inputs.values()
