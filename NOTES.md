@@ -1,7 +1,6 @@
 # Notes
 
 ## Open questions
-- **Should a failure be diagnosed if its reply has a time or an id in it?** We call it unsteady, even if the manual has a wildcard there and it passes without an earlier example. So a tool that prints timings never gets "outdated" or "broken by". Trusting those reruns would sometimes blame an example for what was chance.
 - **Should a near miss be refused?** We ignore it without a word. A block's first prompt isn't one if it lacks its space, so that example isn't counted. Refusing them would also refuse some innocent text.
 - **Should HTML, and headings in quotes, count?** We read HTML as prose, and take a quoted heading for the title of a note. So an example in `<pre>` isn't counted, a session goes on past `<h2>` or `> # Title`, and a tag just above `---` is a heading.
 - **Should reruns try more combinations?** We keep the cost quadratic. So a dependency isn't reported if either of two examples supplies it, and an example that a failed one and a passing one each break is called outdated.

@@ -91,11 +91,13 @@ An example that passes lists the earlier ones that it fails without, which are i
 |-|-|
 | `blocked_by_setup(line)` | Earlier setup in its session broke. |
 | `undiagnosed` | Reruns were turned off. |
-| `unsteady` | Its reply changed when the whole session was repeated, even if only where the manual has a wildcard. |
+| `unsteady` | Its reply changed when the whole session was repeated. See below if the manual's reply has a wildcard. |
 | `broken_by(line)` | It passes without that example, or without that one and the passing ones between them. |
 | `affected_by(line)` | That example failed too, and this one's reply changes without it. |
 | `after_error(line)` | That example got an error in place of its output, so this one may lack its effect. Mend that one first. |
 | `outdated` | Nothing earlier was found to explain it. The reruns don't try every combination. |
+
+A wildcard says that you know the reply varies, as in `1 in [...] ms`. So if such an example fails again with another reply, it's `broken_by` if a rerun passes, or else `outdated` if no earlier example in its session failed, and only otherwise `unsteady`. A reply that also varies outside its wildcards can be given one of these causes by chance.
 
 **Inputs run many times, with earlier examples left out.** So `start` has to give a session that shares nothing with the last one, which includes resetting any database or folder. Put whatever makes the examples safe to run in `start` or in setup, which is never left out. A session of n inputs takes about n² evaluations, and up to twice that if some fail. Pass `reruns: false` to run each session once. The package has no time limit, and doesn't catch a panic in your evaluator.
 
@@ -121,7 +123,7 @@ These hold for any document and syntax, whatever your tool replies, even if its 
 
 **Where the proofs stop**
 - They start from what `extract` found. That it finds every example, heading and directive, with the right input and reply, is only tested, by examples and on 3,600 generated manuals in different layouts. So are splitting at wildcards and tidying whitespace, which are compared with slow models on all short texts.
-- Hidden dependencies, the other causes, and which line is named when several could be are only tested, mostly against a slow model on 1,500 generated manuals. So is finding a culprit whenever there is one, and so that an `outdated` example has none. It's proved that no failure after an unexpected error is judged `outdated`, but not that this reaches the report.
+- Hidden dependencies, the other causes, and which line is named when several could be are only tested, mostly against a slow model on 3,000 generated manuals, half of them for a tool that prints timings. So is finding a culprit whenever there is one, and so that an `outdated` example has none. It's proved that no failure after an unexpected error is judged `outdated`, but not that this reaches the report.
 - Also only tested are the text of `describe`, the order of `broken_setup`, which session an example counts in if it's in several, and that a session is dropped before the next starts.
 - A claim about the report says nothing if `check` fails or panics, so that a valid document isn't refused is only tested. Nothing is proved about time. test/large.stet runs manuals of 100,000 examples, and limits the number of evaluations.
 - `check` is generic, and is proved for a stand-in tool in proved.stet, whose state is a number and which may give any reply or fail. Nothing checks that your `start` shares nothing with earlier sessions.

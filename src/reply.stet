@@ -61,6 +61,8 @@ fn pieces_around(text: Str, wildcard: Str) -> List<Text> {
   pattern.split_text(wildcard).map(piece => copy piece)
 }
 
+internal fn Expected.has_wildcard(self) -> Bool { @pieces.size > 1 }
+
 // The actual reply has to have been tidied.
 pub fn Expected.accepts(self, actual: Reply) -> Bool {
   claim result

@@ -24,7 +24,8 @@ pub type Cause =
   | blocked_by_setup(LineNumber)
   // Reruns were turned off.
   | undiagnosed
-  // It got another reply when its session was repeated in full.
+  // It got another reply when its session was repeated in full. If it failed again and the manual's
+  // reply has a wildcard, it's only unsteady where no rerun passed and an earlier example failed.
   | unsteady
   // It passes without that example, or without that one and the passing ones between them.
   | broken_by(LineNumber)

@@ -4,7 +4,7 @@ import ./document { is_ascending }
 import ./reply { Reply }
 import ./rules { is_rerun_of, may_blame }
 import ./session { play }
-import ./verdict { Attempt, Evidence, steps_of }
+import ./verdict { Attempt, Evidence, Repeat, steps_of }
 
 // Whether a rerun bears out each blame that has been added to the evidence.
 spec fn is_new_blame_tested(before: [Evidence], after: [Evidence], attempts: [Attempt]) -> Bool {
@@ -34,7 +34,7 @@ internal fn investigate<State, E>(
   // What changes when nothing is left out can't be put down to an earlier example.
   again = play(attempts.map(attempt => attempt.step), start, evaluate)
   var evidence = List.filled_by(attempts.size, at => {
-    Evidence { is_steady: repeats(attempts[at], again[at]) }
+    Evidence { repeat: compare_repeat(attempts[at], again[at]) }
   })
 
   omit_each(edit evidence, attempts, start, evaluate)
@@ -86,7 +86,7 @@ fn omit_several<State, E>(
   passed = attempts.map(attempt => attempt.has_passed())
   var unexplained = List<Size>()
   for at, attempt in attempts {
-    is_open = evidence[at].is_steady and evidence[at].passes_without is none
+    is_open = evidence[at].repeat is not :unsteady and evidence[at].passes_without is none
     if attempt.step.role is :example and not passed[at] and is_open { unexplained.push(at) }
   }
 
@@ -107,6 +107,13 @@ fn omit_several<State, E>(
 
     unexplained.retain(at => evidence[at].passes_without is none)
   }
+}
+
+fn compare_repeat(attempt: Attempt, reply: Reply) -> Repeat {
+  if repeats(attempt, reply) { return :steady }
+  expected = attempt.step.expected
+  fails_twice = not attempt.has_passed() and not expected.accepts(reply)
+  if fails_twice and expected.has_wildcard() { :varying } else { :unsteady }
 }
 
 fn repeats(attempt: Attempt, reply: Reply) -> Bool {

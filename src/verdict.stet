@@ -8,10 +8,18 @@ import ./report { Cause, Failure, Outcome, Reliance }
 // A step, and the reply that it got when its whole session was run.
 pub data Attempt { step: Step, reply: Reply }
 
+// How an attempt ended when its session was repeated with nothing left out.
+pub type Repeat =
+  // It passed again, or failed with the same reply.
+  | steady
+  // It failed again with another reply, and the manual has a wildcard, as it would for a timing.
+  | varying
+  // It changed in any other way.
+  | unsteady
+
 // What the reruns showed about one attempt.
 pub data Evidence {
-  // Whether it ended the same way when nothing was left out.
-  is_steady: Bool,
+  repeat: Repeat,
   // It passed, but not without these.
   needs: List<LineNumber> = [],
   // It failed, but passed in a rerun without this one.
@@ -75,14 +83,16 @@ pub fn judge(attempts: [Attempt], evidence: [Evidence]) -> List<Outcome> {
 
   first_broken = attempts.find_where(attempt => attempt.is_broken_setup())
   first_error = attempts.find_where(attempt => attempt.is_unexpected_error())
+  first_failure = attempts.find_where(attempt => not attempt.has_passed())
   List.filled_by(attempts.size, at => {
     if attempts[at].has_passed() { return Outcome.passed(reliance(evidence.get(at))) }
+    is_first = first_failure == at
     cause: Cause = if first_broken is some(setup) and setup < at {
       :blocked_by_setup(attempts[setup].step.line)
     } else if first_error is some(earlier) and earlier < at {
-      diagnose(evidence.get(at), attempts[earlier].step.line)
+      diagnose(evidence.get(at), attempts[earlier].step.line, is_first)
     } else {
-      diagnose(evidence.get(at), none)
+      diagnose(evidence.get(at), none, is_first)
     }
 
     :failed(Failure { reply: attempts[at].reply, cause })
@@ -91,13 +101,19 @@ pub fn judge(attempts: [Attempt], evidence: [Evidence]) -> List<Outcome> {
 
 fn reliance(evidence: read Evidence?) -> Reliance {
   found = evidence else return :undiagnosed
-  if found.is_steady { :needs(found.needs) } else { :unsteady }
+  if found.repeat is :steady { :needs(found.needs) } else { :unsteady }
 }
 
-fn diagnose(evidence: read Evidence?, earlier_error: LineNumber?) -> Cause {
+fn diagnose(evidence: read Evidence?, earlier_error: LineNumber?, is_first_failure: Bool) -> Cause {
   found = evidence else return :undiagnosed
-  if not found.is_steady { return :unsteady }
+  if found.repeat is :unsteady { return :unsteady }
   if found.passes_without is some(line) { return :broken_by(line) }
+
+  // A reply that varies differs in every rerun, which hides the effect of an earlier failure.
+  if found.repeat is :varying {
+    return if is_first_failure { :outdated } else { :unsteady }
+  }
+
   if found.differs_without is some(line) { return :affected_by(line) }
   if earlier_error is some(line) { :after_error(line) } else { :outdated }
 }

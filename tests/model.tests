@@ -154,8 +154,9 @@ fn Manual.expect_outcome(self, input: Input, outcome: Outcome) {
     earlier => not @passes(earlier)
       and @reply_after(without(history, earlier), line) != @reply_after(history, line)
   )
-  errors =
-    examples.filter(earlier => @inputs[earlier].operation is :nonsense and not @passes(earlier))
+  errors = examples.filter(
+    earlier => @inputs[earlier].operation is :nonsense and @inputs[earlier].reply is not none
+  )
 
   if input.timing is :uncovered {
     expect failure.cause is :unsteady
