@@ -2,17 +2,18 @@
 
 import doc_examples { Counts, Reply, check }
 
-// The tool replies with the number of inputs that its session has had.
+// The tool replies with the number of inputs that its session has had. For "time", it adds a
+// timing that's never the same.
 fn measure(name: Str, manual: Str, expected: Counts, most_evaluations: Int, reruns: Bool = true) {
   began = Clock.monotonic()
   var evaluations = 0
   report = check(
     manual,
     () => 0,
-    (edit inputs, _) => {
+    (edit inputs, input) => {
       evaluations += 1
       inputs += 1
-      Reply.output("{inputs}")
+      Reply.output(if input == "time" { "{inputs} in {evaluations} ms" } else { "{inputs}" })
     },
     reruns: reruns,
   )
@@ -54,6 +55,15 @@ fn main() {
     Counts { passed: 500, failed: 500, skipped: 0 },
     2_000_000,
   )
+  measure(
+    "timed failures",
+    "    >>> a\n    [...]\n    >>> time\n    0 in [...] ms\n".repeat(500),
+    Counts { passed: 500, failed: 500, skipped: 0 },
+    2_000_000,
+  )
+
+  comments = "<!--\nExamples: none\n-->\n".repeat(100_000)
+  measure("comments", "{comments}```\n{comments}>>> a\n1\n```", passed(1), 2)
 
   long_lines = ["> ", "- ", "x`", "x<!--", "#", "1"].map(piece => piece.repeat(1_000_000))
   measure(
