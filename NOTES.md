@@ -1,16 +1,7 @@
 # Notes
 
 ## Open questions
-- **Should a near miss be refused?** We ignore it without a word. A block's first prompt isn't one if it lacks its space, so that example isn't counted. Refusing them would also refuse some innocent text.
-- **Should HTML, and headings in quotes, count?** We read HTML as prose, and take a quoted heading for the title of a note. So an example in `<pre>` isn't counted, a session goes on past `<h2>` or `> # Title`, and a tag just above `---` is a heading.
-- **Should reruns try more combinations?** We keep the cost quadratic. So a dependency isn't reported if either of two examples supplies it, and an example that a failed one and a passing one each break is called outdated.
-- **Which kind of document?** SPEC.md names none. We read Markdown, where HTML comments give setup and declarations somewhere to hide.
-- **Is hidden setup an example?** We say no. It's in none of the three counts, and broken setup is listed by itself and makes the report bad.
-- **Is a blocked example failed or skipped?** We say failed. Examples after broken setup still run, and one that gives the right reply passes.
-- **Is a failure after an earlier example's unexpected error outdated?** No rerun can tell, since leaving an example out can't supply the effect that it should have had. We name the earlier error as a possible cause, and don't call the example outdated.
-- **Does setup that only breaks in a later session block a failure in an earlier one?** We say no, since that failure came after setup that worked. It takes a tool whose replies vary, and a section that several others continue. The report then has broken setup above a failure that isn't marked as blocked.
-- **Should a manual whose examples are all skipped be OK?** We say yes, although nothing was checked.
-- **Does a hidden dependency fail an example?** We say no, since sections share a session on purpose. It's only reported.
+None.
 
 ## Rules that must always hold
 1. Each of my examples is counted exactly once, as passed, failed or skipped.
@@ -31,10 +22,11 @@
 - Text before a block's first prompt is ignored, and so is a bare prompt with no reply.
 - Indentation is measured in columns, with a tab stop at every fourth. A prompt's own leading spaces aren't taken off the lines below it.
 - An indented block begins at a prompt that's four columns in from its quote, its list item or the page's edge. It ends at text that has fewer whole steps of four than any of its prompts so far.
-- So an indented directive above a block's first prompt is obeyed. One below it is refused, even if the block is skipped or a language is set.
+- A directive that's indented above such a block's first prompt is obeyed. One inside the block is refused, even if the block is skipped or a language is set.
 - In a list, four columns from the page's edge will do, unless the prompt is `>`, `-`, `+`, `*` or `#`, which readers see as Markdown there.
 - Outside of code, fences and comments count at any indentation, and in lists and quotes. A heading doesn't count if its line has four columns of indentation, or the mark of a quote or an item.
 - A fence is refused unless it's closed within its quote or list item. If it's indented as code and isn't closed there, it's just code.
+- HTML is read as prose, so a tag just above `---` is a heading.
 - Examples and headings in an ordinary comment are ignored. One that begins after other text is only a comment if its paragraph closes it.
 - A comment is refused if it runs into a directive. So is an ordinary one that leaves its quote, item or indentation before its last line.
 - In a mistyped directive, a line break counts as a space, and a word ends at anything but a letter, a digit or `_`. It's refused at the line where its comment opens. After a correct `examples:`, a mistyped word is refused as an unknown directive.
@@ -42,7 +34,11 @@
 - What comes before the first heading is a section with no title. Titles are compared as they're written, with their case and markup. An underlined title is just the line above the underline.
 - `continues` comes at most once in a section, before its setup and examples.
 - A `skip` reaches past prose and setup to the next code block, and indented text with no prompt counts as prose. One that isn't followed by examples in its section is refused, unless the next block is in another language.
-- A skipped example isn't named as a cause, so one that needs it may be called outdated.
+- A manual whose examples are all skipped is OK, although nothing was checked.
+- Examples after broken setup still run. One that gives the right reply passes, and a blocked one counts as failed.
+- A hidden dependency is only reported, and doesn't fail an example.
+- Reruns don't report a dependency that either of two examples supplies. An example that a failed one and a passing one each break is called outdated.
 - The first run decides whether an example passed. If it fails when the session is repeated, it only gets a note.
 - A section that several others continue is run again for each. Its examples count in the first of those sessions, and its setup is reported if it breaks in any.
+- Setup that only breaks in a later session doesn't block a failure in an earlier one. The report then has broken setup above a failure that isn't marked as blocked.
 - If several examples could be named, `broken_by` names the nearest, and the other causes name the earliest.

@@ -41,7 +41,7 @@ manual.md: 3 passed, 0 failed, 0 skipped
 demo/ checks a calculator's manual, which is wrong on purpose. Build it with `stet build demo/main.stet -o tmp/demo`, and run `tmp/demo demo/manual.md`.
 
 ## Writing examples
-Examples go in fenced or indented code blocks. An example is a prompt, any continuation lines, and then its reply, which runs to the next prompt or the end of the block. With no reply, it has to print nothing. To change the markers, pass a `Syntax`, such as `Syntax { prompt: "sql> " }`.
+Examples go in fenced or indented code blocks. An example is a prompt, any continuation lines, and then its reply, which runs to the next prompt or the end of the block. With no reply, it has to print nothing. **A block's first prompt isn't read if it lacks its space,** as in `>>>1`, so that example is neither run nor counted. To change the markers, pass a `Syntax`, such as `Syntax { prompt: "sql> " }`.
 
 | Field | Default | Meaning |
 |-|-|-|
@@ -70,7 +70,7 @@ Every Markdown heading, of any level, begins a section with a new session, unles
 
 - `continues TITLE` starts from where the nearest earlier section with that title ended. With no title, it means the section just before. Several sections can continue the same one, and don't see each other.
 - `setup` runs inputs at that point. They aren't examples, and any output will do unless you write a reply.
-- `skip`, with a reason if you like, counts the next code block's examples as skipped.
+- `skip`, with a reason if you like, counts the next code block's examples as skipped. **An example that needs a skipped one should get that from setup.** A skipped example is never named as a cause, so the other may be called outdated.
 
 A directive goes outside the code, and isn't indented with it. The manual is refused if one begins a line of an indented block that has prompts, or of a fence whose examples would run. A fence that's skipped, is in another language or has no examples may show directives. If a reply really has such a line, put a wildcard in front.
 
@@ -79,7 +79,7 @@ A mistyped directive is refused too, wherever a directive would be noticed. That
 ## Calls
 | Call | What it does |
 |-|-|
-| `check(markdown, start, evaluate, syntax, reruns)` | Returns a `Report`. The last two arguments are optional. It fails with `InvalidDocument`, before anything runs, for a bad directive or an unclosed fence or comment. If `start` or `evaluate` fails, so does `check`. |
+| `check(markdown, start, evaluate, syntax, reruns)` | Returns a `Report`. The last two arguments are optional. It fails with `InvalidDocument`, before anything runs, for a bad, mistyped or misplaced directive, or an unclosed fence or comment. If `start` or `evaluate` fails, so does `check`. |
 | `extract(markdown, syntax)` | Returns the sections and their steps, and runs nothing. |
 | `report.is_ok()` | Says that there were examples, none failed and no setup broke. |
 | `report.counts()`, `report.describe(name)` | Give the three counts, and a text for people. |
@@ -115,14 +115,14 @@ These hold for any document and syntax, whatever your tool replies, even if its 
 **Every run, including the reruns**
 - It calls `start` once, and `evaluate` is only ever given that session.
 - Its steps come once each, in the document's order. Before each step come only steps from its own section and those that it continues, directly or through others, and among them is all of their setup above it.
-- An example that was extracted as one to skip never runs.
+- An example that was extracted as one to skip never runs, and nothing runs if `extract` refuses the document.
 
 **Lines and replies**
 - Each step is on a later line than the one before it, and that line of the document has a prompt on it.
 - A reply is accepted exactly when it's of the expected kind, output or error, and fits the text around the wildcards. Spaces before a wildcard may be missing where a line ends, and so may those after one that begins an error's message. If the manual's reply has no wildcard, the two have to be the same once their whitespace is tidied.
 
 **Where the proofs stop**
-- They start from what `extract` found. That it finds every example, heading and directive, with the right input and reply, is only tested, by examples and on 3,600 generated manuals in different layouts. So are splitting at wildcards and tidying whitespace, which are compared with slow models on all short texts.
+- They start from what `extract` found. That it finds every example, heading and directive, with the right input and reply, is only tested, by examples and on 3,600 generated manuals in different layouts. So is refusing a directive that's mistyped or inside the code, and which fences are in your language. So are splitting at wildcards and tidying whitespace, which are compared with slow models on all short texts.
 - Hidden dependencies, the other causes, and which line is named when several could be are only tested, mostly against a slow model on 3,000 generated manuals, half of them for a tool that prints timings. So is finding a culprit whenever there is one, and so that an `outdated` example has none. It's proved that no failure after an unexpected error is judged `outdated`, but not that this reaches the report.
 - Also only tested are the text of `describe`, the order of `broken_setup`, which session an example counts in if it's in several, and that a session is dropped before the next starts.
 - A claim about the report says nothing if `check` fails or panics, so that a valid document isn't refused is only tested. Nothing is proved about time. test/large.stet runs manuals of 100,000 examples, and limits the number of evaluations.
