@@ -29,6 +29,7 @@ None.
 - HTML is read as prose, so a tag just above `---` is a heading.
 - Examples and headings in an ordinary comment are ignored. One that begins after other text is only a comment if its paragraph closes it.
 - A comment is refused if it runs into a directive. So is an ordinary one that leaves its quote, item or indentation before its last line.
+- A directive inside another comment isn't noticed on that comment's first line, or if its `<!--` and `examples:` are on different lines. Nor is one in indented code that opens like a fence and has no prompts.
 - In a mistyped directive, a line break counts as a space, and a word ends at anything but a letter, a digit or `_`. It's refused at the line where its comment opens. After a correct `examples:`, a mistyped word is refused as an unknown directive.
 - A comment ends at the first `-->`, as in HTML, so setup can't contain that.
 - What comes before the first heading is a section with no title. Titles are compared as they're written, with their case and markup. An underlined title is just the line above the underline.
