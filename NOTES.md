@@ -1,7 +1,7 @@
 # Notes
 
 ## Open questions
-None.
+- An update removes a manual's last reply, which has no line ending and an empty line above it. The empty line can't stay unless the manual then ends with a line ending. For now the empty line loses just its own ending, so the manual ends with that of the line above.
 
 ## Rules that must always hold
 1. Each of my examples is counted exactly once, as passed, failed or skipped.
@@ -12,6 +12,9 @@ None.
 6. An example is only said to be broken by an earlier one if a rerun without that one passed.
 7. A failure is reported at the line of the document where its prompt is.
 8. If I begin a line with a skip in an indented block that has prompts, or in a fence whose examples would run, the manual is refused and nothing runs. So it is if I mistype a skip in one of the ways that README.md lists.
+9. An update changes no byte outside the replies that it says it updated, and the new text has the same sections, setup, skips and inputs.
+10. If my tool replies as it did, every updated example passes in the new text, and every other passes, fails or is skipped as before.
+11. An update never changes a blocked example, or a broken one that I didn't name.
 
 ## Other rules
 - Replies are compared without regard to CR LF, spaces at the ends of lines, or blank lines at either end. Indentation and blank lines inside a reply count, apart from spaces before an error's message.
@@ -28,8 +31,8 @@ None.
 - A fence is refused unless it's closed within its quote or list item. If it's indented as code and isn't closed there, it's just code.
 - HTML is read as prose, so a tag just above `---` is a heading.
 - Examples and headings in an ordinary comment are ignored. One that begins after other text is only a comment if its paragraph closes it.
-- A comment is refused if it runs into a directive. So is an ordinary one that leaves its quote, item or indentation before its last line.
-- A directive inside another comment isn't noticed on that comment's first line, or if its `<!--` and `examples:` are on different lines. Nor is one in indented code that opens like a fence and has no prompts.
+- A comment is refused if it has a directive anywhere inside it, even in backticks. So is an ordinary one that leaves its quote, item or indentation before its last line.
+- A directive isn't noticed in indented code that opens like a fence and has no prompts. In any code, what looks like a comment is only text, so a directive has to begin its line to be noticed.
 - In a mistyped directive, a line break counts as a space, and a word ends at anything but a letter, a digit or `_`. It's refused at the line where its comment opens. After a correct `examples:`, a mistyped word is refused as an unknown directive.
 - A comment ends at the first `-->`, as in HTML, so setup can't contain that.
 - What comes before the first heading is a section with no title. Titles are compared as they're written, with their case and markup. An underlined title is just the line above the underline.
@@ -43,3 +46,7 @@ None.
 - A section that several others continue is run again for each. Its examples count in the first of those sessions, and its setup is reported if it breaks in any.
 - Setup that only breaks in a later session doesn't block a failure in an earlier one. The report then has broken setup above a failure that isn't marked as blocked.
 - If several examples could be named, `broken_by` names the nearest, and the other causes name the earliest.
+- An update with an empty list of lines updates nothing. A setup's prompt can't be named, since it isn't an example's.
+- An error marker's trailing spaces are replaced by the one space, and a prompt's own leading spaces aren't part of its margin.
+- The lines that go around wildcards are chosen by the first run's reply alone. If that choice is unsteady or unwritable, no other is tried.
+- An update never puts an error marker alone on a line above its message, or moves it to or from a line with a wildcard. If it would have to, the example is left for its wildcard.
