@@ -44,6 +44,33 @@ fn split_word(text: Str) -> (Str, Str) {
   )
 }
 
+// Returns all of the text after each further opening that comes before the comment's end.
+fn inner_comments(comment: Str) -> List<Str> {
+  beyond = comment.size - comment.cut_text(comment_closing).0.size
+  var inner = List<Str>(), rest = comment
+  while rest.cut_text(comment_opening).1 is some(next) and next.size >= beyond {
+    decreases rest.size
+
+    inner.push(next)
+    rest = next
+  }
+
+  inner
+}
+
+const quote_margin = ascii_set("> \t")
+
+// A directive inside another comment would be ignored. That comment opens on this line.
+pub fn refuse_inner_directives(comment: [Line], line: LineNumber) fails InvalidDocument {
+  // The directive may be in a quote of its own.
+  text = comment.map(inside => inside.text.trim_start_chars(quote_margin)).join("\n")
+  inner = inner_comments(text).first_where(is_meant_as_directive) else return
+  refuse_near_miss(inner, line + text.trim_suffix(inner).count("\n"))
+  fail InvalidDocument { line, mistake: :unclosed_comment }
+}
+
+fn is_meant_as_directive(comment: Str) -> Bool { is_directive(comment) or is_near_miss(comment) }
+
 // A directive that begins a line of code would be taken for a banner or a reply.
 pub fn refuse_directives_in_code(code: [Line]) fails InvalidDocument {
   for at, line in code {
@@ -72,7 +99,7 @@ pub data Paragraph { line: LineNumber, text: Text }
 
 // A directive after other text would be ignored.
 pub fn Paragraph.refuse_directives(self) fails InvalidDocument {
-  comment = @comments().first_where(found => is_directive(found) or is_near_miss(found)) else return
+  comment = @comments().first_where(is_meant_as_directive) else return
   line = @line + @text.trim_suffix(comment).count("\n")
   refuse_near_miss(comment, line)
   fail InvalidDocument { line, mistake: :directive_shares_line }
@@ -95,6 +122,7 @@ fn Paragraph.comments(self) -> List<Str> {
       comments.push(comment)
       after = if may_close { comment.cut_text(comment_closing).1 } else { none }
       may_close = after is not none
+      if may_close { comments.append(inner_comments(comment)) }
       rest = after else comment
     } else if marked[0] == '`' {
       rest = after_code_span(marked)

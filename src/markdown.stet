@@ -2,7 +2,7 @@
 
 import ./comment {
   Paragraph, after_opening, comment_closing, comment_opening, directive_label, is_directive,
-  refuse_directives_in_code, refuse_near_miss,
+  refuse_directives_in_code, refuse_inner_directives, refuse_near_miss,
 }
 import ./invalid { InvalidDocument }
 import ./line { Line, LineNumber, is_consecutive, is_on_line }
@@ -324,6 +324,7 @@ fn read_comment(edit context: Context, lines: [Line], start: Start, opening: Str
       fail InvalidDocument { line: line.number, mistake: :directive_shares_line }
     }
 
+    refuse_inner_directives(inside, lines[0].number)
     context.paragraph = Paragraph { line: line.number, text: trailing }
     if context.paragraph.has_open_comment() { context.prose = :paragraph }
     return (directive, index + 1)

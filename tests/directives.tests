@@ -159,6 +159,9 @@ const places: List<Text> = [
   "```\n@\n```",
   "{skip}\n```\n@\n>>> a\n```",
   "<!-- a\n@\nb -->",
+  "<!-- a @ -->",
+  "<!-- a\n@ <!-- b -->",
+  "Prose <!-- a\nb @ -->",
   "<!-- examples: setup\n>>> a\n@\n-->",
 ]
 
@@ -184,4 +187,39 @@ test "a mistyped directive may be wrapped, or left open" {
     with_margin("    ", [">>> a", comment]),
   )
   expect refusal([manual]) == "line 2: {misspelled}"
+}
+
+const unclosed = "this comment isn't closed within its margin, and before the next directive"
+
+test "a directive inside another comment is refused" {
+  comment = each<Text>(
+    "<!-- a {skip}",
+    "<!-- a\n<!--\nexamples: skip -->",
+    "<!-- a\n> <!--\n> examples: skip -->",
+    "<!-- a\n{skip} <!-- b -->",
+    "<!-- a <!-- b <!-- examples: skip <!-- c -->",
+    "<!-- a `{skip}` -->",
+    "<!-- examples: skip <!-- examples: continues -->",
+  )
+  expect refusal(["", with_margin(each("", "> ", "    "), [comment]), "", "    >>> a = 1"])
+    == "line 2: {unclosed}"
+}
+
+test "so is one inside a comment that begins after other text" {
+  before = each("Prose", "# A", "<!-- a -->")
+  expect refusal(["{before} <!-- b {each<Text>(skip, "`{skip}`")}", "", "    >>> a = 1"])
+    == "line 1: a directive can't share its line with other text"
+  expect refusal(["Prose <!-- a", "b <!--", "examples: skip -->", "", "    >>> a = 1"])
+    == "line 2: a directive can't share its line with other text"
+}
+
+test "a comment may have an ordinary one inside it, and a quoted directive after it" {
+  comment = each<Text>("<!-- a <!-- b --> `{skip}`", "<!-- a <!--> examples: skip")
+  expect verdicts(check_lines(["{each("", "Prose ")}{comment}", "", "    >>> a = 1"]))
+    == [(3, "passed")]
+}
+
+test "a directive stays unnoticed in indented code that opens like a fence and has no prompts" {
+  code = with_margin("    ", ["~~~", each<Text>(skip, "<!-- a {skip}")])
+  expect verdicts(check_lines([code, "Prose.", "", "    >>> a = 1"])) == [(5, "passed")]
 }
