@@ -4,7 +4,8 @@ import ./line { Line, LineNumber, is_consecutive }
 import ./reply { Reply }
 import ./syntax { Syntax }
 
-pub data Exchange { line: LineNumber, input: Text, reply: Reply }
+// `size` counts all of its lines, up to the next prompt or the end of the block.
+pub data Exchange { line: LineNumber, input: Text, reply: Reply, input_size: Int, size: Int }
 
 // Whatever comes before the first prompt, such as a tool's banner, belongs to no exchange.
 internal fn read_exchanges(lines: [Line], syntax: Syntax) -> List<Exchange> {
@@ -30,6 +31,7 @@ internal fn read_exchanges(lines: [Line], syntax: Syntax) -> List<Exchange> {
       }
     }
 
+    start = at
     first = lines[at]
     at += 1
     var input: Text = syntax.after_prompt(first.text) else continue
@@ -42,6 +44,7 @@ internal fn read_exchanges(lines: [Line], syntax: Syntax) -> List<Exchange> {
       at += 1
     }
 
+    input_size = at - start
     var written = ""
     while at < lines.size and syntax.after_prompt(lines[at].text) is none {
       written.add("{lines[at].outdented(margin).shown()}\n")
@@ -50,7 +53,8 @@ internal fn read_exchanges(lines: [Line], syntax: Syntax) -> List<Exchange> {
 
     // A bare prompt only shows that the tool is waiting, as at the end of a pasted session.
     if input.is_blank() and written.is_blank() { continue }
-    exchanges.push(Exchange { line: first.number, input, reply: read_reply(written, syntax) })
+    reply = read_reply(written, syntax)
+    exchanges.push(Exchange { line: first.number, input, reply, input_size, size: at - start })
   }
 
   exchanges
