@@ -1,7 +1,8 @@
-// Checks that the worked examples in a Markdown manual are still true.
+// Checks that the worked examples in a Markdown manual are still true, and updates them.
 
 pub module
 
+import ./src/changes
 import ./src/document as documents
 import ./src/invalid
 import ./src/line
@@ -11,6 +12,7 @@ import ./src/rules { has_earned, is_all_that_broke, may_run, was_run, were_sessi
 import ./src/runner
 import ./src/session { play }
 import ./src/syntax as syntaxes
+import ./src/updater
 
 pub type LineNumber = line.LineNumber
 
@@ -33,6 +35,10 @@ pub type Reliance = report.Reliance
 pub type Failure = report.Failure
 pub type Cause = report.Cause
 pub type BrokenSetup = report.BrokenSetup
+pub type Update = changes.Update
+pub type Change = changes.Change
+pub type Decision = changes.Decision
+pub type Reason = changes.Reason
 
 // Lists a document's sections, setup and examples, without running anything.
 pub fn extract(markdown: Str, syntax: Syntax = Syntax {}) -> Document fails InvalidDocument {
@@ -92,4 +98,16 @@ pub fn check<State, E>(
   }
 
   runner.run(extract(markdown, syntax), start, evaluate, reruns)
+}
+
+// Checks a document as `check` does with reruns, and returns its text with the tool's replies in
+// place of the outdated ones. It says what it did with each failed example, and writes no file.
+pub fn update<State, E>(
+  markdown: Str,
+  start: fn() -> State fails E,
+  evaluate: fn(edit State, Str) -> Reply fails E,
+  syntax: Syntax = Syntax {},
+) -> Update fails InvalidDocument | E {
+  document = extract(markdown, syntax)
+  updater.revise(markdown, syntax, document, runner.run(document, start, evaluate, true))
 }

@@ -1,0 +1,22 @@
+// What an update did with each failed example.
+
+import ./line { LineNumber }
+
+// Why a failed example was left as it was, which is the first of these that applies.
+pub table Reason | message: Str {
+  blocked        | "blocked by setup"
+  broken         | "broken by an earlier example"
+  after_failure  | "after a failure that was left, which may be the cause"
+  after_skip     | "after a skip, whose effect it may need"
+  kind_changed   | "its kind changed, from output to an error or the reverse"
+  wildcard       | "its wildcards can't be kept"
+  unwritable     | "unwritable, since the manual would then be misread"
+}
+
+pub type Decision = updated | left(Reason)
+
+// The lines are the prompt's, in the old text and the new.
+pub data Change { old_line: LineNumber, new_line: LineNumber, decision: Decision }
+
+// There's one change for each failed example, in the document's order.
+pub data Update { text: Text, changes: List<Change> }

@@ -1,0 +1,53 @@
+// A tiny tool for the tests to update manuals with.
+
+import doc_examples { Decision, Reply, Syntax, Update, update }
+
+pub type Values = Map<Text, Int>
+
+// `calls` counts the evaluations in all sessions, and stands for a timing.
+pub fn evaluate(edit values: Values, input: Str, calls: Int) -> Reply {
+  if input.strip_prefix("echo ") is some(text) { return :output(text.replace(`\n`, "\n")) }
+  if input.strip_prefix("fail ") is some(text) { return :error(text.replace(`\n`, "\n")) }
+  match input.words().list() {
+    ["set", key, number] => {
+      values[key] = number.to_int() else return :error("bad number")
+      :output("")
+    }
+    ["get", key] => :output("{values.get(key) else return :error("no {key}")}")
+    ["time", key] => :output("{values.get(key) else return :error("no {key}")} in {calls} ms")
+    ["add", key, number] => {
+      edit value = values.get(key) else return :error("no {key}")
+      value += number.to_int() else return :error("bad number")
+      :output("{value}")
+    }
+    else => :error("unknown command")
+  }
+}
+
+pub fn updated(markdown: Str, syntax: Syntax = Syntax {}) -> Update {
+  var calls = 0
+  update(
+    markdown,
+    () => Values(),
+    (edit values, input) => {
+      calls += 1
+      evaluate(edit values, input, calls)
+    },
+    syntax,
+  )
+}
+
+// Parts the lines at " / ", and indents all but the headings and the comments.
+pub fn manual(lines: Str) -> Text {
+  lines.split_text(" / ")
+    .map(line => {
+      is_code = not ["#", "<!--", "-->"].any(mark => line.starts_with(mark))
+      if is_code and not line.is_empty() { "    {line}\n" } else { "{line}\n" }
+    })
+    .join("")
+}
+
+// Each failed example's old line, and what was done with it.
+pub fn decisions(result: Update) -> List<(Int, Decision)> {
+  result.changes.map(change => (Int(change.old_line), change.decision))
+}

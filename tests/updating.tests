@@ -1,0 +1,61 @@
+// Which examples an update changes, and which it leaves.
+
+import doc_examples { Change, InvalidDocument, Update }
+import ./shell { decisions, manual, updated }
+
+const skip = "<!-- examples: skip -->"
+
+test "outdated replies are replaced, removed and added" {
+  result = updated(manual(">>> set a 1 / ok / >>> add a 1 / = 2 / >>> get a"))
+  expect result.text == manual(">>> set a 1 / >>> add a 1 / 2 / >>> get a / 2")
+  expect result.changes == [
+    Change { old_line: 1, new_line: 1, decision: :updated },
+    Change { old_line: 3, new_line: 2, decision: :updated },
+    Change { old_line: 5, new_line: 4, decision: :updated },
+  ]
+  expect updated(result.text) == Update { text: result.text, changes: [] }
+}
+
+test "a broken example is left, and an outdated one below it isn't" {
+  result = updated(manual(">>> set a 1 / >>> set a 2 / >>> get a / 1 / >>> get a / 7"))
+  expect decisions(result) == [(3, :left(:broken)), (5, :updated)]
+  expect result.text == manual(">>> set a 1 / >>> set a 2 / >>> get a / 1 / >>> get a / 2")
+}
+
+test "a new error is left, and so is a failure that it may have caused" {
+  text = manual(">>> sett a 1 / >>> get a / 1")
+  expect decisions(updated(text)) == [(1, :left(:kind_changed)), (2, :left(:after_failure))]
+  expect updated(text).text == text
+}
+
+test "an error that's gone is left" {
+  expect decisions(updated(manual(">>> echo a / error: a"))) == [(1, :left(:kind_changed))]
+}
+
+test "an example below a skip is left, in a section that continues it too" {
+  text = manual(
+    ">>> set a 1 / {skip} / >>> set a 2 / # B / <!-- examples: continues --> / >>> get a / 2"
+  )
+  expect decisions(updated(text)) == [(6, :left(:after_skip))]
+}
+
+test "a skip doesn't reach above itself, or into another section's session" {
+  continues = "<!-- examples: continues A -->"
+  text =
+    manual("# A / # B / {continues} / >>> echo b / {skip} / >>> c / # D / {continues} / >>> echo d")
+  expect decisions(updated(text)) == [(4, :updated), (9, :updated)]
+}
+
+test "a blocked example is left, and setup is never updated" {
+  text = manual("<!-- examples: setup / >>> {each("sett a 1", "echo a / b")} / --> / >>> get a / 1")
+  expect updated(text).changes.map(change => change.decision) == [:left(:blocked)]
+  expect updated(text).text == text
+}
+
+test "an update refuses the manuals that a check does" {
+  comment = each<Text>("<!-- a {skip}", "<!-- a / <!-- / examples: skip -->")
+  expect updated(manual("{comment} / >>> echo a")) fails InvalidDocument {
+    line: 1,
+    mistake: :unclosed_comment,
+  }
+}
