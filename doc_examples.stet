@@ -39,6 +39,7 @@ pub type Update = changes.Update
 pub type Change = changes.Change
 pub type Decision = changes.Decision
 pub type Reason = changes.Reason
+pub type NotAnExample = changes.NotAnExample
 
 // Lists a document's sections, setup and examples, without running anything.
 pub fn extract(markdown: Str, syntax: Syntax = Syntax {}) -> Document fails InvalidDocument {
@@ -102,12 +103,17 @@ pub fn check<State, E>(
 
 // Checks a document as `check` does with reruns, and returns its text with the tool's replies in
 // place of the outdated ones. It says what it did with each failed example, and writes no file.
+//
+// `only` names the prompts' lines of the examples to update. That says you've looked at them, so
+// they're updated even if something earlier may be at fault, unless it's setup.
 pub fn update<State, E>(
   markdown: Str,
   start: fn() -> State fails E,
   evaluate: fn(edit State, Str) -> Reply fails E,
   syntax: Syntax = Syntax {},
-) -> Update fails InvalidDocument | E {
+  only: List<Int>? = none,
+) -> Update fails InvalidDocument | NotAnExample | E {
   document = extract(markdown, syntax)
-  updater.revise(markdown, syntax, document, runner.run(document, start, evaluate, true))
+  if only is some(lines) { updater.refuse_other_lines(document, lines) }
+  updater.revise(markdown, syntax, document, runner.run(document, start, evaluate, true), only)
 }

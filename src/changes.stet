@@ -5,6 +5,7 @@ import ./line { LineNumber }
 // Why a failed example was left as it was, which is the first of these that applies.
 pub table Reason | message: Str {
   blocked        | "blocked by setup"
+  not_named      | "not named"
   broken         | "broken by an earlier example"
   after_failure  | "after a failure that was left, which may be the cause"
   after_skip     | "after a skip, whose effect it may need"
@@ -20,3 +21,10 @@ pub data Change { old_line: LineNumber, new_line: LineNumber, decision: Decision
 
 // There's one change for each failed example, in the document's order.
 pub data Update { text: Text, changes: List<Change> }
+
+// A line that was named for an update, and doesn't have an example's prompt.
+pub data NotAnExample { line: Int }
+
+NotAnExample is Shown {
+  fn text(self) -> Text { "line {@line} isn't an example's prompt" }
+}

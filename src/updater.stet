@@ -1,6 +1,6 @@
 // Decides which failed examples to update, and writes the manual's new text.
 
-import ./changes { Change, Decision, Reason, Update }
+import ./changes { Change, Decision, NotAnExample, Reason, Update }
 import ./document { Document, Step, extract }
 import ./draft { Draft, draft_reply }
 import ./invalid { InvalidDocument }
@@ -14,6 +14,7 @@ type Updater {
   markdown: Str,
   syntax: Syntax,
   document: read Document,
+  named: Set<Int>?,
   layouts: Map<LineNumber, Layout>,
   // The examples whose drafts were tried, and didn't read back.
   misread: Set<LineNumber> = Set(),
@@ -25,10 +26,27 @@ data History { has_left_failure: Bool = false, has_skip: Bool = false }
 // There's a decision for each finding, which is none unless the example failed.
 data Plan { decisions: List<Decision?> = [], drafts: List<(LineNumber, Draft)> = [] }
 
+pub fn refuse_other_lines(document: Document, named: [Int]) fails NotAnExample {
+  prompts = Set.of(document.examples().map(example => Int(example.line)))
+  if named.first_where(line => not prompts.has(line)) is some(line) { fail NotAnExample { line } }
+}
+
 // The document and the report are the manual's own.
-pub fn revise(markdown: Str, syntax: Syntax, document: Document, report: Report) -> Update
-    fails InvalidDocument {
-  var updater = Updater { markdown, syntax, document, layouts: find_layouts(markdown, syntax) }
+pub fn revise(
+  markdown: Str,
+  syntax: Syntax,
+  document: Document,
+  report: Report,
+  only: List<Int>?,
+) -> Update fails InvalidDocument {
+  var updater = Updater {
+    markdown,
+    syntax,
+    document,
+    named: only.map(lines => Set.of(lines)),
+    layouts: find_layouts(markdown, syntax),
+  }
+
   loop {
     plan = updater.plan(report.findings)
     if updater.write(plan.drafts) is some((text, revised)) {
@@ -81,7 +99,12 @@ fn Updater.decide(
 ) -> Decision? {
   :failed(failure) = finding.outcome else return none
   (line, before) = (finding.example.line, finding.example.expected)
-  if reason_to_distrust(before, failure, history) is some(reason) { return :left(reason) }
+  if failure.cause is :blocked_by_setup(_) { return :left(:blocked) }
+  if @named is some(lines) {
+    if not lines.has(line) { return :left(:not_named) }
+  } else if reason_to_distrust(before, failure, history) is some(reason) {
+    return :left(reason)
+  }
 
   draft = draft_reply(before, @layouts[line], failure.reply, @syntax) else return :left(:wildcard)
   if draft.expected.has_wildcard() or @misread.has(line) { return :left(:unwritable) }
@@ -89,9 +112,8 @@ fn Updater.decide(
   :updated
 }
 
-// Says why the tool's reply may not be the one that the manual should have.
+// Says why the tool's reply may not be the one that the manual should have, if nobody has looked.
 fn reason_to_distrust(before: Expected, failure: Failure, history: History) -> Reason? {
-  if failure.cause is :blocked_by_setup(_) { return :blocked }
   if failure.cause is :broken_by(_) { return :broken }
   if failure.cause is not :outdated and history.has_left_failure { return :after_failure }
   if history.has_skip { return :after_skip }

@@ -24,7 +24,7 @@ pub fn evaluate(edit values: Values, input: Str, calls: Int) -> Reply {
   }
 }
 
-pub fn updated(markdown: Str, syntax: Syntax = Syntax {}) -> Update {
+pub fn updated(markdown: Str, syntax: Syntax = Syntax {}, only: List<Int>? = none) -> Update {
   var calls = 0
   update(
     markdown,
@@ -34,6 +34,7 @@ pub fn updated(markdown: Str, syntax: Syntax = Syntax {}) -> Update {
       evaluate(edit values, input, calls)
     },
     syntax,
+    only,
   )
 }
 
