@@ -98,7 +98,7 @@ pub fn check<State, E>(
     extract(markdown, syntax) returns document and may_run(document, script)
   }
 
-  runner.run(extract(markdown, syntax), start, evaluate, reruns)
+  runner.run(extract(markdown, syntax), start, evaluate, reruns).report
 }
 
 // Checks a document as `check` does with reruns, and returns its text with the tool's replies in

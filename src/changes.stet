@@ -11,6 +11,7 @@ pub table Reason | message: Str {
   after_skip     | "after a skip, whose effect it may need"
   kind_changed   | "its kind changed, from output to an error or the reverse"
   wildcard       | "its wildcards can't be kept"
+  unsteady       | "unsteady, since its reply changes from run to run"
   unwritable     | "unwritable, since the manual would then be misread"
 }
 

@@ -34,7 +34,9 @@ internal fn investigate<State, E>(
   // What changes when nothing is left out can't be put down to an earlier example.
   again = play(attempts.map(attempt => attempt.step), start, evaluate)
   var evidence = List.filled_by(attempts.size, at => {
-    Evidence { repeat: compare_repeat(attempts[at], again[at]) }
+    repeat = compare_repeat(attempts[at], again[at])
+    has_changed = repeat is not :steady and not attempts[at].has_passed()
+    Evidence { repeat, second_reply: if has_changed { again[at] } else { none } }
   })
 
   omit_each(edit evidence, attempts, start, evaluate)

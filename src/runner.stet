@@ -1,6 +1,7 @@
 // Runs and judges each of a document's sessions.
 
 import ./document { Document, Step, is_ascending }
+import ./line { LineNumber }
 import ./reply { Reply }
 import ./report { Outcome, Report }
 import ./rerun { investigate }
@@ -12,18 +13,21 @@ import ./session { last_sections, play, script_for }
 import ./tally { Tally }
 import ./verdict { Attempt, Evidence, judge, steps_of }
 
+// `second_replies` has what each failed step got when its session was repeated, if that differed.
+pub data Run { report: Report, second_replies: Map<LineNumber, Reply> }
+
 pub fn run<State, E>(
   document: Document,
   start: fn() -> State fails E,
   evaluate: fn(edit State, Str) -> Reply fails E,
   reruns: Bool,
-) -> Report fails E {
+) -> Run fails E {
   claim if succeeds {
-    result.findings.map(finding => finding.example) == document.examples()
+    result.report.findings.map(finding => finding.example) == document.examples()
   }
 
   claim if succeeds {
-    every finding in result.findings {
+    every finding in result.report.findings {
       if finding.example.role is :skipped(_) {
         finding.outcome is :skipped
       } else {
@@ -32,7 +36,7 @@ pub fn run<State, E>(
     }
   }
 
-  claim if succeeds { is_all_that_broke(result.broken_setup) }
+  claim if succeeds { is_all_that_broke(result.report.broken_setup) }
   claim if succeeds {
     every step: Step {
       if document.has(step) and step.role is not :skipped(_) { was_run(step) }
@@ -42,7 +46,7 @@ pub fn run<State, E>(
   claim if succeeds { were_sessions_whole(document) }
   claim before play(script) { may_run(document, script) }
 
-  var tally = Tally(document)
+  var tally = Tally(document), second_replies = Map<LineNumber, Reply>()
   ends = last_sections(document)
   for done, section in ends {
     invariant were_sessions_whole(document)
@@ -66,7 +70,15 @@ pub fn run<State, E>(
     if script.all(step => tally.outcomes.has(step.line)) { continue }
 
     proof reruns_may_run(document, script)
-    (attempts, outcomes) = run_session(script, start, evaluate, reruns)
+    (attempts, outcomes, evidence) = run_session(script, start, evaluate, reruns)
+    for at, found in evidence {
+      // Like its outcome, this comes from the first session that the step is in.
+      line = script[at].line
+      if found.second_reply is some(reply) and not tally.outcomes.has(line) {
+        second_replies[line] = reply
+      }
+    }
+
     tally.add(attempts, outcomes)
   }
 
@@ -75,16 +87,16 @@ pub fn run<State, E>(
     if document.has(step) and step.role is not :skipped(_) { tally.outcomes.has(step.line) }
   }
 
-  tally.report(document)
+  Run { report: tally.report(document), second_replies }
 }
 
-// Returns each step's reply and outcome.
+// Returns each step's reply and outcome, and what any reruns showed about it.
 fn run_session<State, E>(
   script: [Step],
   start: fn() -> State fails E,
   evaluate: fn(edit State, Str) -> Reply fails E,
   reruns: Bool,
-) -> (List<Attempt>, List<Outcome>) fails E {
+) -> (List<Attempt>, List<Outcome>, List<Evidence>) fails E {
   proved require is_ascending(script)
 
   claim before play(played) { is_rerun_of(played, script) }
@@ -107,7 +119,7 @@ fn run_session<State, E>(
   attempts = first_run(script, start, evaluate)
   evidence: List<Evidence> = if reruns { investigate(attempts, start, evaluate) } else { [] }
   outcomes = judge(attempts, evidence)
-  (attempts, outcomes)
+  (attempts, outcomes, evidence)
 }
 
 // Runs a whole session. This run decides which of its steps passed.

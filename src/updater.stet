@@ -7,13 +7,15 @@ import ./invalid { InvalidDocument }
 import ./layout { Layout, apply, find_layouts }
 import ./line { LineNumber }
 import ./reply { Expected }
-import ./report { Failure, Finding, Report }
+import ./report { Failure, Finding }
+import ./runner { Run }
 import ./syntax { Syntax }
 
 type Updater {
   markdown: Str,
   syntax: Syntax,
   document: read Document,
+  run: read Run,
   named: Set<Int>?,
   layouts: Map<LineNumber, Layout>,
   // The examples whose drafts were tried, and didn't read back.
@@ -31,26 +33,27 @@ pub fn refuse_other_lines(document: Document, named: [Int]) fails NotAnExample {
   if named.first_where(line => not prompts.has(line)) is some(line) { fail NotAnExample { line } }
 }
 
-// The document and the report are the manual's own.
+// The document and the run are the manual's own.
 pub fn revise(
   markdown: Str,
   syntax: Syntax,
   document: Document,
-  report: Report,
+  run: Run,
   only: List<Int>?,
 ) -> Update fails InvalidDocument {
   var updater = Updater {
     markdown,
     syntax,
     document,
+    run,
     named: only.map(lines => Set.of(lines)),
     layouts: find_layouts(markdown, syntax),
   }
 
   loop {
-    plan = updater.plan(report.findings)
+    plan = updater.plan()
     if updater.write(plan.drafts) is some((text, revised)) {
-      return Update { text, changes: list_changes(report.findings, plan.decisions, revised) }
+      return Update { text, changes: list_changes(run.report.findings, plan.decisions, revised) }
     }
 
     // Leaving an example can change what becomes of later ones, so this finds just one.
@@ -72,12 +75,12 @@ fn list_changes(findings: [Finding], decisions: [Decision?], revised: Document) 
   changes
 }
 
-fn Updater.plan(self, findings: [Finding]) -> Plan {
+fn Updater.plan(self) -> Plan {
   var plan = Plan {}, histories = List<History>()
   for section in @document.sections {
     var history = section.continues.map(earlier => histories[earlier]) else History {}
     for _ in 0..section.steps.count(step => step.role is not :setup) {
-      finding = findings[plan.decisions.size]
+      finding = @run.report.findings[plan.decisions.size]
       decision = @decide(edit plan.drafts, finding, history)
       plan.decisions.push(decision)
       if decision is some(:left(_)) { history.has_left_failure = true }
@@ -107,6 +110,10 @@ fn Updater.decide(
   }
 
   draft = draft_reply(before, @layouts[line], failure.reply, @syntax) else return :left(:wildcard)
+  if @run.second_replies.get(line) is some(again) and not draft.expected.accepts(again) {
+    return :left(:unsteady)
+  }
+
   if draft.expected.has_wildcard() or @misread.has(line) { return :left(:unwritable) }
   drafts.push((line, draft))
   :updated

@@ -20,6 +20,8 @@ pub type Repeat =
 // What the reruns showed about one attempt.
 pub data Evidence {
   repeat: Repeat,
+  // It failed, and got this different reply when its session was repeated.
+  second_reply: Reply? = none,
   // It passed, but not without these.
   needs: List<LineNumber> = [],
   // It failed, but passed in a rerun without this one.

@@ -1,6 +1,6 @@
 // Which examples an update changes, and which it leaves.
 
-import doc_examples { Change, InvalidDocument, Update }
+import doc_examples { Change, InvalidDocument, Reply, Update, update }
 import ./shell { decisions, manual, updated }
 
 const skip = "<!-- examples: skip -->"
@@ -58,4 +58,36 @@ test "an update refuses the manuals that a check does" {
     line: 1,
     mistake: :unclosed_comment,
   }
+}
+
+test "a reply that changes when its session is repeated is left, even if it's named" {
+  text = manual(">>> set a 2 / >>> time a / 2 in 0 ms")
+  result = updated(text, only: each<List<Int>?>(none, [2]))
+  expect decisions(result) == [(2, :left(:unsteady))] and result.text == text
+}
+
+// The tool gives these replies to "a", one in each session that has it, and then repeats the last.
+fn with_replies(text: Str, replies: [Text]) -> Update {
+  var calls = 0
+  update(
+    text,
+    () => 0,
+    (edit _, input) => {
+      if input != "a" { return Reply.output("") }
+      calls += 1
+      Reply.output(replies[min(calls, replies.size) - 1])
+    },
+  )
+}
+
+test "so is one that passes when it's repeated, or is unwritable as well" {
+  replies = each<List<Text>>(["new", "old"], [">>> 1", ">>> 2"])
+  expect decisions(with_replies(manual(">>> a / old"), replies)) == [(1, :left(:unsteady))]
+}
+
+test "an example that's in several sessions is judged by the first of them" {
+  continues = "<!-- examples: continues A -->"
+  text = manual("# A / >>> a / old / # B / {continues} / # C / {continues} / >>> c")
+  expect decisions(with_replies(text, ["1", "2", "1"])) == [(2, :left(:unsteady))]
+  expect with_replies(text, ["1", "1", "2", "3"]).text == text.replace("old", "1")
 }
