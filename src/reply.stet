@@ -63,6 +63,28 @@ fn pieces_around(text: Str, wildcard: Str) -> List<Text> {
 
 internal fn Expected.has_wildcard(self) -> Bool { @pieces.size > 1 }
 
+internal fn Expected.wildcard_count(self) -> Int { @pieces.size - 1 }
+
+// Whether the line begins with what comes before the first wildcard.
+internal fn Expected.may_begin_with(self, line: Str) -> Bool {
+  find_end(@pieces[0], line, 0, 0) is not none
+}
+
+// Returns each number of lines that the reply could be cut to, and be accepted through wildcards.
+internal fn Expected.accepted_lengths(self, actual: Reply) -> List<Int> {
+  if not @has_wildcard() or (@reply is :error(_)) != (actual is :error(_)) { return [] }
+  text = @lead + actual.content()
+  start = find_last_wildcard(@pieces, text) else return []
+  last = @pieces[@pieces.size - 1]
+  var lengths = List<Int>(), end = -1
+  for at, line in text.split('\n').list() {
+    end += 1 + line.size
+    if start + last.size <= end and text.bytes[..end].ends_with(last) { lengths.push(at + 1) }
+  }
+
+  lengths
+}
+
 // The actual reply has to have been tidied.
 pub fn Expected.accepts(self, actual: Reply) -> Bool {
   claim result
@@ -105,22 +127,33 @@ spec fn is_piece(piece: Text, text: [u8], at: Int, end: Int) -> Bool {
         and (end == text.size or text[end] == '\n')))
 }
 
-// Taking each piece at its first place leaves the most room for the rest, so nothing backtracks.
 fn matches(pieces: [Text], text: [u8]) -> Bool {
   claim result == fits(pieces, text)
 
   if pieces.is_empty() { return false }
   if pieces.size == 1 { return text == pieces[0].bytes }
 
-  var start = find_end(pieces[0], text, 0, 0) else return false
+  start = find_last_wildcard(pieces, text) else return false
+  last = pieces[pieces.size - 1].bytes
+  start + last.size <= text.size and text.ends_with(last)
+}
+
+// Returns the first place where the last wildcard can begin. Taking each piece at its first place
+// leaves the most room for the rest, so nothing backtracks.
+fn find_last_wildcard(pieces: [Text], text: [u8]) -> Size? {
+  require pieces.size > 1
+
+  claim fits(pieces, text)
+    == (result is some(start) and rest_fits(pieces, pieces.size - 1, text, start))
+
+  var start = try find_end(pieces[0], text, 0, 0)
   for next in 1..pieces.size - 1 {
     invariant fits(pieces, text) == rest_fits(pieces, next, text, start)
 
-    start = find_end(pieces[next], text, start, text.size) else return false
+    start = try find_end(pieces[next], text, start, text.size)
   }
 
-  last = pieces[pieces.size - 1].bytes
-  start + last.size <= text.size and text.ends_with(last)
+  start
 }
 
 // Returns the first place where the piece can end, if it begins within these bounds.

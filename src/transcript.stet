@@ -60,7 +60,7 @@ internal fn read_exchanges(lines: [Line], syntax: Syntax) -> List<Exchange> {
   exchanges
 }
 
-fn read_reply(written: Str, syntax: Syntax) -> Reply {
+pub fn read_reply(written: Str, syntax: Syntax) -> Reply {
   if syntax.after_error(written) is some(message) { return Reply.error(message).tidied() }
 
   Reply.output(written).tidied()

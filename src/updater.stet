@@ -114,7 +114,8 @@ fn Updater.decide(
     return :left(:unsteady)
   }
 
-  if draft.expected.has_wildcard() or @misread.has(line) { return :left(:unwritable) }
+  has_new_wildcard = draft.expected.wildcard_count() != before.wildcard_count()
+  if has_new_wildcard or @misread.has(line) { return :left(:unwritable) }
   drafts.push((line, draft))
   :updated
 }
