@@ -1,4 +1,5 @@
 // Checks a manual for a small stack calculator. Give it the manual's path, such as demo/manual.md.
+// With --update before that, it prints the updated manual, and logs what it did with each failure.
 
 import doc_examples { Reply, Syntax }
 import io
@@ -28,12 +29,25 @@ fn evaluate(edit calculator: Calculator, input: Str) -> Reply {
 }
 
 fn main() -> u8 {
-  [path] = Env.args() else {
-    Log.line("usage: demo MANUAL.md")
-    return 2
+  match Env.args() {
+    [path] => check_manual("{path}")
+    [flag, path] if flag == "--update" => update_manual("{path}")
+    else => {
+      Log.line("usage: demo [--update] MANUAL.md")
+      2
+    }
   }
+}
 
-  report = doc_examples.check(io.read_text("{path}"), () => Calculator {}, evaluate, syntax)
+fn check_manual(path: Path) -> u8 {
+  report = doc_examples.check(io.read_text(path), () => Calculator {}, evaluate, syntax)
   Console.print(report.describe("{path}"))
   if report.is_ok() { 0 } else { 1 }
+}
+
+fn update_manual(path: Path) -> u8 {
+  update = doc_examples.update(io.read_text(path), () => Calculator {}, evaluate, syntax)
+  io.write_stdout(update.text)
+  io.print_error(update.describe("{path}"))
+  0
 }

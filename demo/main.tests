@@ -14,3 +14,14 @@ test "the demo's manual has one failure of each common kind" {
     manual.md: 5 passed, 3 failed, 1 skipped, and setup is broken
     """
 }
+
+test "an update mends the one that's outdated" {
+  update = doc_examples.update(manual, () => Calculator {}, evaluate, syntax)
+  expect update.text == manual.replace("show\n1 2\n", "show\n[1, 2]\n")
+  expect update.describe("manual.md") == """
+    manual.md:34: left: broken by an earlier example
+    manual.md:42: updated
+    manual.md:57: left: blocked by setup
+    manual.md: 1 updated, 2 left
+    """
+}

@@ -23,6 +23,22 @@ pub data Change { old_line: LineNumber, new_line: LineNumber, decision: Decision
 // There's one change for each failed example, in the document's order.
 pub data Update { text: Text, changes: List<Change> }
 
+// Writes a line for each failed example, and then the counts. The line numbers are the new text's,
+// so that they can be named in the next update.
+pub fn Update.describe(self, name: Str) -> Text {
+  var text = ""
+  for change in @changes {
+    match change.decision {
+      :updated => text.add("{name}:{change.new_line}: updated\n")
+      :left(reason) => text.add("{name}:{change.new_line}: left: {reason.message}\n")
+    }
+  }
+
+  updated = @changes.count(change => change.decision is :updated)
+  text.add("{name}: {updated} updated, {@changes.size - updated} left")
+  text
+}
+
 // A line that was named for an update, and doesn't have an example's prompt.
 pub data NotAnExample { line: Int }
 

@@ -91,3 +91,11 @@ test "an example that's in several sessions is judged by the first of them" {
   expect decisions(with_replies(text, ["1", "2", "1"])) == [(2, :left(:unsteady))]
   expect with_replies(text, ["1", "1", "2", "3"]).text == text.replace("old", "1")
 }
+
+test "the text for people has the new text's lines, and ends with both counts" {
+  result = updated(manual(">>> set a 1 / ok / >>> add a 1 / = 2 / >>> get a"))
+  expect result.describe("m") == "m:1: updated\nm:2: updated\nm:4: updated\nm: 3 updated, 0 left"
+  expect updated(result.text).describe("m") == "m: 0 updated, 0 left"
+  expect updated(manual(">>> sett a 1 / >>> get a / 1"), only: [1]).describe("m")
+    == "m:1: updated\nm:3: left: not named\nm: 1 updated, 1 left"
+}
