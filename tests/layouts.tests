@@ -1,7 +1,7 @@
 // Writes manuals in each layout that Markdown allows, and expects to extract just what was written.
 // The proofs start from the extracted document, so they can't tell if an example is lost.
 
-import doc_examples { InvalidDocument, Reply, Role, Syntax, extract }
+import doc_examples { Decision, InvalidDocument, Reply, Role, Syntax, extract, update }
 import random
 
 data Written { line: Int, role: Role, input: Text, reply: Reply }
@@ -179,6 +179,19 @@ fn write_manual(syntax: Syntax, seed: u64) -> Writer {
   writer
 }
 
+fn read_chapters(markdown: Str, syntax: Syntax) -> List<Chapter> {
+  extract(markdown, syntax).sections.map(section => Chapter {
+    title: section.title,
+    continues: section.continues,
+    steps: section.steps.map(step => Written {
+      line: step.line,
+      role: step.role,
+      input: step.input,
+      reply: step.expected.reply,
+    }),
+  })
+}
+
 test "a generated manual is extracted as it was written" {
   syntax = each(
     Syntax {},
@@ -191,18 +204,107 @@ test "a generated manual is extracted as it was written" {
   line_break = each("\n", "\r\n")
   for seed in 0..300 {
     writer = write_manual(syntax, u64(seed))
-    extracted = extract(writer.lines.join(line_break), syntax).sections.map(section => Chapter {
-      title: section.title,
-      continues: section.continues,
-      steps: section.steps.map(step => Written {
-        line: step.line,
-        role: step.role,
-        input: step.input,
-        reply: step.expected.reply,
-      }),
-    })
+    expect read_chapters(writer.lines.join(line_break), syntax) == writer.chapters
+  }
+}
 
-    expect extracted == writer.chapters
+// Whether most of these can be written depends on the syntax, and on what's around the example.
+const new_replies: List<Reply> = [
+  :output(""),
+  :output("1"),
+  :output("  a\n\n\t# b\n==="),
+  :output("> a\n- b"),
+  :output("a\n```"),
+  :output("  ~~~"),
+  :output("\t````"),
+  :output("a\n  >>> b"),
+  :output("... a"),
+  :output("a\n... b"),
+  :output("$$ a"),
+  :output("error: a"),
+  :output("<!-- a"),
+  :output("a -->"),
+  :output("<!--\nExample: skip"),
+  :error(""),
+  :error("a\n\n  b"),
+]
+
+fn new_reply(input: Str, seed: Int) -> Reply {
+  new_replies[(input.bytes.sum(byte => Int(byte)) + seed) % new_replies.size]
+}
+
+fn shown_lines(reply: Reply, syntax: Syntax) -> List<Text> {
+  text: Text = match reply {
+    :output(output) => output
+    :error(message) => "{syntax.error} {message}"
+  }
+
+  text.lines().map(line => copy line)
+}
+
+// Writes a step's new reply, and keeps it if the whole manual then reads as it should.
+fn Writer.update_slowly(edit self, chapter: Int, at: Int, reply: Reply) -> Decision {
+  step = @chapters[chapter].steps[at]
+  margin = @lines[step.line - 1].cut_last_text(@syntax.prompt).0
+  start = step.line - 1 + step.input.lines().size
+  (removed, added) = (shown_lines(step.reply, @syntax), shown_lines(reply, @syntax))
+  lines = [
+    copy @lines[..start],
+    added.map(text => copy "{margin}{text}".trim_end()),
+    copy @lines[start + removed.size..],
+  ].join([])
+
+  var chapters = copy @chapters
+  chapters[chapter].steps[at].reply = reply
+  for edit any_chapter in chapters {
+    for edit other in any_chapter.steps {
+      if other.line > step.line { other.line += added.size - removed.size }
+    }
+  }
+
+  found = read_chapters(lines.join("\n"), @syntax) catch _ { return :left(:unwritable) }
+  if found != chapters { return :left(:unwritable) }
+  (@lines, @chapters) = (lines, chapters)
+  :updated
+}
+
+test "a generated manual is updated as it is by reading all of it back after each reply" {
+  syntax = each(
+    Syntax {},
+    Syntax { prompt: "$", continuation: "$$", error: "ERROR" },
+    Syntax { prompt: "> ", continuation: "+ " },
+  )
+  line_break = each("\n", "\r\n")
+  for seed in 0..200 {
+    var writer = write_manual(syntax, u64(seed))
+    examples =
+      writer.chapters.flat_map(chapter => chapter.steps).filter(step => step.role is :example)
+    result = update(
+      writer.lines.join(line_break),
+      () => 0,
+      (edit _, input) => {
+        if examples.any(step => step.input == input) { return new_reply(input, seed) }
+        step = writer.chapters
+          .flat_map(chapter => chapter.steps)
+          .first_where(setup => setup.input == input)
+        step?.reply else panic("it's setup")
+      },
+      syntax,
+      only: examples.map(step => step.line),
+    )
+
+    var decided = List<(Int, Decision)>()
+    for chapter in 0..writer.chapters.size {
+      for at in 0..writer.chapters[chapter].steps.size {
+        step = writer.chapters[chapter].steps[at]
+        reply = new_reply(step.input, seed)
+        if step.role is not :example or step.reply == reply { continue }
+        decided.push((step.line, writer.update_slowly(chapter, at, reply)))
+      }
+    }
+
+    expect result.changes.map(change => (Int(change.new_line), change.decision)) == decided
+    expect result.text == writer.lines.join(line_break)
   }
 }
 

@@ -1,7 +1,8 @@
 // Checks generated manuals against a model that runs each example from scratch.
 
-import doc_examples { Outcome, Reply, check, extract }
+import doc_examples { Cause, Decision, Outcome, Reply, Report, check, extract, update }
 import random
+import ./registers { causes, verdicts }
 
 type Kind = setup | shown | skipped
 type Operation = set(Int) | add_one | print | nonsense
@@ -23,6 +24,7 @@ data Input {
   timing: Timing,
   reply: Int?,
   history: List<Int>,
+  is_after_skip: Bool,
 }
 
 data Manual { is_timed: Bool, lines: List<Text> = [], inputs: Map<Int, Input> = Map() }
@@ -51,7 +53,7 @@ fn Manual.passes_after(self, history: [Int], line: Int) -> Bool {
 
 fn Manual.passes(self, line: Int) -> Bool { @passes_after(@inputs[line].history, line) }
 
-fn Manual.add_input(edit self, edit rng: random.Rng, edit history: List<Int>) {
+fn Manual.add_input(edit self, edit rng: random.Rng, edit history: List<Int>, edit has_skip: Bool) {
   kind: Kind = match rng.below(8) {
     0 => :setup
     1 => :skipped
@@ -69,7 +71,16 @@ fn Manual.add_input(edit self, edit rng: random.Rng, edit history: List<Int>) {
   if kind is :skipped { @lines.push("<!-- examples: skip -->") }
   @lines.push(if kind is :setup { "<!-- examples: setup" } else { "```" })
   line = @lines.size + 1
-  @inputs[line] = Input { line, kind, operation, timing, reply: none, history }
+  @inputs[line] = Input {
+    line,
+    kind,
+    operation,
+    timing,
+    reply: none,
+    history,
+    is_after_skip: has_skip,
+  }
+
   reply = if rng.below(4) == 0 { some(rng.below(3)) } else { @reply_after(history, line) }
   @inputs[line].reply = reply
   @lines.push(">>> {line}")
@@ -77,22 +88,22 @@ fn Manual.add_input(edit self, edit rng: random.Rng, edit history: List<Int>) {
     if reply is some(number) { "{number}{timing.written}" } else { "error: what?{timing.written}" }
   )
   @lines.push(if kind is :setup { "-->" } else { "```" })
-  if kind is not :skipped { history.push(line) }
+  if kind is :skipped { has_skip = true } else { history.push(line) }
 }
 
 fn generate(seed: u64, is_timed: Bool) -> Manual {
-  var rng = random.new(seed), manual = Manual { is_timed }, histories = List<List<Int>>()
+  var rng = random.new(seed), manual = Manual { is_timed }, histories = List<(List<Int>, Bool)>()
   for section in 0..1 + rng.below(6) {
     manual.lines.push("# Part {section}")
-    var history = List<Int>()
+    var history = List<Int>(), has_skip = false
     if section > 0 and rng.below(3) > 0 {
       earlier = rng.below(section)
       manual.lines.push("<!-- examples: continues Part {earlier} -->")
-      history = histories[earlier]
+      (history, has_skip) = histories[earlier]
     }
 
-    for _ in 0..rng.below(6) { manual.add_input(edit rng, edit history) }
-    histories.push(history)
+    for _ in 0..rng.below(6) { manual.add_input(edit rng, edit history, edit has_skip) }
+    histories.push((history, has_skip))
   }
 
   manual
@@ -213,6 +224,84 @@ test "every example gets the outcome that it has when it's run from scratch" {
   }
 }
 
+// Returns the report, and how many evaluations it took.
+fn Manual.check_text(self, text: Str) -> (Report, Int) {
+  var calls = 0
+  report = check(
+    text,
+    () => Session {},
+    (edit session, input) => {
+      calls += 1
+      @evaluate(edit session, input, calls)
+    },
+  )
+  (report, calls)
+}
+
+// `left` has the lines of the earlier failures that were left.
+fn Manual.decide(self, input: Input, cause: Cause, left: [Int], only: List<Int>?) -> Decision {
+  is_named = only?.has(input.line) == true
+  is_error = @reply_after(input.history, input.line) is none
+  if cause is :blocked_by_setup(_) { return :left(:blocked) }
+  if only is not none and not is_named { return :left(:not_named) }
+  if not is_named {
+    if cause is :broken_by(_) { return :left(:broken) }
+    if cause is not :outdated and input.history.any(line => left.has(line)) {
+      return :left(:after_failure)
+    }
+
+    if input.is_after_skip { return :left(:after_skip) }
+    if is_error != (input.reply is none) { return :left(:kind_changed) }
+  }
+
+  match input.timing {
+    :untimed => :updated
+    :constant | :covered => :left(:wildcard)
+    :uncovered => :left(:unsteady)
+  }
+}
+
+test "an update changes the examples that it should, and no other's outcome" {
+  (is_timed, has_names) = (each(false, true), each(false, true))
+  for seed in 0..500 {
+    manual = generate(u64(seed), is_timed)
+    text = manual.lines.join("\n")
+    (report, checked) = manual.check_text(text)
+    names = verdicts(report).map(((line, _)) => line).filter(line => (line + seed) % 3 > 0)
+    only = if has_names { some(names) } else { none }
+
+    var calls = 0
+    result = update(
+      text,
+      () => Session {},
+      (edit session, input) => {
+        calls += 1
+        manual.evaluate(edit session, input, calls)
+      },
+      only: only,
+    )
+    expect calls == checked
+
+    var lines = copy manual.lines, left = List<Int>(), decided = List<(Int, Decision)>()
+    for (line, cause) in causes(report) {
+      input = manual.inputs[line]
+      decision = manual.decide(input, cause, left, only)
+      decided.push((line, decision))
+      if decision is :left(_) {
+        left.push(line)
+      } else {
+        lines[line] = manual.reply_after(input.history, line).map(n => "{n}") else "error: what?"
+      }
+    }
+
+    expect result.changes.map(change => (Int(change.old_line), change.decision)) == decided
+    expect result.text == lines.join("\n")
+    expect verdicts(manual.check_text(result.text).0) == verdicts(report).map(((line, verdict)) => {
+      (line, if decided.has((line, :updated)) { "passed" } else { verdict })
+    })
+  }
+}
+
 table Fragment    | text: Str {
   line_break      | "\n"
   carriage_return | "\r"
@@ -254,4 +343,22 @@ test "a jumble of Markdown is refused at one of its lines, or has each example a
 
   report = check(markdown, () => 0, (edit _, input) => Reply.output(input))
   expect report.findings.size == document.examples().size and not report.describe("m").is_empty()
+}
+
+test "an update of a jumble makes just its updated examples pass" (
+  fragments: List<Fragment>,
+  printed: List<Fragment>,
+) {
+  markdown = fragments.map(fragment => fragment.text).join("") + "\n    >>> a"
+  reply = Reply.output(printed.map(fragment => fragment.text).join(""))
+  before = verdicts(check(markdown, () => 0, (edit _, _) => reply) catch _ { return })
+  result = update(markdown, () => 0, (edit _, _) => reply, only: before.map(((line, _)) => line))
+  after = verdicts(check(result.text, () => 0, (edit _, _) => reply))
+  expect after.size == before.size
+  for at, (line, verdict) in before {
+    change = result.changes.first_where(found => found.old_line == line)
+    expect (change is not none) == (verdict == "failed")
+    expect after[at].1 == if change?.decision == :updated { "passed" } else { verdict }
+    if change is some(found) { expect after[at].0 == found.new_line }
+  }
 }
