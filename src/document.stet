@@ -95,7 +95,7 @@ pub fn extract(markdown: Str, syntax: Syntax) -> Document fails InvalidDocument 
 
     match block {
       :heading(heading) => builder.begin_section(heading)
-      :code(lines) => builder.add_code(lines)
+      :code(code) => builder.add_code(code.lines)
       :other_language => builder.pending_skip = none
       :directive(directive) => builder.obey(directive)
     }

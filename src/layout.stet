@@ -1,14 +1,21 @@
 // Finds where each reply is in the manual's text, and replaces it there.
 
+import ./comment { refuse_directives_in_code }
 import ./invalid { InvalidDocument }
 import ./line { Line, LineNumber }
-import ./markdown { read_blocks }
+import ./markdown { Code, Frame, read_blocks }
 import ./syntax { Syntax }
 import ./transcript { Exchange, prompt_indent, read_exchanges }
 
 // The reply's lines have no margin, and leave out the blank ones around it. If there are none,
 // `start` is the line just below the input.
-pub data Layout { margin: Text, start: LineNumber, reply: List<Text> }
+pub data Layout {
+  margin: Text,
+  start: LineNumber,
+  reply: List<Text>,
+  // The whole exchange, as its block has it.
+  code: Code,
+}
 
 // Replaces `size` lines of the manual, from `start` on.
 pub data Splice { start: LineNumber, size: Int, lines: List<Text> }
@@ -20,17 +27,19 @@ pub fn find_layouts(markdown: Str, syntax: Syntax) -> Map<LineNumber, Layout>
   var layouts = Map<LineNumber, Layout>()
   for block in read_blocks(markdown, syntax) {
     :code(code) = block else continue
-    for exchange in read_exchanges(code, syntax) {
-      lines = code[exchange.line - code[0].number..][..exchange.size]
-      layouts[exchange.line] = layout_of(exchange, lines, source[exchange.line - 1], syntax)
+    for exchange in read_exchanges(code.lines, syntax) {
+      layouts[exchange.line] = layout_of(exchange, code, source[exchange.line - 1], syntax)
     }
   }
 
   layouts
 }
 
-// The lines are the exchange's own, and `whole` is the first of them with its margin.
-fn layout_of(exchange: Exchange, lines: [Line], whole: Str, syntax: Syntax) -> Layout {
+// `whole` is the prompt's line with its margin.
+fn layout_of(exchange: Exchange, block: Code, whole: Str, syntax: Syntax) -> Layout {
+  from block
+
+  lines = block.lines[exchange.line - block.lines[0].number..][..exchange.size]
   indent = prompt_indent(lines[0], syntax)
   below = lines[exchange.input_size..].map(line => copy line.outdented(indent).shown().trim_end())
   first = below.find_where(text => not text.is_empty()) else 0
@@ -39,6 +48,7 @@ fn layout_of(exchange: Exchange, lines: [Line], whole: Str, syntax: Syntax) -> L
     margin: margin_before(lines[0].outdented(indent), whole),
     start: exchange.line + exchange.input_size + first,
     reply: copy below[first..end],
+    code: Code { lines: copy lines, frame: block.frame },
   }
 }
 
@@ -57,6 +67,24 @@ fn margin_before(rest: Line, whole: Str) -> Text {
 // Replaces `size` of the reply's lines, from position `at` on.
 pub fn Layout.splice(self, at: Int, size: Int, lines: [Text]) -> Splice {
   Splice { start: @start + at, size, lines: lines.map(line => copy "{@margin}{line}".trim_end()) }
+}
+
+// Returns what the example would be read as after these splices, or none if it would no longer be
+// one example. Nothing outside the example is read.
+pub fn Layout.read_back(self, splices: [Splice], syntax: Syntax) -> Exchange? {
+  var lines = copy @code.lines
+  for _, splice in reverse splices {
+    at = splice.start - @code.lines[0].number
+    below = lines.split_off(at + splice.size)
+    lines.truncate(at)
+    for text in splice.lines { lines.push(try @code.frame.inner(Line { number: 1, text })) }
+    lines.append(below)
+  }
+
+  numbered = List.filled_by(lines.size, at => Line { ..lines[at], number: at + 1 })
+  refuse_directives_in_code(numbered) catch _ { return none }
+  [exchange] = read_exchanges(numbered, syntax) else return none
+  exchange
 }
 
 // The splices are in the manual's order, and don't overlap.

@@ -11,9 +11,27 @@ import ./prose { Prose, classify, hashed_title, is_underline }
 import ./syntax { Syntax }
 import ./transcript { prompt_indent }
 
-pub type Block = heading(Heading) | code(List<Line>) | other_language | directive(Directive)
+pub type Block = heading(Heading) | code(Code) | other_language | directive(Directive)
 
 pub data Heading { line: LineNumber, title: Str }
+
+// The lines have lost the frame's margin.
+pub data Code { lines: List<Line>, frame: Frame }
+
+// What's around a block of code. `indent` and `marks` are those of its fence, if it has one.
+pub data Frame { margin: List<Container>, indent: Int = 0, marks: Str? = none }
+
+// Returns what the block would have of a line, or none if the line would end it.
+pub fn Frame.inner(self, line: Line) -> Line? {
+  from line
+
+  claim if result is some(content) { content.is_part_of(line) }
+
+  (inner, depth) = without_margin(line, @margin)
+  if depth < @margin.size { return none }
+  content = inner.outdented(@indent)
+  if @marks is some(marks) and is_closing_fence(content, marks) { none } else { content }
+}
 
 // A comment that begins with "examples:". The command is the rest of that line.
 pub data Directive { line: LineNumber, command: Str, body: List<Line> }
@@ -28,7 +46,7 @@ data Context {
 // The lines of a block that may have prompts.
 pub spec fn Block.lines(self) -> [Line] {
   match self {
-    :code(lines) => lines
+    :code(code) => code.lines
     :directive(directive) => directive.body
     :heading(_) | :other_language => []
   }
@@ -102,9 +120,11 @@ fn read_block(edit context: Context, lines: [Line], syntax: Syntax) -> (Block?, 
   if start.is_code { return read_indented(lines, start, syntax) }
 
   if opening_fence(start.line.text.trim()) is some(fence) {
-    if fenced_code(lines, start, fence.marks) is some(code) {
+    frame = Frame { margin: start.margin, indent: start.line.indent(), marks: fence.marks }
+    if fenced_code(lines, frame) is some(code) {
       is_wanted = syntax.language.map(language => fence.is_in(language)) else true
-      return (if is_wanted { :code(code) } else { :other_language }, code.size + 2)
+      size = code.size + 2
+      return (if is_wanted { :code(Code { lines: code, frame }) } else { :other_language }, size)
     }
 
     // Indented code can look like a fence, as when tildes underline a mistake.
@@ -243,7 +263,9 @@ fn read_indented(lines: [Line], start: Start, syntax: Syntax) -> (Block?, Int)
     refuse_directives_in_code(code)
   }
 
-  (if syntax.language is none { :code(code) } else { :other_language }, code.size)
+  size = code.size
+  if syntax.language is not none { return (:other_language, size) }
+  (:code(Code { lines: code, frame: Frame { margin: start.margin } }), size)
 }
 
 // The label is the first word after the marks.
@@ -268,7 +290,7 @@ fn opening_fence(content: Str) -> Fence? {
 }
 
 // Returns none unless the fence is closed within its margin.
-fn fenced_code(lines: [Line], start: Start, marks: Str) -> List<Line>? {
+fn fenced_code(lines: [Line], frame: Frame) -> List<Line>? {
   from lines
   require lines.size > 0
 
@@ -278,10 +300,11 @@ fn fenced_code(lines: [Line], start: Start, marks: Str) -> List<Line>? {
 
   var code = List<Line>()
   for line in lines[1..] {
-    (inner, depth) = without_margin(line, start.margin)
-    if depth < start.margin.size { break }
-    content = inner.outdented(start.line.indent())
-    if is_closing_fence(content, marks) { return code }
+    content = frame.inner(line) else {
+      is_closed = without_margin(line, frame.margin).1 == frame.margin.size
+      return if is_closed { code } else { none }
+    }
+
     code.push(content)
   }
 

@@ -4,7 +4,7 @@ fn outline(lines: [Str], syntax: Syntax = Syntax {}) -> List<Text> {
   markdown = lines.join("\n")
   read_blocks(markdown, syntax).map(block => match block {
     :heading(heading) => "heading {heading.line}:{heading.title}"
-    :code(code) => "code {describe(code)}"
+    :code(code) => "code {describe(code.lines)}"
     :other_language => "other"
     :directive(found) => "directive {found.line}:{found.command} [{describe(found.body)}]"
   })

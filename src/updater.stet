@@ -18,7 +18,7 @@ type Updater {
   run: read Run,
   named: Set<Int>?,
   layouts: Map<LineNumber, Layout>,
-  // The examples whose drafts were tried, and didn't read back.
+  // The examples whose drafts were tried, and didn't read back in the whole manual.
   misread: Set<LineNumber> = Set(),
 }
 
@@ -114,10 +114,19 @@ fn Updater.decide(
     return :left(:unsteady)
   }
 
-  has_new_wildcard = draft.expected.wildcard_count() != before.wildcard_count()
-  if has_new_wildcard or @misread.has(line) { return :left(:unwritable) }
+  if not @may_write(finding.example, draft) { return :left(:unwritable) }
   drafts.push((line, draft))
   :updated
+}
+
+// Each draft that gets past this and is misread costs several readings of the whole manual. That
+// takes something outside the example, such as a comment that's open above it.
+fn Updater.may_write(self, example: Step, draft: Draft) -> Bool {
+  found = @layouts[example.line].read_back(draft.splices, @syntax) else return false
+  found.input == example.input
+    and found.reply == draft.expected.reply
+    and draft.expected.wildcard_count() == example.expected.wildcard_count()
+    and not @misread.has(example.line)
 }
 
 // Says why the tool's reply may not be the one that the manual should have, if nobody has looked.

@@ -1,6 +1,6 @@
 // Runs large and awkward manuals through the built package, and counts the evaluations.
 
-import doc_examples { Counts, Reply, check }
+import doc_examples { Counts, Reply, check, update }
 
 // The tool replies with the number of inputs that its session has had. For "time", it adds a
 // timing that's never the same.
@@ -24,6 +24,51 @@ fn measure(name: Str, manual: Str, expected: Counts, most_evaluations: Int, reru
   )
   if report.counts() != expected { panic("the counts are wrong") }
   if evaluations > most_evaluations { panic("there were too many evaluations") }
+}
+
+// The tool replies with its input, which has a line break for each semicolon.
+fn measure_update(name: Str, manual: Str, updated: Int, left: Int, most_evaluations: Int) {
+  began = Clock.monotonic()
+  var evaluations = 0
+  result = update(
+    manual,
+    () => 0,
+    (edit _, input) => {
+      evaluations += 1
+      Reply.output(input.replace(";", "\n"))
+    },
+  )
+
+  text = result.describe(name)
+  Console.print(
+    "{name}: {evaluations} evaluations, {result.text.size} bytes of manual, {Clock.monotonic() - began}"
+  )
+  if not text.ends_with(": {updated} updated, {left} left") { panic("the counts are wrong") }
+  if evaluations > most_evaluations { panic("there were too many evaluations") }
+}
+
+fn measure_updates() {
+  sections = "# Part\n```\n>>> a;b\nold\n>>> c\n```\n".repeat(50_000)
+  measure_update("outdated sections", sections, 100_000, 0, 250_000)
+  measure_update("one outdated block", "    >>> a\n    old\n".repeat(1000), 1000, 0, 2_000_000)
+
+  unwritable = ["```", ">>> a", "... a", "error: a", "<!-- examples: skip -->"].map(
+    reply => "# Part\n```\n>>> {reply}\n```\n"
+  )
+  measure_update("unwritable replies", unwritable.join("").repeat(20_000), 0, 100_000, 200_000)
+
+  hazard = "# Part\nProse <!-- a\n    >>> a\n    old\n\n    old\n-->\n"
+  measure_update("an open comment", hazard + sections, 100_000, 1, 250_002)
+
+  // Each of these lines could begin or end what the wildcards cover.
+  long = "a;".repeat(100_000)
+  measure_update(
+    "long replies",
+    "```\n>>> {long}b;{long}\nold\na[...]b[...]a\nold\n>>> {long}\na[...]b[...]a\n```",
+    1,
+    1,
+    5,
+  )
 }
 
 fn chain(size: Int, reply: fn(Int) -> Int) -> Text {
@@ -72,4 +117,6 @@ fn main() {
     passed(1),
     2,
   )
+
+  measure_updates()
 }
