@@ -8,7 +8,9 @@ import ./src/invalid
 import ./src/line
 import ./src/reply
 import ./src/report
-import ./src/rules { has_earned, is_all_that_broke, may_run, was_run, were_sessions_whole }
+import ./src/rules {
+  are_allowed, has_earned, is_all_that_broke, is_faithful, may_run, was_run, were_sessions_whole,
+}
 import ./src/runner
 import ./src/session { play }
 import ./src/syntax as syntaxes
@@ -113,6 +115,44 @@ pub fn update<State, E>(
   syntax: Syntax = Syntax {},
   only: List<Int>? = none,
 ) -> Update fails InvalidDocument | NotAnExample | E {
+  // It runs the document once, just as a check with reruns does.
+  claim runner.run.calls.size <= 1
+  claim before runner.run(checked, _, _, reruns) {
+    reruns and extract(markdown, syntax) returns document and identical(checked, document)
+  }
+
+  claim if succeeds {
+    last runner.run returned run
+      and extract(markdown, syntax) returns document
+      and were_sessions_whole(document)
+      and every finding in run.report.findings {
+        document.has(finding.example)
+          and if finding.outcome is :failed(_) {
+            finding.example.role is :example and has_earned(finding.example, finding.outcome)
+          }
+      }
+  }
+
+  // The changes and the new text are true to that run's report.
+  claim if succeeds {
+    last runner.run returned run
+      and are_allowed(result.changes, run.report.findings, only)
+      and extract(markdown, syntax) returns document
+      and extract(result.text, syntax) returns revised
+      and is_faithful(document, revised, result.changes, run.report.findings)
+  }
+
+  // Its runs keep the rules of a check's, and there are none if a named line isn't an example's.
+  claim before play(script) {
+    extract(markdown, syntax) returns document
+      and may_run(document, script)
+      and if only is some(lines) {
+        every line in lines {
+          any example in document.examples() { example.line == line }
+        }
+      }
+  }
+
   document = extract(markdown, syntax)
   if only is some(lines) { updater.refuse_other_lines(document, lines) }
   updater.revise(markdown, syntax, document, runner.run(document, start, evaluate, true), only)

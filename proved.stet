@@ -2,7 +2,9 @@
 // package a tool about which nothing is known: it may reply with anything, or fail, at any call.
 // Users can't import this file. It has an export because a rule can only say `inside` beside one.
 
-import ./doc_examples { InvalidDocument, Reply, Report, Step, Syntax, check, extract }
+import ./doc_examples {
+  InvalidDocument, NotAnExample, Reply, Report, Step, Syntax, Update, check, extract, update,
+}
 import ./src/rules { follows }
 import ./src/runner { first_run }
 import ./src/session { play }
@@ -30,6 +32,11 @@ claim before Tool.evaluate(state, _) inside play {
 export fn check_with_any_tool(markdown: Str, syntax: Syntax, reruns: Bool) -> Report
     fails InvalidDocument | Disconnected {
   check(markdown, start, evaluate, syntax, reruns)
+}
+
+export fn update_with_any_tool(markdown: Str, syntax: Syntax, only: List<Int>?) -> Update
+    fails InvalidDocument | NotAnExample | Disconnected {
+  update(markdown, start, evaluate, syntax, only)
 }
 
 // A build never passes unless each step that isn't skipped got the reply in the manual.
@@ -96,6 +103,35 @@ fn a_culprit_came_before(markdown: Str, syntax: Syntax, reruns: Bool) -> Report 
   }
 
   check(markdown, start, evaluate, syntax, reruns)
+}
+
+// An update never rewrites a reply that was right, or one from a session whose setup didn't work.
+fn only_real_failures_are_updated(markdown: Str, syntax: Syntax, only: List<Int>?) -> Update {
+  claim if succeeds and extract(markdown, syntax) returns document {
+    every change in result.changes {
+      if change.decision is :updated {
+        any step: Step {
+          step.line == change.old_line
+            and document.has(step)
+            and step.role is :example
+            and has_failed(step)
+            and every setup: Step {
+              if setup.role is :setup and follows(document, step, setup) { has_passed(setup) }
+            }
+        }
+      }
+    }
+  }
+
+  update(markdown, start, evaluate, syntax, only)
+}
+
+spec fn has_failed(step: Step) -> Bool {
+  any first_run(_) returned attempts {
+    any attempt in attempts {
+      attempt.step == step and not step.expected.accepts(attempt.reply)
+    }
+  }
 }
 
 spec fn has_passed(step: Step) -> Bool {

@@ -5,8 +5,9 @@
 
 part proofs/rules
 
+import ./changes { Change }
 import ./document { Document, Section, Step, is_ascending, is_in_order }
-import ./report { BrokenSetup, Outcome }
+import ./report { BrokenSetup, Finding, Outcome }
 import ./runner { first_run }
 import ./session { play }
 import ./verdict { Attempt, is_broken, steps_of }
@@ -170,4 +171,73 @@ pub spec fn has_broken(setup: BrokenSetup) -> Bool {
       is_broken(attempt) and attempt.step == setup.step and attempt.reply == setup.reply
     }
   }
+}
+
+// Whether an update says that it updated the example at this line of the old text.
+pub spec fn is_updated(changes: [Change], line: Int) -> Bool {
+  any change in changes { change.old_line == line and change.decision is :updated }
+}
+
+// Whether the changes are for the failed examples, and none updates what has to be left.
+pub spec fn are_allowed(changes: [Change], findings: [Finding], only: List<Int>?) -> Bool {
+  (every finding in findings {
+    if finding.outcome is :failed(_) {
+      any change in changes { change.old_line == finding.example.line }
+    }
+  })
+    and every change in changes {
+      any finding in findings {
+        finding.example.line == change.old_line
+          and finding.outcome is :failed(_)
+          and if change.decision is :updated { may_update(finding, only) }
+      }
+    }
+}
+
+// Whether it failed, isn't blocked, and is named if it's broken or there's a list.
+pub spec fn may_update(finding: Finding, only: List<Int>?) -> Bool {
+  finding.outcome is :failed(failure)
+    and failure.cause is not :blocked_by_setup(_)
+    and if only is some(lines) {
+      lines.has(finding.example.line)
+    } else {
+      failure.cause is not :broken_by(_)
+    }
+}
+
+// Whether the two have the same sections, setup, skips and inputs, each updated example now accepts
+// the reply that it failed with, and every other step expects what it did.
+pub spec fn is_faithful(
+  document: Document,
+  revised: Document,
+  changes: [Change],
+  findings: [Finding],
+) -> Bool {
+  revised.sections.size == document.sections.size and every at, section in document.sections {
+    revised.sections[at].title == section.title
+      and revised.sections[at].continues == section.continues
+      and revised.sections[at].steps.size == section.steps.size
+      and every index, step in section.steps {
+        is_faithful_step(step, revised.sections[at].steps[index], changes, findings)
+      }
+  }
+}
+
+pub spec fn is_faithful_step(
+  step: Step,
+  revised: Step,
+  changes: [Change],
+  findings: [Finding],
+) -> Bool {
+  revised.role == step.role
+    and revised.input == step.input
+    and if is_updated(changes, step.line) {
+      any finding in findings {
+        finding.example.line == step.line
+          and finding.outcome is :failed(failure)
+          and revised.expected.accepts(failure.reply)
+      }
+    } else {
+      revised.expected == step.expected
+    }
 }

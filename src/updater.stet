@@ -8,6 +8,7 @@ import ./layout { Layout, apply, find_layouts }
 import ./line { LineNumber }
 import ./reply { Expected }
 import ./report { Failure, Finding }
+import ./rules { are_allowed, is_faithful, is_faithful_step }
 import ./runner { Run }
 import ./syntax { Syntax }
 
@@ -41,6 +42,12 @@ pub fn revise(
   run: Run,
   only: List<Int>?,
 ) -> Update fails InvalidDocument {
+  claim if succeeds { are_allowed(result.changes, run.report.findings, only) }
+  claim if succeeds {
+    extract(result.text, syntax) returns revised
+      and is_faithful(document, revised, result.changes, run.report.findings)
+  }
+
   var updater = Updater {
     markdown,
     syntax,
@@ -53,7 +60,14 @@ pub fn revise(
   loop {
     plan = updater.plan()
     if updater.write(plan.drafts) is some((text, revised)) {
-      return Update { text, changes: list_changes(run.report.findings, plan.decisions, revised) }
+      changes = list_changes(run.report.findings, plan.decisions, revised)
+      prove every step: Step, other: Step {
+        if is_as_meant(step, other, replies_of(plan.drafts)) {
+          is_faithful_step(step, other, changes, run.report.findings)
+        }
+      }
+
+      return Update { text, changes }
     }
 
     // Leaving an example can change what becomes of later ones, so this finds just one.
@@ -65,6 +79,21 @@ pub fn revise(
 }
 
 fn list_changes(findings: [Finding], decisions: [Decision?], revised: Document) -> List<Change> {
+  claim findings.size <= decisions.size
+  claim every change in result {
+    any at, finding in findings {
+      finding.example.line == change.old_line and decisions[at] == change.decision
+    }
+  }
+
+  claim every at, finding in findings {
+    if decisions[at] is some(decision) {
+      any change in result {
+        change.old_line == finding.example.line and change.decision == decision
+      }
+    }
+  }
+
   moved = revised.examples()
   var changes = List<Change>()
   for at, finding in findings {
@@ -75,11 +104,51 @@ fn list_changes(findings: [Finding], decisions: [Decision?], revised: Document) 
   changes
 }
 
+// Whether each decision is one that its finding may have, and just the updated examples have
+// drafts.
+spec fn Plan.is_sound(self, findings: [Finding], named: Set<Int>?) -> Bool {
+  @decisions.size <= findings.size
+    and (every at, decision in @decisions {
+      is_fit(findings[at], decision, named)
+        and if decision == :updated {
+          any (line, _) in @drafts { line == findings[at].example.line }
+        }
+    })
+    and every (line, draft) in @drafts {
+      any at, decision in @decisions {
+        decision == :updated and findings[at].example.line == line and mends(draft, findings[at])
+      }
+    }
+}
+
+spec fn is_fit(finding: Finding, decision: Decision?, named: Set<Int>?) -> Bool {
+  (decision is not none) == (finding.outcome is :failed(_))
+    and if decision == :updated {
+      finding.outcome is :failed(failure)
+        and failure.cause is not :blocked_by_setup(_)
+        and if named is some(lines) {
+          lines.has(finding.example.line)
+        } else {
+          failure.cause is not :broken_by(_)
+        }
+    }
+}
+
+spec fn mends(draft: Draft, finding: Finding) -> Bool {
+  finding.outcome is :failed(failure) and draft.expected.accepts(failure.reply)
+}
+
 fn Updater.plan(self) -> Plan {
+  claim result.is_sound(@run.report.findings, @named)
+
   var plan = Plan {}, histories = List<History>()
   for section in @document.sections {
+    invariant plan.is_sound(@run.report.findings, @named)
+
     var history = section.continues.map(earlier => histories[earlier]) else History {}
     for _ in 0..section.steps.count(step => step.role is not :setup) {
+      invariant plan.is_sound(@run.report.findings, @named)
+
       finding = @run.report.findings[plan.decisions.size]
       decision = @decide(edit plan.drafts, finding, history)
       plan.decisions.push(decision)
@@ -100,6 +169,16 @@ fn Updater.decide(
   finding: Finding,
   history: History,
 ) -> Decision? {
+  claim is_fit(finding, result, @named)
+  claim if result == :updated {
+    drafts.last() is some((line, draft))
+      and drafts[..drafts.size - 1] == old drafts
+      and line == finding.example.line
+      and mends(draft, finding)
+  } else {
+    drafts == old drafts
+  }
+
   :failed(failure) = finding.outcome else return none
   (line, before) = (finding.example.line, finding.example.expected)
   if failure.cause is :blocked_by_setup(_) { return :left(:blocked) }
@@ -114,7 +193,10 @@ fn Updater.decide(
     return :left(:unsteady)
   }
 
-  if not @may_write(finding.example, draft) { return :left(:unwritable) }
+  if not draft.expected.accepts(failure.reply) or not @may_write(finding.example, draft) {
+    return :left(:unwritable)
+  }
+
   drafts.push((line, draft))
   :updated
 }
@@ -140,14 +222,35 @@ fn reason_to_distrust(before: Expected, failure: Failure, history: History) -> R
 
 // Returns the new text and what's in it, unless it would be read as anything but what was meant.
 fn Updater.write(self, drafts: [(LineNumber, Draft)]) -> (Text, Document)? {
+  claim if result is some((text, revised)) {
+    extract(text, @syntax) returns found
+      and identical(found, revised)
+      and differs_only_in(@document, revised, replies_of(drafts))
+  }
+
   text = apply(@markdown, drafts.flat_map(((_, draft)) => draft.splices))
   revised = extract(text, @syntax) catch _ { return none }
-  meant = Map.of(drafts, ((line, draft)) => (line, draft.expected))
-  if is_revision(@document, revised, meant) { (text, revised) } else { none }
+  if is_revision(@document, revised, replies_of(drafts)) { (text, revised) } else { none }
+}
+
+// What examples are meant to expect, by their old lines.
+type Replies = Map<LineNumber, Expected>
+
+fn replies_of(drafts: [(LineNumber, Draft)]) -> Replies {
+  claim every (line, _) in drafts { result.has(line) }
+  claim every line, expected in result {
+    any (drafted, draft) in drafts { drafted == line and draft.expected == expected }
+  }
+
+  var replies = Replies()
+  for (line, draft) in drafts { replies[line] = draft.expected }
+  replies
 }
 
 // Whether the two differ only in their lines, and in these replies.
-fn is_revision(document: Document, revised: Document, meant: Map<LineNumber, Expected>) -> Bool {
+fn is_revision(document: Document, revised: Document, meant: Replies) -> Bool {
+  claim result == differs_only_in(document, revised, meant)
+
   if revised.sections.size != document.sections.size { return false }
   for at, section in document.sections {
     other = revised.sections[at]
@@ -158,7 +261,11 @@ fn is_revision(document: Document, revised: Document, meant: Map<LineNumber, Exp
   true
 }
 
-fn are_revised_steps(steps: [Step], revised: [Step], meant: Map<LineNumber, Expected>) -> Bool {
+fn are_revised_steps(steps: [Step], revised: [Step], meant: Replies) -> Bool {
+  claim result
+    == (revised.size == steps.size
+      and every at, step in steps { is_as_meant(step, revised[at], meant) })
+
   if revised.size != steps.size { return false }
   for at, step in steps {
     other = revised[at]
@@ -167,4 +274,21 @@ fn are_revised_steps(steps: [Step], revised: [Step], meant: Map<LineNumber, Expe
   }
 
   true
+}
+
+spec fn differs_only_in(document: Document, revised: Document, meant: Replies) -> Bool {
+  revised.sections.size == document.sections.size and every at, section in document.sections {
+    revised.sections[at].title == section.title
+      and revised.sections[at].continues == section.continues
+      and revised.sections[at].steps.size == section.steps.size
+      and every index, step in section.steps {
+        is_as_meant(step, revised.sections[at].steps[index], meant)
+      }
+  }
+}
+
+spec fn is_as_meant(step: Step, revised: Step, meant: Replies) -> Bool {
+  revised.role == step.role
+    and revised.input == step.input
+    and revised.expected == (meant.get(step.line) else step.expected)
 }
