@@ -1,5 +1,5 @@
 # doc_examples
-A Stet package that keeps the examples in a manual true. Give it a Markdown document and a function that evaluates one input. It runs each section's examples in a shared session, and tells you which are outdated and which were broken by something earlier.
+A Stet package that keeps the examples in a manual true. Give it a Markdown document and a function that evaluates one input. It runs each section's examples in a shared session, and tells you which are outdated and which were broken by something earlier. It can also update the outdated ones.
 
 Add it with `stet add DIR my/doc_examples`, where DIR is this folder, and then:
 
@@ -38,7 +38,7 @@ manual.md:4: note: needs the example at line 2
 manual.md: 3 passed, 0 failed, 0 skipped
 ```
 
-demo/ checks a calculator's manual, which is wrong on purpose. Build it with `stet build demo/main.stet -o tmp/demo`, and run `tmp/demo demo/manual.md`.
+demo/ checks a calculator's manual, which is wrong on purpose. Build it with `stet build demo/main.stet -o tmp/demo`, and run `tmp/demo demo/manual.md`. To see an update, run `tmp/demo --update demo/manual.md | diff demo/manual.md -`.
 
 ## Writing examples
 Examples go in fenced or indented code blocks. An example is a prompt, any continuation lines, and then its reply, which runs to the next prompt or the end of the block. With no reply, it has to print nothing. **A block's first prompt isn't read if it lacks its space,** as in `>>>1`, so that example is neither run nor counted. To change the markers, pass a `Syntax`, such as `Syntax { prompt: "sql> " }`.
@@ -74,12 +74,13 @@ Every Markdown heading, of any level, begins a section with a new session, unles
 
 A directive goes outside the code, and isn't indented with it. The manual is refused if one begins a line of an indented block that has prompts, or of a fence whose examples would run. A fence that's skipped, is in another language or has no examples may show directives. If a reply really has such a line, put a wildcard in front.
 
-A mistyped directive is refused too, wherever a directive would be noticed. That's a comment that begins with any extra hyphens, "example" or "examples", a colon and the whole word "skip", "setup" or "continues", in any case and with or without spaces, such as `<!--- Example: skip --->`. **Any other comment is ordinary, unless it begins with `examples:`.** So the example below `<!-- examples skip -->` or `<!-- exmaples: skip -->` runs.
+A directive inside another comment is refused. A mistyped directive is refused too, wherever a directive would be noticed. That's a comment that begins with any extra hyphens, "example" or "examples", a colon and the whole word "skip", "setup" or "continues", in any case and with or without spaces, such as `<!--- Example: skip --->`. **Any other comment is ordinary, unless it begins with `examples:`.** So the example below `<!-- examples skip -->` or `<!-- exmaples: skip -->` runs.
 
 ## Calls
 | Call | What it does |
 |-|-|
 | `check(markdown, start, evaluate, syntax, reruns)` | Returns a `Report`. The last two arguments are optional. It fails with `InvalidDocument`, before anything runs, for a bad, mistyped or misplaced directive, or an unclosed fence or comment. If `start` or `evaluate` fails, so does `check`. |
+| `update(markdown, start, evaluate, syntax, only)` | Returns an `Update`, as described below. The last two arguments are optional. It fails as `check` does, and with `NotAnExample`, before anything runs, if a line in `only` isn't an example's prompt. |
 | `extract(markdown, syntax)` | Returns the sections and their steps, and runs nothing. |
 | `report.is_ok()` | Says that there were examples, none failed and no setup broke. |
 | `report.counts()`, `report.describe(name)` | Give the three counts, and a text for people. |
@@ -101,6 +102,45 @@ A wildcard says that you know the reply varies, as in `1 in [...] ms`. So if suc
 
 **Inputs run many times, with earlier examples left out.** So `start` has to give a session that shares nothing with the last one, which includes resetting any database or folder. Put whatever makes the examples safe to run in `start` or in setup, which is never left out. A session of n inputs takes about n² evaluations, and up to twice that if some fail. Pass `reruns: false` to run each session once. The package has no time limit, and doesn't catch a panic in your evaluator.
 
+## Updating replies
+When your tool's output changes on purpose, `update` writes the new replies for you. It evaluates just what `check` does with reruns, and writes no file. **An update trusts your tool, so read the changes before you keep them.** If the tool has a bug, the bug goes into the manual, and the check then passes.
+
+If the tool above began to print `= 2` and `= 5`:
+
+```stet
+update = doc_examples.update(manual, () => 0, evaluate)
+io.save("manual.md", update.text)
+Console.print(update.describe("manual.md"))
+```
+
+That saves the manual with those two replies, and prints:
+
+```
+manual.md:2: updated
+manual.md:4: updated
+manual.md: 2 updated, 0 left
+```
+
+`update.changes` has each failed example's `old_line`, its `new_line` and a `decision`, which is `updated` or `left(reason)`. Going down the manual, an example is left for the first of these reasons that applies:
+
+| Reason | Meaning |
+|-|-|
+| `blocked` | It's blocked by setup. |
+| `not_named` | You passed `only`, and it isn't listed. |
+| `broken` | It's broken by an earlier example. |
+| `after_failure` | Its cause isn't `outdated`, and an earlier failure in its session was left. |
+| `after_skip` | A skipped example is above it in its section, or in one that it continues, directly or not. |
+| `kind_changed` | Output became an error, or the reverse. |
+| `wildcard` | Its wildcards can't be kept. |
+| `unsteady` | Once updated, it would fail with the reply that it got when its session was repeated. |
+| `unwritable` | The new reply wouldn't be read back as itself, or would change how the rest is read. It may look like a prompt, a closing fence or a wildcard, for instance. |
+
+To update just some examples, name their prompts' lines, as in `only: [4]`. That says you've looked at them, so `broken`, `after_failure`, `after_skip` and `kind_changed` don't apply. Naming a passing or skipped example does nothing. `describe` gives the new text's lines, so you can name them next time.
+
+The first run's reply, tidied, replaces the old reply's lines, or goes just below the input if there were none. Blank lines around the old reply stay. An error is written as your marker, one space and its message. Each new line has its prompt's indentation and quote marks, with spaces for a list's marker. It has no trailing spaces, and ends as the manual's first line does, or else with LF. A manual that lacked a final line ending still does, unless an empty line is left at its end.
+
+In a reply with wildcards, the lines from the first that has one to the last that has one stay, and only those above and below are replaced. Where there's a choice, the number of lines above changes as little as it can, then the number below, and fewer lines win a tie.
+
 ## What's proved
 These hold for any document and syntax, whatever your tool replies, even if its replies change from run to run. A *step* is an example or a piece of setup.
 
@@ -121,11 +161,18 @@ These hold for any document and syntax, whatever your tool replies, even if its 
 - Each step is on a later line than the one before it, and that line of the document has a prompt on it.
 - A reply is accepted exactly when it's of the expected kind, output or error, and fits the text around the wildcards. Spaces before a wildcard may be missing where a line ends, and so may those after one that begins an error's message. If the manual's reply has no wildcard, the two have to be the same once their whitespace is tidied.
 
-**Where the proofs stop**
-- They start from what `extract` found. That it finds every example, heading and directive, with the right input and reply, is only tested, by examples and on 3,600 generated manuals in different layouts. So is refusing a directive that's mistyped or inside the code, and which fences are in your language. So are splitting at wildcards and tidying whitespace, which are compared with slow models on all short texts.
-- Hidden dependencies, the other causes, and which line is named when several could be are only tested, mostly against a slow model on 3,000 generated manuals, half of them for a tool that prints timings. So is finding a culprit whenever there is one, and so that an `outdated` example has none. It's proved that no failure after an unexpected error is judged `outdated`, but not that this reaches the report.
-- Also only tested are the text of `describe`, the order of `broken_setup`, which session an example counts in if it's in several, and that a session is dropped before the next starts.
-- A claim about the report says nothing if `check` fails or panics, so that a valid document isn't refused is only tested. Nothing is proved about time. test/large.stet runs manuals of 100,000 examples, and limits the number of evaluations.
-- `check` is generic, and is proved for a stand-in tool in proved.stet, whose state is a number and which may give any reply or fail. Nothing checks that your `start` shares nothing with earlier sessions.
+**An update**
+- It runs the document once, as a check with reruns does, and what's said above of every run holds for its runs too. Nothing runs if a named line isn't an example's prompt.
+- It has a change for each example that failed in that run, and for no other.
+- It never says that it updated a blocked example, one that isn't in your list, or a broken one if you gave no list. An updated example did fail in a run, and all of the setup that it's meant to see passed in one.
+- The new text has the same sections, setup, skips and inputs. Each updated example accepts the reply that it failed with, and every other step expects what it did. This is checked on every call, by reading the new text back, and an example that would break it is left as unwritable.
 
-Each indexing and sum that the compiler couldn't prove safe is checked at run time, and so is that a section continues an earlier one. The claims are on `check` and in proved.stet, and src/rules.stet defines their words.
+**Where the proofs stop**
+- They start from what `extract` found. That it finds every example, heading and directive, with the right input and reply, is only tested, by examples and on 3,600 generated manuals in different layouts. So is refusing a directive that's mistyped or inside the code or a comment, and which fences are in your language. So are splitting at wildcards and tidying whitespace, which are compared with slow models on all short texts.
+- Hidden dependencies, the other causes, and which line is named when several could be are only tested, mostly against a slow model on 3,000 generated manuals, half of them for a tool that prints timings. So is finding a culprit whenever there is one, and so that an `outdated` example has none. It's proved that no failure after an unexpected error is judged `outdated`, but not that this reaches the report.
+- An update that left every example would meet its claims. Which ones it updates, its reasons, the order and new lines of its changes, and that a check of the new text gives the other examples the same results are only tested, against a slow model on 2,000 updates. So are the bytes that it writes and leaves alone, on 1,200 manuals in different layouts, and the choice of lines around wildcards, on short replies.
+- Also only tested are the text of `describe`, the order of `broken_setup`, which session an example counts in if it's in several, and that a session is dropped before the next starts.
+- A claim about the report says nothing if `check` fails or panics, so that a valid document isn't refused is only tested. Nothing is proved about time. test/large.stet runs manuals of 100,000 examples, and limits the number of evaluations. A reply that's unwritable because of text outside its example, such as an open comment above it, costs an update several more readings of the whole manual.
+- `check` and `update` are generic, and are proved for a stand-in tool in proved.stet, whose state is a number and which may give any reply or fail. Nothing checks that your `start` shares nothing with earlier sessions.
+
+Each indexing and sum that the compiler couldn't prove safe is checked at run time, and so is that a section continues an earlier one. The claims are on `check` and `update`, and in proved.stet, and src/rules.stet defines their words.
