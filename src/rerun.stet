@@ -93,6 +93,7 @@ fn omit_several<State, E>(
   }
 
   for first in reverse 0..attempts.size {
+    // Each blame so far comes from a rerun in which the failed example passed.
     invariant is_new_blame_tested(old evidence, evidence, attempts)
 
     last = unexplained.last() else return

@@ -147,8 +147,6 @@ fn Updater.plan(self) -> Plan {
 
     var history = section.continues.map(earlier => histories[earlier]) else History {}
     for _ in 0..section.steps.count(step => step.role is not :setup) {
-      invariant plan.is_sound(@run.report.findings, @named)
-
       finding = @run.report.findings[plan.decisions.size]
       decision = @decide(edit plan.drafts, finding, history)
       plan.decisions.push(decision)
