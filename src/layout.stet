@@ -87,8 +87,12 @@ pub fn Layout.read_back(self, splices: [Splice], syntax: Syntax) -> Exchange? {
   exchange
 }
 
-// The splices are in the manual's order, and don't overlap.
+// The splices were made for this manual. They're in its order, and don't overlap.
 pub fn apply(markdown: Str, splices: [Splice]) -> Text {
+  require if splices.last() is some(last) {
+    last.start - 1 + last.size <= markdown.split_inclusive('\n').size
+  }
+
   source = markdown.split_inclusive('\n')
   ending = if source.first()?.ends_with("\r\n") == true { "\r\n" } else { "\n" }
   var text = "", done = 0
