@@ -43,6 +43,8 @@ test "a reply that would change how the rest is read is left" {
     ("Prose <!-- a\n    >>> a\n    old", "-->"),
     // So it would further down, without the blank line.
     ("Prose <!-- a\n    >>> a\n    old\n\n    old\nProse -->", "new"),
+    // The manual would be refused, for a directive in that comment.
+    ("Prose <!-- a\n    >>> a\n    old", "b <!-- examples: skip -->"),
     // The code would become a fence.
     ("    ~~~\n    >>> a\n    old", "a\n~~~"),
     // A bare prompt is only an example if it has a reply.
