@@ -1,7 +1,7 @@
 # Notes
 
 ## Open questions
-- An update removes a manual's last reply, which has no line ending and an empty line above it. The empty line can't stay unless the manual then ends with a line ending. For now the empty line loses just its own ending, so the manual ends with that of the line above.
+None.
 
 ## Rules that must always hold
 1. Each of my examples is counted exactly once, as passed, failed or skipped.
@@ -15,6 +15,9 @@
 9. An update changes no byte outside the replies that it says it updated, and the new text has the same sections, setup, skips and inputs.
 10. If my tool replies as it did, every updated example passes in the new text, and every other passes, fails or is skipped as before.
 11. An update never changes a blocked example, or a broken one that I didn't name.
+12. With no list of titles, every section is chosen, and no answer depends on the rules for a list.
+13. An update changes no byte outside the sections that I chose.
+14. A slip in my list of titles never gives a passing check. An empty list is refused before anything runs, and so is a title unless a section that has it holds an example.
 
 ## Other rules
 - Replies are compared without regard to CR LF, spaces at the ends of lines, or blank lines at either end. Indentation and blank lines inside a reply count, apart from spaces before an error's message.
@@ -43,10 +46,17 @@
 - A hidden dependency is only reported, and doesn't fail an example.
 - Reruns don't report a dependency that either of two examples supplies. An example that a failed one and a passing one each break is called outdated.
 - The first run decides whether an example passed. If it fails when the session is repeated, it only gets a note.
-- A section that several others continue is run again for each. Its examples count in the first of those sessions, and its setup is reported if it breaks in any.
+- A section that several others continue is run again for each of them that runs. Its examples count in the first of those sessions, and its setup is reported if it breaks in any.
 - Setup that only breaks in a later session doesn't block a failure in an earlier one. The report then has broken setup above a failure that isn't marked as blocked.
 - If several examples could be named, `broken_by` names the nearest, and the other causes name the earliest.
 - An update with an empty list of lines updates nothing. A setup's prompt can't be named, since it isn't an example's.
 - An error marker's trailing spaces are replaced by the one space, and a prompt's own leading spaces aren't part of its margin.
 - The lines that go around wildcards are chosen by the first run's reply alone. If that choice is unsteady or unwritable, no other is tried.
 - An update never puts an error marker alone on a line above its message, or moves it to or from a line with a wildcard. If it would have to, the example is left for its wildcard.
+- If an update leaves an empty line last in a manual that had no final line ending, that line loses just its own ending. So the manual then ends with that of the line above.
+- A chosen section still gets the state of those that it continues, so their setup and examples run. Those examples are counted as skipped, but may be named as a cause or a dependency. Nothing else outside the choice runs, and no rerun is made just to explain an example outside it.
+- A chosen section's setup always runs. A chosen section with nothing but skipped examples starts no session, even if it continues another.
+- Setup that breaks in a section that a chosen one continues is reported, blocks the failures after it, and fails the check.
+- In an update, an example that ran outside the choice isn't a skip for `after_skip`. If it failed, it's a failure that was left, for `after_failure`.
+- A heading with no text has the empty title, so that title chooses its section too.
+- A mistake in the manual is refused first, then the list of titles, and then a named line. A named line has to be an example's prompt even outside the choice.
