@@ -12,6 +12,10 @@ test "a manual of one line gains an LF, and no final line ending" {
   expect updated("    >>> echo a").text == "    >>> echo a\n    a"
 }
 
+test "an empty line that's left last loses just its own ending, if the manual had no final one" {
+  expect updated("    >>> set a 1\n\n    old").text == "    >>> set a 1\n"
+}
+
 test "a reply is tidied" {
   input = `>>> echo \n a \nb\n\n`
   expect updated(manual(input)).text == manual("{input} /  a / b")
