@@ -3,6 +3,7 @@
 pub module
 
 import ./src/changes
+import ./src/choice as choices { choose }
 import ./src/document as documents
 import ./src/invalid
 import ./src/line
@@ -29,6 +30,7 @@ pub type Step = documents.Step
 pub type Role = documents.Role
 pub type InvalidDocument = invalid.InvalidDocument
 pub type Mistake = invalid.Mistake
+pub type InvalidChoice = choices.InvalidChoice
 pub type Report = report.Report
 pub type Counts = report.Counts
 pub type Finding = report.Finding
@@ -57,13 +59,17 @@ pub fn extract(markdown: Str, syntax: Syntax = Syntax {}) -> Document fails Inva
 // Each session is then rerun with examples left out, which takes time in proportion to the square
 // of its length. With `reruns: false` it's run just once, and only broken setup is named as a
 // cause.
+//
+// `sections` has the titles of the sections to check. Examples in the others are counted as
+// skipped, and only run if a chosen section continues theirs.
 pub fn check<State, E>(
   markdown: Str,
   start: fn() -> State fails E,
   evaluate: fn(edit State, Str) -> Reply fails E,
   syntax: Syntax = Syntax {},
   reruns: Bool = true,
-) -> Report fails InvalidDocument | E {
+  sections: List<Text>? = none,
+) -> Report fails InvalidDocument | InvalidChoice | E {
   // Each example is reported once.
   claim if succeeds {
     extract(markdown, syntax) returns document
@@ -100,7 +106,8 @@ pub fn check<State, E>(
     extract(markdown, syntax) returns document and may_run(document, script)
   }
 
-  runner.run(extract(markdown, syntax), start, evaluate, reruns).report
+  document = extract(markdown, syntax)
+  runner.run(document, choose(document, sections), start, evaluate, reruns).report
 }
 
 // Checks a document as `check` does with reruns, and returns its text with the tool's replies in
@@ -117,7 +124,7 @@ pub fn update<State, E>(
 ) -> Update fails InvalidDocument | NotAnExample | E {
   // It runs the document once, just as a check with reruns does.
   claim runner.run.calls.size <= 1
-  claim before runner.run(checked, _, _, reruns) {
+  claim before runner.run(checked, _, _, _, reruns) {
     reruns and extract(markdown, syntax) returns document and identical(checked, document)
   }
 
@@ -155,5 +162,11 @@ pub fn update<State, E>(
 
   document = extract(markdown, syntax)
   if only is some(lines) { updater.refuse_other_lines(document, lines) }
-  updater.revise(markdown, syntax, document, runner.run(document, start, evaluate, true), only)
+  updater.revise(
+    markdown,
+    syntax,
+    document,
+    runner.run(document, :everything, start, evaluate, true),
+    only,
+  )
 }

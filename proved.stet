@@ -3,7 +3,8 @@
 // Users can't import this file. It has an export because a rule can only say `inside` beside one.
 
 import ./doc_examples {
-  InvalidDocument, NotAnExample, Reply, Report, Step, Syntax, Update, check, extract, update,
+  InvalidChoice, InvalidDocument, NotAnExample, Reply, Report, Step, Syntax, Update, check, extract,
+  update,
 }
 import ./src/rules { follows }
 import ./src/runner { first_run }
@@ -29,9 +30,13 @@ claim before Tool.evaluate(state, _) inside play {
   }
 }
 
-export fn check_with_any_tool(markdown: Str, syntax: Syntax, reruns: Bool) -> Report
-    fails InvalidDocument | Disconnected {
-  check(markdown, start, evaluate, syntax, reruns)
+export fn check_with_any_tool(
+  markdown: Str,
+  syntax: Syntax,
+  reruns: Bool,
+  sections: List<Text>?,
+) -> Report fails InvalidDocument | InvalidChoice | Disconnected {
+  check(markdown, start, evaluate, syntax, reruns, sections)
 }
 
 export fn update_with_any_tool(markdown: Str, syntax: Syntax, only: List<Int>?) -> Update

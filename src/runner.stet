@@ -1,5 +1,6 @@
-// Runs and judges each of a document's sessions.
+// Runs and judges the sessions that a choice of sections calls for.
 
+import ./choice { Choice }
 import ./document { Document, Step, is_ascending }
 import ./line { LineNumber }
 import ./reply { Reply }
@@ -18,6 +19,7 @@ pub data Run { report: Report, second_replies: Map<LineNumber, Reply> }
 
 pub fn run<State, E>(
   document: Document,
+  choice: Choice,
   start: fn() -> State fails E,
   evaluate: fn(edit State, Str) -> Reply fails E,
   reruns: Bool,
@@ -47,7 +49,7 @@ pub fn run<State, E>(
   claim before play(script) { may_run(document, script) }
 
   var tally = Tally(document), second_replies = Map<LineNumber, Reply>()
-  ends = last_sections(document)
+  ends = last_sections(document, choice)
   for done, section in ends {
     invariant were_sessions_whole(document)
     invariant every first_run(_) returned attempts { tally.has_broken_setup_of(attempts) }
@@ -87,7 +89,7 @@ pub fn run<State, E>(
     if document.has(step) and step.role is not :skipped(_) { tally.outcomes.has(step.line) }
   }
 
-  Run { report: tally.report(document), second_replies }
+  Run { report: tally.report(document, choice), second_replies }
 }
 
 // Returns each step's reply and outcome, and what any reruns showed about it.

@@ -1,5 +1,6 @@
 // Decides what goes into a session, and runs one. Nothing else calls the user's evaluator.
 
+import ./choice { Choice }
 import ./document { Document, Step, is_ascending }
 import ./reply { Reply }
 import ./rules {
@@ -64,33 +65,28 @@ pub fn script_for(document: Document, section: Size) -> List<Step> {
   script
 }
 
-// The sections that no other continues. Their sessions cover the whole document between them, and
-// a long chain of sections is run once and not once for each link.
-pub fn last_sections(document: Document) -> List<Size> {
+// The sections where sessions end: those with something to check that no other such section
+// continues, directly or not. Their sessions cover the whole choice between them, and a long chain
+// of sections is run once and not once for each link.
+pub fn last_sections(document: Document, choice: Choice) -> List<Size> {
   claim every section in result { section < document.sections.size }
   claim every step: Step {
-    if document.has(step) {
+    if document.has(step) and choice.checks(step) {
       any section in result { may_see_step(document.sections, section, step) }
     }
   }
 
-  continued = Set.of(document.sections.filter_map(section => section.continues))
-  var last = List<Size>()
-  for section in 0..document.sections.size {
-    if not continued.has(section) { last.push(section) }
+  var last = List<Size>(), continued = Set<Size>()
+  for at, section in reverse document.sections {
+    if not continued.has(at) {
+      if choice is :steps(_) and not section.steps.any(step => choice.checks(step)) { continue }
+      last.push(at)
+    }
+
+    if section.continues is some(earlier) { continued.add(earlier) }
   }
 
-  prove every section in 0..document.sections.size {
-    last.has(section) or any later in document.sections { later.continues == section }
-  }
-
-  prove every section in 0..document.sections.size {
-    any end in last { may_see(document.sections, end, section) }
-  } by {
-    some_last_sees(document, last, section)
-  }
-
-  last
+  last.reversed()
 }
 
 // Runs the steps in a new session, and returns the reply to each.

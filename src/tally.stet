@@ -1,5 +1,6 @@
 // Gathers the outcomes of several sessions into one report.
 
+import ./choice { Choice }
 import ./document { Document, Step, lines_are_unique }
 import ./line { LineNumber }
 import ./report { BrokenSetup, Finding, Outcome, Report }
@@ -59,16 +60,16 @@ internal fn Tally.add(edit self, attempts: [Attempt], outcomes: [Outcome]) {
   }
 }
 
-internal fn Tally.report(self, document: Document) -> Report {
+internal fn Tally.report(self, document: Document, choice: Choice) -> Report {
   proved require identical(document, @document)
   proved require every step: Step {
-    if document.has(step) and step.role is not :skipped(_) { @outcomes.has(step.line) }
+    if document.has(step) and choice.checks(step) { @outcomes.has(step.line) }
   }
 
   claim result.findings.map(finding => finding.example) == document.examples()
   claim every finding in result.findings {
     document.has(finding.example)
-      and if finding.example.role is :skipped(_) {
+      and if not choice.checks(finding.example) {
         finding.outcome is :skipped
       } else {
         @outcomes.get(finding.example.line) == finding.outcome
@@ -87,18 +88,18 @@ internal fn Tally.report(self, document: Document) -> Report {
 
   proof lines_are_unique(document)
   Report {
-    findings: document.examples().map(example => finding_for(example, @outcomes)),
+    findings: document.examples().map(example => finding_for(example, choice, @outcomes)),
     broken_setup: @broken_setup.values().sorted_by(setup => setup.step.line),
   }
 }
 
-fn finding_for(example: Step, outcomes: Map<LineNumber, Outcome>) -> Finding {
-  proved require example.role is :skipped(_) or outcomes.has(example.line)
+fn finding_for(example: Step, choice: Choice, outcomes: Map<LineNumber, Outcome>) -> Finding {
+  proved require not choice.checks(example) or outcomes.has(example.line)
 
   claim never panics
 
-  if example.role is :skipped(_) { return Finding { example, outcome: :skipped } }
-  outcome = outcomes.get(example.line) else panic("every section is in some session")
+  if not choice.checks(example) { return Finding { example, outcome: :skipped } }
+  outcome = outcomes.get(example.line) else panic("every chosen section is in some session")
   Finding { example, outcome }
 }
 

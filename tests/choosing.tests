@@ -1,0 +1,155 @@
+// Checks of just the sections whose titles are listed.
+
+import doc_examples { Counts, InvalidChoice, InvalidDocument, Report, check }
+import ./registers { causes, verdicts }
+import ./shell { Values, evaluate, manual }
+
+const skip = "<!-- examples: skip -->"
+const continues = "<!-- examples: continues -->"
+const bad_setup = "<!-- examples: setup / >>> sett a 1 / -->"
+
+const three_sections = "# A / >>> set a 1 / >>> get a / 7 / # B / >>> echo b / b"
+  + " / # C / >>> echo c / x / >>> echo d / d"
+
+// Returns the report, and the inputs of each session that was started.
+fn watch(lines: Str, sections: List<Text>?, reruns: Bool = true) -> (Report, List<List<Text>>) {
+  var sessions = 0, inputs = List<(Int, Text)>()
+  report = check(
+    manual(lines),
+    () => {
+      sessions += 1
+      (sessions - 1, Values())
+    },
+    (edit session, input) => {
+      inputs.push((session.0, input))
+      evaluate(edit session.1, input, 0)
+    },
+    reruns: reruns,
+    sections: sections,
+  )
+
+  var runs = List.filled(sessions, List<Text>())
+  for (session, input) in inputs { runs[session].push(input) }
+  (report, runs)
+}
+
+fn checked(lines: Str, sections: List<Text>?) -> Report { watch(lines, sections).0 }
+
+// The inputs of each session, without reruns.
+fn first_runs(lines: Str, sections: List<Text>) -> List<List<Text>> {
+  watch(lines, sections, reruns: false).1
+}
+
+fn never_start() -> Values { panic("a session started") }
+
+fn check_without_session(lines: Str, sections: List<Text>) -> Report {
+  check(
+    manual(lines),
+    never_start,
+    (edit values, input) => evaluate(edit values, input, 0),
+    sections: sections,
+  )
+}
+
+test "only the chosen section runs, and the others' examples are counted as skipped" {
+  (report, runs) = watch(three_sections, ["B"])
+  expect report.is_ok() and runs == [["echo b"], ["echo b"]]
+  expect report.describe("m.md") == "m.md: 1 passed, 0 failed, 4 skipped"
+}
+
+test "the list's order and repeats don't matter, and lines are the whole manual's" {
+  report = checked(three_sections, ["C", "A", "C"])
+  expect causes(report) == [(3, :outdated), (9, :outdated)]
+  expect report.counts() == Counts { passed: 2, failed: 2, skipped: 1 }
+  expect verdicts(watch(three_sections, ["C", "A", "C"], reruns: false).0) == verdicts(report)
+  expect watch(three_sections, ["C", "A", "C"]) == watch(three_sections, ["A", "C"])
+  expect checked(three_sections, none).counts() == Counts { passed: 3, failed: 2, skipped: 0 }
+}
+
+test "a title chooses every section that has it, and the empty one the top of the manual" {
+  lines = ">>> echo a / a / # X / >>> echo b / b / # X / >>> echo c / c"
+  expect verdicts(checked(lines, ["X"])) == [(1, "skipped"), (4, "passed"), (7, "passed")]
+  expect verdicts(checked(lines, [""])) == [(1, "passed"), (4, "skipped"), (7, "skipped")]
+}
+
+test "a heading with no text has the empty title too" {
+  expect first_runs(">>> a / # B / >>> b / # / >>> c", [""]) == [["a"], ["c"]]
+}
+
+test "a deeper heading's section isn't chosen with the one above it" {
+  expect first_runs("# A / >>> a / ## B / >>> b", ["A"]) == [["a"]]
+}
+
+test "the first title without an example is refused before a session starts" {
+  expect check_without_session(three_sections, ["B", "c", "D"]) fails :no_examples("c")
+  expect check_without_session(three_sections, [""]) fails :no_examples("")
+  expect check_without_session("# A / ## B / >>> echo b / b", ["A"]) fails :no_examples("A")
+  expect check_without_session("# A / {bad_setup} / # B / >>> b", ["A"]) fails :no_examples("A")
+  expect "{InvalidChoice.no_examples("c")}" == "no section with the title 'c' has an example"
+}
+
+test "so is an empty list" {
+  expect check_without_session(three_sections, []) fails :no_titles
+  expect "{InvalidChoice.no_titles}" == "the list of sections is empty"
+}
+
+test "titles are compared as they're written" {
+  (lines, slip) =
+    ("## The `a` *b* ## / >>> a", each<Text>("The a b", "the `a` *b*", "The `a` *b* "))
+  expect first_runs(lines, ["The `a` *b*"]) == [["a"]]
+  expect check_without_session(lines, [slip]) fails :no_examples(_)
+}
+
+test "a mistake anywhere in the manual is refused before the list is" {
+  lines = "# A / <!-- examples: setpu / >>> sett a 1 / --> / >>> echo a / a / # B / >>> echo b / b"
+  expect check_without_session(lines, each<List<Text>>(["B"], ["D"], [])) fails InvalidDocument {
+    line: 2,
+    mistake: :unknown_directive,
+  }
+}
+
+test "setup outside the choice doesn't run" {
+  (report, runs) = watch("# A / {bad_setup} / >>> echo a / a / # B / >>> echo b / b", ["B"])
+  expect report.is_ok() and report.counts() == Counts { passed: 1, failed: 0, skipped: 1 }
+  expect runs == [["echo b"], ["echo b"]]
+}
+
+test "a chosen section's setup runs, even if it has no examples" {
+  report = checked("# A / {bad_setup} / # A / >>> echo a / a", ["A"])
+  expect report.broken_setup.map(setup => setup.step.line) == [3] and not report.is_ok()
+}
+
+test "a section of skipped examples can be chosen, and starts no session" {
+  report = check_without_session("# A / >>> a / # B / {continues} / {skip} / >>> b", ["B"])
+  expect report.is_ok() and report.counts() == Counts { passed: 0, failed: 0, skipped: 2 }
+}
+
+test "a chosen section gets the state of one that it continues, whose examples have no entries" {
+  lines = "# A / >>> set a 1 / >>> get a / 7 / >>> get a / 1 / # B / {continues} / >>> get a / 1"
+  report = checked(lines, ["B"])
+  expect report.is_ok()
+  expect report.describe("m")
+    == "m:9: note: needs the example at line 2\nm: 1 passed, 0 failed, 3 skipped"
+}
+
+test "an example outside the choice can be a cause" {
+  lines = "# A / >>> set a 1 / >>> set a 2 / # B / {continues} / >>> get a / 1"
+  expect causes(checked(lines, ["B"])) == [(6, :broken_by(3))]
+}
+
+test "setup that breaks in a continued section is reported, and blocks" {
+  above = "# A / {bad_setup} / # B / {continues}"
+  expect causes(checked("{above} / >>> get a / 1", ["B"])) == [(7, :blocked_by_setup(3))]
+
+  report = checked("{above} / >>> echo b / b", ["B"])
+  expect report.broken_setup.map(setup => setup.step.line) == [3] and not report.is_ok()
+}
+
+test "a session ends with the last chosen section that has something to run" {
+  lines = "# A / >>> a / # B / {continues} / >>> b / # C / {continues} / >>> c"
+    + " / # D / <!-- examples: continues B --> / >>> d / # E / {continues} / {skip} / >>> e"
+  expect first_runs(lines, ["A"]) == [["a"]]
+  expect first_runs(lines, ["B", "E"]) == [["a", "b"]]
+  expect first_runs(lines, ["A", "C", "E"]) == [["a", "b", "c"]]
+  expect first_runs(lines, ["D", "C"]) == [["a", "b", "c"], ["a", "b", "d"]]
+}
