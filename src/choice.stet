@@ -53,3 +53,6 @@ pub fn Choice.has(self, step: Step) -> Bool {
 
 // Whether the step is to be run for its own sake, and not just for what it leaves to later ones.
 pub fn Choice.checks(self, step: Step) -> Bool { step.role is not :skipped(_) and @has(step) }
+
+// Whether the step is a chosen example that isn't skipped.
+pub fn Choice.has_example(self, step: Step) -> Bool { step.role is :example and @has(step) }

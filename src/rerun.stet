@@ -1,5 +1,6 @@
 // Reruns a session with examples left out, to see what each does to the ones after it.
 
+import ./choice { Choice }
 import ./document { is_ascending }
 import ./reply { Reply }
 import ./rules { is_rerun_of, may_blame }
@@ -15,9 +16,11 @@ spec fn is_new_blame_tested(before: [Evidence], after: [Evidence], attempts: [At
   }
 }
 
-// Returns what the reruns showed about each attempt.
+// Returns what the reruns showed about each attempt. None is made for the sake of an example
+// outside the choice, so the evidence on those is incomplete.
 internal fn investigate<State, E>(
   attempts: [Attempt],
+  choice: Choice,
   start: fn() -> State fails E,
   evaluate: fn(edit State, Str) -> Reply fails E,
 ) -> List<Evidence> fails E {
@@ -39,8 +42,8 @@ internal fn investigate<State, E>(
     Evidence { repeat, second_reply: if has_changed { again[at] } else { none } }
   })
 
-  omit_each(edit evidence, attempts, start, evaluate)
-  omit_several(edit evidence, attempts, start, evaluate)
+  omit_each(edit evidence, attempts, choice, start, evaluate)
+  omit_several(edit evidence, attempts, choice, start, evaluate)
   evidence
 }
 
@@ -48,6 +51,7 @@ internal fn investigate<State, E>(
 fn omit_each<State, E>(
   edit evidence: [Evidence],
   attempts: [Attempt],
+  choice: Choice,
   start: fn() -> State fails E,
   evaluate: fn(edit State, Str) -> Reply fails E,
 ) fails E {
@@ -57,7 +61,7 @@ fn omit_each<State, E>(
 
   claim if succeeds { is_new_blame_tested(old evidence, evidence, attempts) }
 
-  last = attempts.find_last_where(attempt => attempt.step.role is :example) else return
+  last = attempts.find_last_where(attempt => choice.has_example(attempt.step)) else return
   for omitted in 0..last {
     invariant is_new_blame_tested(old evidence, evidence, attempts)
 
@@ -76,6 +80,7 @@ fn omit_each<State, E>(
 fn omit_several<State, E>(
   edit evidence: [Evidence],
   attempts: [Attempt],
+  choice: Choice,
   start: fn() -> State fails E,
   evaluate: fn(edit State, Str) -> Reply fails E,
 ) fails E {
@@ -89,7 +94,7 @@ fn omit_several<State, E>(
   var unexplained = List<Size>()
   for at, attempt in attempts {
     is_open = evidence[at].repeat is not :unsteady and evidence[at].passes_without is none
-    if attempt.step.role is :example and not passed[at] and is_open { unexplained.push(at) }
+    if choice.has_example(attempt.step) and not passed[at] and is_open { unexplained.push(at) }
   }
 
   for first in reverse 0..attempts.size {

@@ -71,8 +71,13 @@ pub fn run<State, E>(
     script = script_for(document, section)
     if script.all(step => tally.outcomes.has(step.line)) { continue }
 
+    // Given a list, a session that only adds setup to the report isn't worth repeating.
+    is_worth_rerunning = choice is :everything
+      or script.any(step => choice.has_example(step) and not tally.outcomes.has(step.line))
+
     proof reruns_may_run(document, script)
-    (attempts, outcomes, evidence) = run_session(script, start, evaluate, reruns)
+    (attempts, outcomes, evidence) =
+      run_session(script, choice, start, evaluate, reruns and is_worth_rerunning)
     for at, found in evidence {
       // Like its outcome, this comes from the first session that the step is in.
       line = script[at].line
@@ -95,6 +100,7 @@ pub fn run<State, E>(
 // Returns each step's reply and outcome, and what any reruns showed about it.
 fn run_session<State, E>(
   script: [Step],
+  choice: Choice,
   start: fn() -> State fails E,
   evaluate: fn(edit State, Str) -> Reply fails E,
   reruns: Bool,
@@ -119,7 +125,12 @@ fn run_session<State, E>(
   }
 
   attempts = first_run(script, start, evaluate)
-  evidence: List<Evidence> = if reruns { investigate(attempts, start, evaluate) } else { [] }
+  evidence: List<Evidence> = if reruns {
+    investigate(attempts, choice, start, evaluate)
+  } else {
+    []
+  }
+
   outcomes = judge(attempts, evidence)
   (attempts, outcomes, evidence)
 }

@@ -153,3 +153,20 @@ test "a session ends with the last chosen section that has something to run" {
   expect first_runs(lines, ["A", "C", "E"]) == [["a", "b", "c"]]
   expect first_runs(lines, ["D", "C"]) == [["a", "b", "c"], ["a", "b", "d"]]
 }
+
+test "no rerun is made to explain a failure outside the choice" {
+  (_, runs) = watch("# A / >>> echo a / a / >>> b / # B / {continues} / >>> echo c / c", ["B"])
+  whole: List<Text> = ["echo a", "b", "echo c"]
+  expect runs == [whole, whole, ["b", "echo c"], ["echo a", "echo c"]]
+}
+
+test "a session that's only needed for its setup is run once" {
+  lines = "# A / >>> a / >>> b / # B / {continues} / {bad_setup} / # B / >>> c"
+  expect watch(lines, ["B"]).1 == [["a", "b", "sett a 1"], ["c"], ["c"]]
+}
+
+test "reruns stop at the last chosen example" {
+  lines = "# A / >>> a / # B / {continues} / >>> b / # A / {continues} / {bad_setup}"
+  whole: List<Text> = ["a", "b", "sett a 1"]
+  expect watch(lines, ["A"]).1 == [whole, whole]
+}
