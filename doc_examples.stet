@@ -115,13 +115,16 @@ pub fn check<State, E>(
 //
 // `only` names the prompts' lines of the examples to update. That says you've looked at them, so
 // they're updated even if something earlier may be at fault, unless it's setup.
+//
+// `sections` is as for `check`. The whole text is returned, and only those sections are changed.
 pub fn update<State, E>(
   markdown: Str,
   start: fn() -> State fails E,
   evaluate: fn(edit State, Str) -> Reply fails E,
   syntax: Syntax = Syntax {},
   only: List<Int>? = none,
-) -> Update fails InvalidDocument | NotAnExample | E {
+  sections: List<Text>? = none,
+) -> Update fails InvalidDocument | InvalidChoice | NotAnExample | E {
   // It runs the document once, just as a check with reruns does.
   claim runner.run.calls.size <= 1
   claim before runner.run(checked, _, _, _, reruns) {
@@ -161,12 +164,8 @@ pub fn update<State, E>(
   }
 
   document = extract(markdown, syntax)
+  choice = choose(document, sections)
   if only is some(lines) { updater.refuse_other_lines(document, lines) }
-  updater.revise(
-    markdown,
-    syntax,
-    document,
-    runner.run(document, :everything, start, evaluate, true),
-    only,
-  )
+  run = runner.run(document, choice, start, evaluate, true)
+  updater.revise(markdown, syntax, document, run, only)
 }

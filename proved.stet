@@ -39,9 +39,13 @@ export fn check_with_any_tool(
   check(markdown, start, evaluate, syntax, reruns, sections)
 }
 
-export fn update_with_any_tool(markdown: Str, syntax: Syntax, only: List<Int>?) -> Update
-    fails InvalidDocument | NotAnExample | Disconnected {
-  update(markdown, start, evaluate, syntax, only)
+export fn update_with_any_tool(
+  markdown: Str,
+  syntax: Syntax,
+  only: List<Int>?,
+  sections: List<Text>?,
+) -> Update fails InvalidDocument | InvalidChoice | NotAnExample | Disconnected {
+  update(markdown, start, evaluate, syntax, only, sections)
 }
 
 // A build never passes unless each step that isn't skipped got the reply in the manual.

@@ -15,7 +15,13 @@ import ./tally { Tally }
 import ./verdict { Attempt, Evidence, judge, steps_of }
 
 // `second_replies` has what each failed step got when its session was repeated, if that differed.
-pub data Run { report: Report, second_replies: Map<LineNumber, Reply> }
+// `failed_outside` has the examples that ran outside the choice and failed, which the report counts
+// as skipped.
+pub data Run {
+  report: Report,
+  second_replies: Map<LineNumber, Reply>,
+  failed_outside: Set<LineNumber>,
+}
 
 pub fn run<State, E>(
   document: Document,
@@ -94,7 +100,18 @@ pub fn run<State, E>(
     if document.has(step) and step.role is not :skipped(_) { tally.outcomes.has(step.line) }
   }
 
-  Run { report: tally.report(document, choice), second_replies }
+  report = tally.report(document, choice)
+  Run { report, second_replies, failed_outside: failures_outside(report, tally.outcomes) }
+}
+
+fn failures_outside(report: Report, outcomes: Map<LineNumber, Outcome>) -> Set<LineNumber> {
+  var lines = Set<LineNumber>()
+  for finding in report.findings {
+    line = finding.example.line
+    if finding.outcome is :skipped and outcomes.get(line) is some(:failed(_)) { lines.add(line) }
+  }
+
+  lines
 }
 
 // Returns each step's reply and outcome, and what any reruns showed about it.

@@ -151,7 +151,10 @@ fn Updater.plan(self) -> Plan {
       decision = @decide(edit plan.drafts, finding, history)
       plan.decisions.push(decision)
       if decision is some(:left(_)) { history.has_left_failure = true }
-      if finding.outcome is :skipped { history.has_skip = true }
+
+      // An example outside the choice is counted as skipped, but it ran if a chosen one follows it.
+      if @run.failed_outside.has(finding.example.line) { history.has_left_failure = true }
+      if finding.example.role is :skipped(_) { history.has_skip = true }
     }
 
     histories.push(history)

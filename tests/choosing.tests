@@ -1,8 +1,10 @@
-// Checks of just the sections whose titles are listed.
+// Checks and updates of just the sections whose titles are listed.
 
-import doc_examples { Counts, InvalidChoice, InvalidDocument, Report, check }
+import doc_examples {
+  Counts, InvalidChoice, InvalidDocument, NotAnExample, Report, Update, check, update,
+}
 import ./registers { causes, verdicts }
-import ./shell { Values, evaluate, manual }
+import ./shell { Values, decisions, evaluate, manual, updated }
 
 const skip = "<!-- examples: skip -->"
 const continues = "<!-- examples: continues -->"
@@ -169,4 +171,58 @@ test "reruns stop at the last chosen example" {
   lines = "# A / >>> a / # B / {continues} / >>> b / # A / {continues} / {bad_setup}"
   whole: List<Text> = ["a", "b", "sett a 1"]
   expect watch(lines, ["A"]).1 == [whole, whole]
+}
+
+test "an update changes and lists only the chosen sections' failures" {
+  text = manual(three_sections)
+  result = updated(text, sections: ["C"])
+  expect result.text == text.replace("    x\n", "    c\n") and decisions(result) == [(9, :updated)]
+}
+
+test "naming an example outside the choice does nothing" {
+  text = manual(three_sections)
+  result = updated(text, only: [3], sections: ["C"])
+  expect result.text == text and decisions(result) == [(9, :left(:not_named))]
+  expect updated(text, only: [3, 9], sections: ["C"]) == updated(text, sections: ["C"])
+}
+
+test "even if it ran and failed" {
+  text = manual("# A / >>> echo a / old / # B / {continues} / >>> echo b / b")
+  expect updated(text, only: each<List<Int>?>(none, [2]), sections: ["B"])
+    == Update { text, changes: [] }
+}
+
+fn update_without_session(only: List<Int>?, sections: List<Text>) -> Update {
+  update(
+    manual(three_sections),
+    never_start,
+    (edit values, input) => evaluate(edit values, input, 0),
+    only: only,
+    sections: sections,
+  )
+}
+
+test "an update refuses the lists that a check does, and then a line that isn't a prompt" {
+  only = each<List<Int>?>(none, [4])
+  expect update_without_session(only, ["B", "c", "D"]) fails :no_examples("c")
+  expect update_without_session(only, []) fails :no_titles
+  expect update_without_session([4], ["C"]) fails NotAnExample { line: 4 }
+}
+
+test "an example that ran outside the choice isn't a skip that holds an update back" {
+  below = "# B / {continues} / >>> get a / 7"
+  expect decisions(updated(manual("# A / >>> set a 1 / {below}"), sections: ["B"]))
+    == [(5, :updated)]
+  expect decisions(updated(manual("# A / >>> set a 1 / {skip} / >>> set a 7 / {below}"), sections: [
+    "B",
+  ])) == [(7, :left(:after_skip))]
+}
+
+test "a failure outside the choice holds back just those that it may have caused" {
+  text = manual("# A / >>> set a 2 / ok / # B / {continues} / >>> get a / 1 / >>> echo b / old")
+  expect decisions(updated(text, sections: ["B"])) == [(6, :left(:after_failure)), (8, :updated)]
+  expect decisions(updated(text, sections: ["A", "B"]))
+    == [(2, :updated), (6, :updated), (8, :updated)]
+  expect decisions(updated(text, only: [6], sections: ["B"]))
+    == [(6, :updated), (8, :left(:not_named))]
 }

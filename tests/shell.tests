@@ -24,7 +24,12 @@ pub fn evaluate(edit values: Values, input: Str, calls: Int) -> Reply {
   }
 }
 
-pub fn updated(markdown: Str, syntax: Syntax = Syntax {}, only: List<Int>? = none) -> Update {
+pub fn updated(
+  markdown: Str,
+  syntax: Syntax = Syntax {},
+  only: List<Int>? = none,
+  sections: List<Text>? = none,
+) -> Update {
   var calls = 0
   update(
     markdown,
@@ -35,6 +40,7 @@ pub fn updated(markdown: Str, syntax: Syntax = Syntax {}, only: List<Int>? = non
     },
     syntax,
     only,
+    sections,
   )
 }
 
