@@ -4,7 +4,14 @@ import doc_examples { Counts, Reply, check, update }
 
 // The tool replies with the number of inputs that its session has had. For "time", it adds a
 // timing that's never the same.
-fn measure(name: Str, manual: Str, expected: Counts, most_evaluations: Int, reruns: Bool = true) {
+fn measure(
+  name: Str,
+  manual: Str,
+  expected: Counts,
+  most_evaluations: Int,
+  reruns: Bool = true,
+  sections: List<Text>? = none,
+) {
   began = Clock.monotonic()
   var evaluations = 0
   report = check(
@@ -16,6 +23,7 @@ fn measure(name: Str, manual: Str, expected: Counts, most_evaluations: Int, reru
       Reply.output(if input == "time" { "{inputs} in {evaluations} ms" } else { "{inputs}" })
     },
     reruns: reruns,
+    sections: sections,
   )
 
   size = report.describe(name).size
@@ -27,7 +35,14 @@ fn measure(name: Str, manual: Str, expected: Counts, most_evaluations: Int, reru
 }
 
 // The tool replies with its input, which has a line break for each semicolon.
-fn measure_update(name: Str, manual: Str, updated: Int, left: Int, most_evaluations: Int) {
+fn measure_update(
+  name: Str,
+  manual: Str,
+  updated: Int,
+  left: Int,
+  most_evaluations: Int,
+  sections: List<Text>? = none,
+) {
   began = Clock.monotonic()
   var evaluations = 0
   result = update(
@@ -37,6 +52,7 @@ fn measure_update(name: Str, manual: Str, updated: Int, left: Int, most_evaluati
       evaluations += 1
       Reply.output(input.replace(";", "\n"))
     },
+    sections: sections,
   )
 
   text = result.describe(name)
@@ -79,6 +95,30 @@ fn chain(size: Int, reply: fn(Int) -> Int) -> Text {
 
 fn passed(count: Int) -> Counts { Counts { passed: count, failed: 0, skipped: 0 } }
 
+fn measure_choices() {
+  titles = List.filled_by(100_000, at => "Part {at}")
+  parts = titles.map(title => "# {title}\n    >>> a\n    1\n").join("")
+  one_passed = Counts { passed: 1, failed: 0, skipped: 99_999 }
+  measure("one section", parts, one_passed, 2, sections: ["Part 50000"])
+  measure("every title", parts, passed(100_000), 200_000, sections: titles)
+  measure_update("an update of one section", parts, 1, 0, 2, sections: ["Part 50000"])
+  measure_update("an update of every title", parts, 100_000, 0, 200_000, sections: titles)
+
+  top = "# Top\n    >>> a\n    1\n" + chain(99_999, at => at + 2)
+  measure("the top of a chain", top, one_passed, 2, sections: ["Top"])
+
+  // The failures above it take no reruns of their own.
+  end = chain(999, at => if at % 2 == 0 { at + 1 } else { 0 })
+    + "# End\n<!-- examples: continues -->\n    >>> a\n    1000\n"
+  measure(
+    "the end of a chain",
+    end,
+    Counts { passed: 1, failed: 0, skipped: 999 },
+    1_000_001,
+    sections: ["End"],
+  )
+}
+
 fn main() {
   measure(
     "separate sections",
@@ -119,4 +159,5 @@ fn main() {
   )
 
   measure_updates()
+  measure_choices()
 }

@@ -268,15 +268,23 @@ fn Writer.update_slowly(edit self, chapter: Int, at: Int, reply: Reply) -> Decis
   :updated
 }
 
+// Returns a list of one title that has examples, if there are any.
+fn Writer.pick_title(edit self) -> List<Text>? {
+  chapters = @chapters.filter(chapter => chapter.steps.any(step => step.role is not :setup))
+  if chapters.is_empty() { return none }
+  [@pick(chapters).title].list()
+}
+
 test "a generated manual is updated as it is by reading all of it back after each reply" {
   syntax = each(
     Syntax {},
     Syntax { prompt: "$", continuation: "$$", error: "ERROR" },
     Syntax { prompt: "> ", continuation: "+ " },
   )
-  line_break = each("\n", "\r\n")
+  (line_break, has_titles) = (each("\n", "\r\n"), each(false, true))
   for seed in 0..200 {
     var writer = write_manual(syntax, u64(seed))
+    sections = if has_titles { writer.pick_title() } else { none }
     examples =
       writer.chapters.flat_map(chapter => chapter.steps).filter(step => step.role is :example)
     result = update(
@@ -291,10 +299,12 @@ test "a generated manual is updated as it is by reading all of it back after eac
       },
       syntax,
       only: examples.map(step => step.line),
+      sections: sections,
     )
 
     var decided = List<(Int, Decision)>()
     for chapter in 0..writer.chapters.size {
+      if sections?.has(writer.chapters[chapter].title) == false { continue }
       for at in 0..writer.chapters[chapter].steps.size {
         step = writer.chapters[chapter].steps[at]
         reply = new_reply(step.input, seed)

@@ -19,6 +19,7 @@ table Timing | written: Str {
 // `history` has the earlier inputs that this one is entitled to see. A reply of none is an error.
 data Input {
   line: Int,
+  title: Text,
   kind: Kind,
   operation: Operation,
   timing: Timing,
@@ -53,7 +54,13 @@ fn Manual.passes_after(self, history: [Int], line: Int) -> Bool {
 
 fn Manual.passes(self, line: Int) -> Bool { @passes_after(@inputs[line].history, line) }
 
-fn Manual.add_input(edit self, edit rng: random.Rng, edit history: List<Int>, edit has_skip: Bool) {
+fn Manual.add_input(
+  edit self,
+  title: Str,
+  edit rng: random.Rng,
+  edit history: List<Int>,
+  edit has_skip: Bool,
+) {
   kind: Kind = match rng.below(8) {
     0 => :setup
     1 => :skipped
@@ -73,6 +80,7 @@ fn Manual.add_input(edit self, edit rng: random.Rng, edit history: List<Int>, ed
   line = @lines.size + 1
   @inputs[line] = Input {
     line,
+    title,
     kind,
     operation,
     timing,
@@ -102,7 +110,10 @@ fn generate(seed: u64, is_timed: Bool) -> Manual {
       (history, has_skip) = histories[earlier]
     }
 
-    for _ in 0..rng.below(6) { manual.add_input(edit rng, edit history, edit has_skip) }
+    for _ in 0..rng.below(6) {
+      manual.add_input("Part {section}", edit rng, edit history, edit has_skip)
+    }
+
     histories.push((history, has_skip))
   }
 
@@ -224,8 +235,59 @@ test "every example gets the outcome that it has when it's run from scratch" {
   }
 }
 
+// Picks some of the titles that have examples, in any order and perhaps with repeats. Returns none
+// if there are no examples.
+fn Manual.pick_titles(self, seed: Int) -> List<Text>? {
+  var rng = random.new(u64(seed) + 1_000_000)
+  examples = @inputs.values().filter(input => input.kind is not :setup)
+  if examples.is_empty() { return none }
+  List.filled_by(1 + rng.below(3), _ => examples[rng.below(examples.size)].title)
+}
+
+test "a check of some sections gives them the same outcomes, and runs just what they need" {
+  is_timed = each(false, true)
+  for seed in 0..1000 {
+    manual = generate(u64(seed), is_timed)
+    titles = manual.pick_titles(seed) else continue
+    text = manual.lines.join("\n")
+    var calls = 0, seen = Set<Int>()
+    report = check(
+      text,
+      () => Session {},
+      (edit session, input) => {
+        calls += 1
+        reply = manual.evaluate(edit session, input, calls)
+        seen.extend(session.seen)
+        reply
+      },
+      sections: titles,
+    )
+
+    inputs = manual.inputs.values()
+    examples = inputs.filter(input => input.kind is not :setup)
+    expect report.findings.map(finding => Int(finding.example.line))
+      == examples.map(input => input.line)
+    for at, example in examples {
+      if titles.has(example.title) {
+        manual.expect_outcome(example, report.findings[at].outcome)
+      } else {
+        expect report.findings[at].outcome is :skipped
+      }
+    }
+
+    chosen = inputs.filter(input => titles.has(input.title) and input.kind is not :skipped)
+    needed = Set.of(chosen.flat_map(input => input.history + [input.line]))
+    expect seen == needed and calls <= manual.check_text(text).1
+
+    broken = inputs.filter(
+      input => input.kind is :setup and needed.has(input.line) and not manual.passes(input.line)
+    )
+    expect report.broken_setup.map(setup => Int(setup.step.line)) == broken.map(input => input.line)
+  }
+}
+
 // Returns the report, and how many evaluations it took.
-fn Manual.check_text(self, text: Str) -> (Report, Int) {
+fn Manual.check_text(self, text: Str, sections: List<Text>? = none) -> (Report, Int) {
   var calls = 0
   report = check(
     text,
@@ -234,6 +296,7 @@ fn Manual.check_text(self, text: Str) -> (Report, Int) {
       calls += 1
       @evaluate(edit session, input, calls)
     },
+    sections: sections,
   )
   (report, calls)
 }
@@ -262,11 +325,12 @@ fn Manual.decide(self, input: Input, cause: Cause, left: [Int], only: List<Int>?
 }
 
 test "an update changes the examples that it should, and no other's outcome" {
-  (is_timed, has_names) = (each(false, true), each(false, true))
+  (is_timed, has_names, has_titles) = (each(false, true), each(false, true), each(false, true))
   for seed in 0..500 {
     manual = generate(u64(seed), is_timed)
     text = manual.lines.join("\n")
-    (report, checked) = manual.check_text(text)
+    sections = if has_titles { manual.pick_titles(seed) } else { none }
+    (report, checked) = (manual.check_text(text).0, manual.check_text(text, sections).1)
     names = verdicts(report).map(((line, _)) => line).filter(line => (line + seed) % 3 > 0)
     only = if has_names { some(names) } else { none }
 
@@ -279,12 +343,18 @@ test "an update changes the examples that it should, and no other's outcome" {
         manual.evaluate(edit session, input, calls)
       },
       only: only,
+      sections: sections,
     )
     expect calls == checked
 
     var lines = copy manual.lines, left = List<Int>(), decided = List<(Int, Decision)>()
     for (line, cause) in causes(report) {
       input = manual.inputs[line]
+      if sections?.has(input.title) == false {
+        left.push(line)
+        continue
+      }
+
       decision = manual.decide(input, cause, left, only)
       decided.push((line, decision))
       if decision is :left(_) {
