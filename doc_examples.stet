@@ -10,7 +10,8 @@ import ./src/line
 import ./src/reply
 import ./src/report
 import ./src/rules {
-  are_allowed, has_earned, is_all_that_broke, is_faithful, may_run, was_run, were_sessions_whole,
+  are_allowed, has_earned, is_called_for, is_chosen, is_free_of_slips, is_all_that_broke,
+  is_faithful, may_run, was_run, were_sessions_whole,
 }
 import ./src/runner
 import ./src/session { play }
@@ -76,11 +77,11 @@ pub fn check<State, E>(
       and result.findings.map(finding => finding.example) == document.examples()
   }
 
-  // It's skipped only if the document says so. Any other has the outcome that it earned in a run of
-  // its whole session.
+  // It's skipped only if the document says so, or it isn't chosen. Any other has the outcome that
+  // it earned in a run of its whole session.
   claim if succeeds {
-    every finding in result.findings {
-      if finding.example.role is :skipped(_) {
+    extract(markdown, syntax) returns document and every finding in result.findings {
+      if finding.example.role is :skipped(_) or not is_chosen(document, sections, finding.example) {
         finding.outcome is :skipped
       } else {
         has_earned(finding.example, finding.outcome)
@@ -92,10 +93,12 @@ pub fn check<State, E>(
     extract(markdown, syntax) returns document and were_sessions_whole(document)
   }
 
-  // No setup is passed over, and the report lists just the setup that broke.
+  // No chosen setup is passed over, and the report lists just the setup that broke.
   claim if succeeds {
     extract(markdown, syntax) returns document and every step: Step {
-      if document.has(step) and step.role is :setup { was_run(step) }
+      if document.has(step) and step.role is :setup and is_chosen(document, sections, step) {
+        was_run(step)
+      }
     }
   }
 
@@ -104,6 +107,17 @@ pub fn check<State, E>(
   // No run shows a step what it isn't meant to see, has a skipped example, or lacks any setup.
   claim before play(script) {
     extract(markdown, syntax) returns document and may_run(document, script)
+  }
+
+  // A list with a slip gives no report and runs nothing, and any other runs just what it calls for.
+  claim if succeeds {
+    extract(markdown, syntax) returns document and is_free_of_slips(document, sections)
+  }
+
+  claim before play(script) {
+    extract(markdown, syntax) returns document
+      and is_free_of_slips(document, sections)
+      and is_called_for(document, sections, script)
   }
 
   document = extract(markdown, syntax)
@@ -143,6 +157,21 @@ pub fn update<State, E>(
       }
   }
 
+  // Its list of titles has no slip, and just the chosen examples have outcomes in that run.
+  claim if succeeds {
+    last runner.run returned run
+      and extract(markdown, syntax) returns document
+      and is_free_of_slips(document, sections)
+      and every finding in run.report.findings {
+        if finding.example.role is :skipped(_)
+            or not is_chosen(document, sections, finding.example) {
+          finding.outcome is :skipped
+        } else {
+          has_earned(finding.example, finding.outcome)
+        }
+      }
+  }
+
   // The changes and the new text are true to that run's report.
   claim if succeeds {
     last runner.run returned run
@@ -156,6 +185,8 @@ pub fn update<State, E>(
   claim before play(script) {
     extract(markdown, syntax) returns document
       and may_run(document, script)
+      and is_free_of_slips(document, sections)
+      and is_called_for(document, sections, script)
       and if only is some(lines) {
         every line in lines {
           any example in document.examples() { example.line == line }

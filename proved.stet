@@ -6,7 +6,7 @@ import ./doc_examples {
   InvalidChoice, InvalidDocument, NotAnExample, Reply, Report, Step, Syntax, Update, check, extract,
   update,
 }
-import ./src/rules { follows }
+import ./src/rules { follows, is_chosen }
 import ./src/runner { first_run }
 import ./src/session { play }
 
@@ -48,25 +48,39 @@ export fn update_with_any_tool(
   update(markdown, start, evaluate, syntax, only, sections)
 }
 
-// A build never passes unless each step that isn't skipped got the reply in the manual.
-fn only_a_true_manual_is_ok(markdown: Str, syntax: Syntax, reruns: Bool) -> Report {
-  claim if succeeds and result.is_ok() {
+// A build never passes unless each chosen step that isn't skipped got the reply in the manual.
+fn only_a_true_manual_is_ok(
+  markdown: Str,
+  syntax: Syntax,
+  reruns: Bool,
+  sections: List<Text>?,
+) -> Report {
+  claim if succeeds and result.is_ok() and extract(markdown, syntax) returns document {
     every finding in result.findings {
-      finding.example.role is :skipped(_) or has_passed(finding.example)
+      if is_chosen(document, sections, finding.example) {
+        finding.example.role is :skipped(_) or has_passed(finding.example)
+      }
     }
   }
 
   claim if succeeds and result.is_ok() and extract(markdown, syntax) returns document {
     every step: Step {
-      if document.has(step) and step.role is :setup { has_passed(step) }
+      if document.has(step) and step.role is :setup and is_chosen(document, sections, step) {
+        has_passed(step)
+      }
     }
   }
 
-  check(markdown, start, evaluate, syntax, reruns)
+  check(markdown, start, evaluate, syntax, reruns, sections)
 }
 
 // Nobody is sent to mend setup that the report doesn't list, or that the example never saw.
-fn blocking_setup_is_listed(markdown: Str, syntax: Syntax, reruns: Bool) -> Report {
+fn blocking_setup_is_listed(
+  markdown: Str,
+  syntax: Syntax,
+  reruns: Bool,
+  sections: List<Text>?,
+) -> Report {
   claim if succeeds and extract(markdown, syntax) returns document {
     every finding in result.findings {
       if finding.outcome is :failed(failure) and failure.cause is :blocked_by_setup(line) {
@@ -77,11 +91,16 @@ fn blocking_setup_is_listed(markdown: Str, syntax: Syntax, reruns: Bool) -> Repo
     }
   }
 
-  check(markdown, start, evaluate, syntax, reruns)
+  check(markdown, start, evaluate, syntax, reruns, sections)
 }
 
 // Nobody is sent to mend an example whose setup never worked.
-fn other_failures_had_their_setup(markdown: Str, syntax: Syntax, reruns: Bool) -> Report {
+fn other_failures_had_their_setup(
+  markdown: Str,
+  syntax: Syntax,
+  reruns: Bool,
+  sections: List<Text>?,
+) -> Report {
   claim if succeeds and extract(markdown, syntax) returns document {
     every finding in result.findings {
       if finding.outcome is :failed(failure) and failure.cause is not :blocked_by_setup(_) {
@@ -94,11 +113,16 @@ fn other_failures_had_their_setup(markdown: Str, syntax: Syntax, reruns: Bool) -
     }
   }
 
-  check(markdown, start, evaluate, syntax, reruns)
+  check(markdown, start, evaluate, syntax, reruns, sections)
 }
 
 // Nobody is sent to mend an example that the failed one never saw.
-fn a_culprit_came_before(markdown: Str, syntax: Syntax, reruns: Bool) -> Report {
+fn a_culprit_came_before(
+  markdown: Str,
+  syntax: Syntax,
+  reruns: Bool,
+  sections: List<Text>?,
+) -> Report {
   claim if succeeds and extract(markdown, syntax) returns document {
     every finding in result.findings {
       if finding.outcome is :failed(failure) and failure.cause is :broken_by(line) {
@@ -111,11 +135,16 @@ fn a_culprit_came_before(markdown: Str, syntax: Syntax, reruns: Bool) -> Report 
     }
   }
 
-  check(markdown, start, evaluate, syntax, reruns)
+  check(markdown, start, evaluate, syntax, reruns, sections)
 }
 
 // An update never rewrites a reply that was right, or one from a session whose setup didn't work.
-fn only_real_failures_are_updated(markdown: Str, syntax: Syntax, only: List<Int>?) -> Update {
+fn only_real_failures_are_updated(
+  markdown: Str,
+  syntax: Syntax,
+  only: List<Int>?,
+  sections: List<Text>?,
+) -> Update {
   claim if succeeds and extract(markdown, syntax) returns document {
     every change in result.changes {
       if change.decision is :updated {
@@ -132,7 +161,34 @@ fn only_real_failures_are_updated(markdown: Str, syntax: Syntax, only: List<Int>
     }
   }
 
-  update(markdown, start, evaluate, syntax, only)
+  update(markdown, start, evaluate, syntax, only, sections)
+}
+
+// What I didn't choose is never listed, and reads the same in the new text.
+fn other_sections_are_left_alone(
+  markdown: Str,
+  syntax: Syntax,
+  only: List<Int>?,
+  titles: List<Text>,
+) -> Update {
+  claim if succeeds and extract(markdown, syntax) returns document {
+    every section in document.sections, step in section.steps, change in result.changes {
+      if change.old_line == step.line { titles.has(section.title) }
+    }
+  }
+
+  claim if succeeds and extract(markdown, syntax) returns document {
+    extract(result.text, syntax) returns revised
+      and revised.sections.size == document.sections.size
+      and every at, section in document.sections {
+        revised.sections[at].steps.size == section.steps.size
+          and every index, step in section.steps {
+            titles.has(section.title) or revised.sections[at].steps[index].expected == step.expected
+          }
+      }
+  }
+
+  update(markdown, start, evaluate, syntax, only, titles)
 }
 
 spec fn has_failed(step: Step) -> Bool {

@@ -2,6 +2,7 @@
 
 import ./document { Document, Step }
 import ./line { LineNumber }
+import ./rules { has_examples, is_called_for, is_chosen, is_free_of_slips, serves }
 
 // A list of titles is refused where a slip in it could give a check that passes.
 pub type InvalidChoice =
@@ -22,26 +23,64 @@ InvalidChoice is Shown {
 pub type Choice = everything | steps(Set<LineNumber>)
 
 pub fn choose(document: Document, titles: List<Text>?) -> Choice fails InvalidChoice {
+  claim succeeds == is_free_of_slips(document, titles)
+  claim if fails :no_examples(refused) {
+    titles is some(list) and any at, title in list {
+      title == refused
+        and not has_examples(document, title)
+        and every earlier in list[..at] { has_examples(document, earlier) }
+    }
+  }
+
+  claim if succeeds {
+    every step: Step {
+      if document.has(step) { result.has(step) == is_chosen(document, titles, step) }
+    }
+  }
+
+  claim if succeeds {
+    every script: List<Step> {
+      if serves(document, result, script) { is_called_for(document, titles, script) }
+    }
+  }
+
   listed = titles else return :everything
   if listed.is_empty() { fail :no_titles }
 
-  var with_examples = Set<Text>()
+  known = titles_with_examples(document)
+  if listed.first_where(title => not known.has(title)) is some(title) { fail :no_examples(title) }
+
+  :steps(lines_under(document, Set.of(listed)))
+}
+
+fn titles_with_examples(document: Document) -> Set<Text> {
+  claim every title: Text { result.has(title) == has_examples(document, title) }
+
+  var titles = Set<Text>()
   for section in document.sections {
-    if section.steps.any(step => step.role is not :setup) { with_examples.add(section.title) }
+    if section.steps.any(step => step.role is not :setup) { titles.add(section.title) }
   }
 
-  if listed.first_where(title => not with_examples.has(title)) is some(title) {
-    fail :no_examples(title)
+  titles
+}
+
+fn lines_under(document: Document, titles: Set<Text>) -> Set<LineNumber> {
+  claim every section in document.sections, step in section.steps {
+    result.has(step.line) == titles.has(section.title)
   }
 
-  wanted = Set.of(listed)
   var lines = Set<LineNumber>()
-  for section in document.sections {
-    if not wanted.has(section.title) { continue }
-    for step in section.steps { lines.add(step.line) }
+  for at, section in document.sections {
+    invariant every index, other in document.sections {
+      every step in other.steps {
+        lines.has(step.line) == (index < at and titles.has(other.title))
+      }
+    }
+
+    if titles.has(section.title) { lines.extend(section.steps.map(step => step.line)) }
   }
 
-  :steps(lines)
+  lines
 }
 
 pub fn Choice.has(self, step: Step) -> Bool {

@@ -6,6 +6,7 @@
 part proofs/rules
 
 import ./changes { Change }
+import ./choice { Choice }
 import ./document { Document, Section, Step, is_ascending, is_in_order }
 import ./report { BrokenSetup, Finding, Outcome }
 import ./runner { first_run }
@@ -76,6 +77,57 @@ pub spec fn is_rerun_of(script: [Step], session: [Step]) -> Bool {
   is_ascending(script) and every step in script {
     session.has(step) and every earlier in session {
       if earlier.role is :setup and earlier.line < step.line { script.has(earlier) }
+    }
+  }
+}
+
+// Whether the step is in a section with one of these titles. With no list, every step is chosen.
+pub spec fn is_chosen(document: Document, titles: List<Text>?, step: Step) -> Bool {
+  opaque
+
+  listed = titles else return true
+  any section in document.sections { listed.has(section.title) and section.steps.has(step) }
+}
+
+// Whether some section with this title holds an example, skipped or not.
+pub spec fn has_examples(document: Document, title: Text) -> Bool {
+  opaque
+
+  any section in document.sections {
+    section.title == title and any step in section.steps { step.role is not :setup }
+  }
+}
+
+// Whether there's no list, or it has titles and each of them has examples.
+pub spec fn is_free_of_slips(document: Document, titles: List<Text>?) -> Bool {
+  opaque
+
+  listed = titles else return true
+  listed.size > 0 and every title in listed { has_examples(document, title) }
+}
+
+// Whether each step is in a listed section that has something to run, or in one that it continues.
+pub spec fn is_called_for(document: Document, titles: List<Text>?, script: [Step]) -> Bool {
+  opaque
+
+  listed = titles else return true
+  every step in script {
+    any at, section in document.sections {
+      listed.has(section.title)
+        and (any own in section.steps { own.role is not :skipped(_) })
+        and may_see_step(document.sections, at, step)
+    }
+  }
+}
+
+// The same, for the choice that the titles make.
+pub spec fn serves(document: Document, choice: Choice, script: [Step]) -> Bool {
+  opaque
+
+  choice is :everything or every step in script {
+    any at, section in document.sections {
+      (any own in section.steps { choice.checks(own) })
+        and may_see_step(document.sections, at, step)
     }
   }
 }
@@ -213,6 +265,8 @@ pub spec fn is_faithful(
   changes: [Change],
   findings: [Finding],
 ) -> Bool {
+  opaque
+
   revised.sections.size == document.sections.size and every at, section in document.sections {
     revised.sections[at].title == section.title
       and revised.sections[at].continues == section.continues

@@ -8,7 +8,7 @@ import ./report { Outcome, Report }
 import ./rerun { investigate }
 import ./rules {
   has_broken, has_earned, is_all_that_broke, is_rerun_of, may_run, may_see_step, reruns_may_run,
-  was_run, were_sessions_whole,
+  reruns_serve, serves, was_run, were_sessions_whole,
 }
 import ./session { last_sections, play, script_for }
 import ./tally { Tally }
@@ -36,23 +36,25 @@ pub fn run<State, E>(
 
   claim if succeeds {
     every finding in result.report.findings {
-      if finding.example.role is :skipped(_) {
-        finding.outcome is :skipped
-      } else {
-        has_earned(finding.example, finding.outcome)
-      }
+      document.has(finding.example)
+        and if choice.checks(finding.example) {
+          has_earned(finding.example, finding.outcome)
+        } else {
+          finding.outcome is :skipped
+        }
     }
   }
 
   claim if succeeds { is_all_that_broke(result.report.broken_setup) }
   claim if succeeds {
     every step: Step {
-      if document.has(step) and step.role is not :skipped(_) { was_run(step) }
+      if document.has(step) and choice.checks(step) { was_run(step) }
     }
   }
 
   claim if succeeds { were_sessions_whole(document) }
   claim before play(script) { may_run(document, script) }
+  claim before play(script) { serves(document, choice, script) }
 
   var tally = Tally(document), second_replies = Map<LineNumber, Reply>()
   ends = last_sections(document, choice)
@@ -82,6 +84,7 @@ pub fn run<State, E>(
       or script.any(step => choice.has_example(step) and not tally.outcomes.has(step.line))
 
     proof reruns_may_run(document, script)
+    proof reruns_serve(document, choice, section, script)
     (attempts, outcomes, evidence) =
       run_session(script, choice, start, evaluate, reruns and is_worth_rerunning)
     for at, found in evidence {
@@ -95,9 +98,9 @@ pub fn run<State, E>(
     tally.add(attempts, outcomes)
   }
 
-  // Between them, those sessions had every step.
+  // Between them, those sessions had every chosen step.
   prove every step: Step {
-    if document.has(step) and step.role is not :skipped(_) { tally.outcomes.has(step.line) }
+    if document.has(step) and choice.checks(step) { tally.outcomes.has(step.line) }
   }
 
   report = tally.report(document, choice)

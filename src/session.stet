@@ -4,7 +4,7 @@ import ./choice { Choice }
 import ./document { Document, Step, is_ascending }
 import ./reply { Reply }
 import ./rules {
-  is_whole, is_whole_session, joined_has, joined_in_order, may_see, may_see_step, some_last_sees,
+  is_whole, is_whole_session, joined_has, joined_in_order, may_see, may_see_step, sees_further,
 }
 
 // The sections whose state a section may see, in the document's order and ending with itself.
@@ -70,6 +70,10 @@ pub fn script_for(document: Document, section: Size) -> List<Step> {
 // of sections is run once and not once for each link.
 pub fn last_sections(document: Document, choice: Choice) -> List<Size> {
   claim every section in result { section < document.sections.size }
+  claim every section in result {
+    choice is :everything or any step in document.sections[section].steps { choice.checks(step) }
+  }
+
   claim every step: Step {
     if document.has(step) and choice.checks(step) {
       any section in result { may_see_step(document.sections, section, step) }
@@ -78,15 +82,29 @@ pub fn last_sections(document: Document, choice: Choice) -> List<Size> {
 
   var last = List<Size>(), continued = Set<Size>()
   for at, section in reverse document.sections {
+    invariant every other in continued { is_seen_from(document, last, other) }
+    invariant every other in at..document.sections.size {
+      if any step in document.sections[other].steps { choice.checks(step) } {
+        is_seen_from(document, last, other)
+      }
+    }
+
     if not continued.has(at) {
       if choice is :steps(_) and not section.steps.any(step => choice.checks(step)) { continue }
       last.push(at)
     }
 
-    if section.continues is some(earlier) { continued.add(earlier) }
+    if section.continues is some(earlier) {
+      proof sees_further(document, at, earlier)
+      continued.add(earlier)
+    }
   }
 
   last.reversed()
+}
+
+spec fn is_seen_from(document: Document, ends: [Size], section: Int) -> Bool {
+  any end in ends { may_see(document.sections, end, section) }
 }
 
 // Runs the steps in a new session, and returns the reply to each.

@@ -43,24 +43,14 @@ pub proof fn is_whole(document: Document, section: Size, script: [Step]) {
   }
 }
 
-// Following the sections that continue this one has to end at one that none continues.
-pub proof fn some_last_sees(document: Document, last: [Size], section: Int) {
-  require 0 <= section < document.sections.size
-  require every other in 0..document.sections.size {
-    last.has(other) or any later in document.sections { later.continues == other }
-  }
+// Whatever sees a section sees the one that it continues.
+pub proof fn sees_further(document: Document, section: Size, earlier: Size) {
+  require section < document.sections.size and document.sections[section].continues == earlier
 
-  decreases document.sections.size - section
-
-  claim any end in last { may_see(document.sections, end, section) }
-
-  if document.sections.find_where(later => later.continues == section) is some(next) {
-    some_last_sees(document, last, next)
-    prove every end in last {
-      if may_see(document.sections, end, next) { may_see(document.sections, end, section) }
-    } by {
-      sees_the_rest(document.sections, end, next, section)
-    }
+  claim every end: Size {
+    if may_see(document.sections, end, section) { may_see(document.sections, end, earlier) }
+  } by {
+    sees_the_rest(document.sections, end, section, earlier)
   }
 }
 
@@ -70,6 +60,16 @@ pub proof fn reruns_may_run(document: Document, session: [Step]) {
   claim may_run(document, session)
   claim every script: List<Step> {
     if is_rerun_of(script, session) { may_run(document, script) }
+  }
+}
+
+pub proof fn reruns_serve(document: Document, choice: Choice, end: Size, session: [Step]) {
+  require end < document.sections.size
+  require choice is :everything or any step in document.sections[end].steps { choice.checks(step) }
+  require every step in session { may_see_step(document.sections, end, step) }
+
+  claim every script: List<Step> {
+    if is_rerun_of(script, session) { serves(document, choice, script) }
   }
 }
 
