@@ -79,8 +79,8 @@ A directive inside another comment is refused. A mistyped directive is refused t
 ## Calls
 | Call | What it does |
 |-|-|
-| `check(markdown, start, evaluate, syntax, reruns)` | Returns a `Report`. The last two arguments are optional. It fails with `InvalidDocument`, before anything runs, for a bad, mistyped or misplaced directive, or an unclosed fence or comment. If `start` or `evaluate` fails, so does `check`. |
-| `update(markdown, start, evaluate, syntax, only)` | Returns an `Update`, as described below. The last two arguments are optional. It fails as `check` does, and with `NotAnExample`, before anything runs, if a line in `only` isn't an example's prompt. |
+| `check(markdown, start, evaluate, syntax, reruns, sections)` | Returns a `Report`. The last three arguments are optional. It fails with `InvalidDocument`, before anything runs, for a bad, mistyped or misplaced directive, or an unclosed fence or comment. It fails with `InvalidChoice` for a slip in `sections`. If `start` or `evaluate` fails, so does `check`. |
+| `update(markdown, start, evaluate, syntax, only, sections)` | Returns an `Update`, as described below. The last three arguments are optional. It fails as `check` does, and with `NotAnExample`, before anything runs, if a line in `only` isn't an example's prompt. |
 | `extract(markdown, syntax)` | Returns the sections and their steps, and runs nothing. |
 | `report.is_ok()` | Says that there were examples, none failed and no setup broke. |
 | `report.counts()`, `report.describe(name)` | Give the three counts, and a text for people. |
@@ -101,6 +101,37 @@ An example that passes lists the earlier ones that it fails without, which are i
 A wildcard says that you know the reply varies, as in `1 in [...] ms`. So if such an example fails again with another reply, it's `broken_by` if a rerun passes, or else `outdated` if no earlier example in its session failed, and only otherwise `unsteady`. A reply that also varies outside its wildcards can be given one of these causes by chance.
 
 **Inputs run many times, with earlier examples left out.** So `start` has to give a session that shares nothing with the last one, which includes resetting any database or folder. Put whatever makes the examples safe to run in `start` or in setup, which is never left out. A session of n inputs takes about n² evaluations, and up to twice that if some fail. Pass `reruns: false` to run each session once. The package has no time limit, and doesn't catch a panic in your evaluator.
+
+## Choosing sections
+While you edit part of a manual, pass its titles as `sections`, to `check` or `update`:
+
+```stet
+manual = """
+  # Totals
+      >>> 2
+      2
+  # Mistakes
+      >>> three
+      error: not a [...]
+  """
+
+report = doc_examples.check(manual, () => 0, evaluate, sections: ["Mistakes"])
+Console.print(report.describe("manual.md"))
+```
+
+That never evaluates `2`, and prints:
+
+```
+manual.md: 1 passed, 0 failed, 1 skipped
+```
+
+A title chooses every section that has it, as it's written, with its case and markup. The empty title chooses what comes before the first heading. **A deeper heading begins a section of its own, which you have to list too.** The list's order and any repeats don't matter.
+
+The whole manual is still read, and refused for a mistake anywhere. Then an empty list fails with `InvalidChoice.no_titles`. The first title that no section with an example has, skipped or not, fails with `InvalidChoice.no_examples(title)`. Nothing has run by then.
+
+Examples outside the choice are counted as skipped, and have no entries of their own. Line numbers are the whole manual's. **If a chosen section continues another, that one still runs,** to give it its state. So an example there can be named as a cause or a dependency, and setup that breaks there is reported and fails the check.
+
+An update returns the whole manual, and changes and lists only the chosen sections' failed examples. A line in `only` that's an example outside them does nothing. An example that ran outside the choice doesn't count for `after_skip`, but if it failed, it counts for `after_failure`.
 
 ## Updating replies
 When your tool's output changes on purpose, `update` writes the new replies for you. It evaluates just what `check` does with reruns, and writes no file. **An update trusts your tool, so read the changes before you keep them.** If the tool has a bug, the bug goes into the manual, and the check then passes.
@@ -142,20 +173,25 @@ The first run's reply, tidied, replaces the old reply's lines, or goes just belo
 In a reply with wildcards, the lines from the first that has one to the last that has one stay, and only those above and below are replaced. Where there's a choice, the number of lines above changes as little as it can, then the number below, and fewer lines win a tie.
 
 ## What's proved
-These hold for any document and syntax, whatever your tool replies, even if its replies change from run to run. A *step* is an example or a piece of setup.
+These hold for any document and syntax, whatever your tool replies, even if its replies change from run to run. A *step* is an example or a piece of setup. With no list of titles, every step is *chosen*.
 
 **The report**
 - It has one finding for each extracted example, in order, and the three counts add up to their number.
-- An example is counted as skipped exactly when it was extracted as one to skip. Any other was run, after just the steps that it's meant to see, and it passed exactly if its reply in that run was accepted. A failure holds that reply.
+- An example is counted as skipped exactly when it was extracted as one to skip, or isn't chosen. Any other was run, after just the steps that it's meant to see, and it passed exactly if its reply in that run was accepted. A failure holds that reply.
 - A failure is marked as blocked exactly when setup before it broke in that run, and it names such setup.
-- All setup is run. `broken_setup` has all that broke in the first run of any session, and no other.
+- All chosen setup is run. `broken_setup` has all that broke in the first run of any session, and no other.
 - `broken_by` names an earlier example of the same session, and the failed one did pass in a rerun that had every step above that example, but not the example itself.
-- `is_ok()` is true exactly when there are findings, none failed and no setup broke. So it's never true unless every step that isn't skipped got an accepted reply.
+- `is_ok()` is true exactly when there are findings, none failed and no setup broke. So it's never true unless every chosen step that isn't skipped got an accepted reply.
 
 **Every run, including the reruns**
 - It calls `start` once, and `evaluate` is only ever given that session.
 - Its steps come once each, in the document's order. Before each step come only steps from its own section and those that it continues, directly or through others, and among them is all of their setup above it.
 - An example that was extracted as one to skip never runs, and nothing runs if `extract` refuses the document.
+
+**A list of titles**
+- If it's empty, or has a title that no section with an example has, nothing runs, and there's no report or update.
+- Every step of every run is in a chosen section that has something to run, or in one that such a section continues.
+- An update lists no example outside the chosen sections, and every step outside them expects what it did. Like the rest of what's said of the new text below, that's checked on every call.
 
 **Lines and replies**
 - Each step is on a later line than the one before it, and that line of the document has a prompt on it.
@@ -163,16 +199,17 @@ These hold for any document and syntax, whatever your tool replies, even if its 
 
 **An update**
 - It runs the document once, as a check with reruns does, and what's said above of every run holds for its runs too. Nothing runs if a named line isn't an example's prompt.
-- It has a change for each example that failed in that run, and for no other.
+- It has a change for each chosen example that failed in that run, and for no other.
 - It never says that it updated a blocked example, one that isn't in your list, or a broken one if you gave no list. An updated example did fail in a run, and all of the setup that it's meant to see passed in one.
 - The new text has the same sections, setup, skips and inputs. Each updated example accepts the reply that it failed with, and every other step expects what it did. This is checked on every call, by reading the new text back, and an example that would break it is left as unwritable.
 
 **Where the proofs stop**
 - They start from what `extract` found. That it finds every example, heading and directive, with the right input and reply, is only tested, by examples and on 3,600 generated manuals in different layouts. So is refusing a directive that's mistyped or inside the code or a comment, and which fences are in your language. So are splitting at wildcards and tidying whitespace, which are compared with slow models on all short texts.
 - Hidden dependencies, the other causes, and which line is named when several could be are only tested, mostly against a slow model on 3,000 generated manuals, half of them for a tool that prints timings. So is finding a culprit whenever there is one, and so that an `outdated` example has none. It's proved that no failure after an unexpected error is judged `outdated`, but not that this reaches the report.
-- An update that left every example would meet its claims. Which ones it updates, its reasons, the order and new lines of its changes, and that a check of the new text gives the other examples the same results are only tested, against a slow model on 2,000 updates. So are the bytes that it writes and leaves alone, on 1,200 manuals in different layouts, and the choice of lines around wildcards, on short replies.
+- An update that left every example would meet its claims. Which ones it updates, its reasons, the order and new lines of its changes, and that a check of the new text gives the other examples the same results are only tested, against a slow model on 4,000 updates. So are the bytes that it writes and leaves alone, inside and outside the chosen sections, on 2,400 updates of manuals in different layouts, and the choice of lines around wildcards, on short replies.
+- That a choice leaves its examples with the causes and dependencies that they have in a whole check is only tested, against the slow model on nearly 2,000 manuals. So are how many sessions and reruns it takes, and that a refusal of a list reaches you with the right title.
 - Also only tested are the text of `describe`, the order of `broken_setup`, which session an example counts in if it's in several, and that a session is dropped before the next starts.
-- A claim about the report says nothing if `check` fails or panics, so that a valid document isn't refused is only tested. Nothing is proved about time. test/large.stet runs manuals of 100,000 examples, and limits the number of evaluations. A reply that's unwritable because of text outside its example, such as an open comment above it, costs an update several more readings of the whole manual.
+- A claim about the report says nothing if `check` fails or panics, so that a valid document and list aren't refused is only tested. Nothing is proved about time. test/large.stet runs manuals of 100,000 examples, and limits the number of evaluations. A reply that's unwritable because of text outside its example, such as an open comment above it, costs an update several more readings of the whole manual.
 - `check` and `update` are generic, and are proved for a stand-in tool in proved.stet, whose state is a number and which may give any reply or fail. Nothing checks that your `start` shares nothing with earlier sessions.
 
 Each indexing and sum that the compiler couldn't prove safe is checked at run time, and so is that a section continues an earlier one. The claims are on `check` and `update`, and in proved.stet, and src/rules.stet defines their words.
