@@ -8,7 +8,7 @@ import ./report { Outcome, Report }
 import ./rerun { investigate }
 import ./rules {
   has_broken, has_earned, is_all_that_broke, is_rerun_of, may_run, may_see_step, reruns_may_run,
-  reruns_serve, serves, was_run, were_sessions_whole,
+  serves, was_run, were_sessions_whole,
 }
 import ./session { last_sections, play, script_for }
 import ./tally { Tally }
@@ -84,7 +84,6 @@ pub fn run<State, E>(
       or script.any(step => choice.has_example(step) and not tally.outcomes.has(step.line))
 
     proof reruns_may_run(document, script)
-    proof reruns_serve(document, choice, section, script)
     (attempts, outcomes, evidence) =
       run_session(script, choice, start, evaluate, reruns and is_worth_rerunning)
     for at, found in evidence {

@@ -63,16 +63,6 @@ pub proof fn reruns_may_run(document: Document, session: [Step]) {
   }
 }
 
-pub proof fn reruns_serve(document: Document, choice: Choice, end: Size, session: [Step]) {
-  require end < document.sections.size
-  require choice is :everything or any step in document.sections[end].steps { choice.checks(step) }
-  require every step in session { may_see_step(document.sections, end, step) }
-
-  claim every script: List<Step> {
-    if is_rerun_of(script, session) { serves(document, choice, script) }
-  }
-}
-
 // In a whole session, a step follows just those that are before it.
 pub proof fn whole_sessions_follow(document: Document, attempts: [Attempt], at: Int) {
   about is_whole_session(document, steps_of(attempts)), attempts[at]
