@@ -177,15 +177,15 @@ fn other_sections_are_left_alone(
     }
   }
 
-  claim if succeeds and extract(markdown, syntax) returns document {
-    extract(result.text, syntax) returns revised
-      and revised.sections.size == document.sections.size
-      and every at, section in document.sections {
-        revised.sections[at].steps.size == section.steps.size
-          and every index, step in section.steps {
-            titles.has(section.title) or revised.sections[at].steps[index].expected == step.expected
-          }
+  // `update` claims that the new text can be read.
+  claim if succeeds
+      and extract(markdown, syntax) returns document
+      and extract(result.text, syntax) returns revised {
+    revised.sections.size == document.sections.size and every at, section in document.sections {
+      revised.sections[at].steps.size == section.steps.size and every index, step in section.steps {
+        titles.has(section.title) or revised.sections[at].steps[index].expected == step.expected
       }
+    }
   }
 
   update(markdown, start, evaluate, syntax, only, titles)
