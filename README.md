@@ -175,23 +175,26 @@ In a reply with wildcards, the lines from the first that has one to the last tha
 ## What's proved
 These hold for any document and syntax, whatever your tool replies, even if its replies change from run to run. A *step* is an example or a piece of setup. With no list of titles, every step is *chosen*.
 
+**The proofs start from what `extract` found. Reading the Markdown is only tested.** If it misses an example, the check can pass without it. If it misses a skip or a heading, an example can run when it shouldn't, or see another section's state. REVIEWS.md has manuals where that happens.
+
 **The report**
 - It has one finding for each extracted example, in order, and the three counts add up to their number.
 - An example is counted as skipped exactly when it was extracted as one to skip, or isn't chosen. Any other was run, after just the steps that it's meant to see, and it passed exactly if its reply in that run was accepted. A failure holds that reply.
 - A failure is marked as blocked exactly when setup before it broke in that run, and it names such setup.
 - All chosen setup is run. `broken_setup` has all that broke in the first run of any session, and no other.
-- `broken_by` names an earlier example of the same session, and the failed one did pass in a rerun that had every step above that example, but not the example itself.
+- `broken_by` names an earlier example of the same session. The failed one did pass in a rerun that lacked the named one, and had every step above it.
 - `is_ok()` is true exactly when there are findings, none failed and no setup broke. So it's never true unless every chosen step that isn't skipped got an accepted reply.
 
 **Every run, including the reruns**
 - It calls `start` once, and `evaluate` is only ever given that session.
-- Its steps come once each, in the document's order. Before each step come only steps from its own section and those that it continues, directly or through others, and among them is all of their setup above it.
+- Its steps come once each, in the document's order. A step only comes after steps of its own section, and of those that it continues, directly or through others.
+- No step runs without all of the setup above it in those sections. That's as much as is proved of the rule that setup is never left out. **A rerun stops at the last example that it needs, so don't rely on setup below that to clean up.**
 - An example that was extracted as one to skip never runs, and nothing runs if `extract` refuses the document.
 
 **A list of titles**
-- If it's empty, or has a title that no section with an example has, nothing runs, and there's no report or update.
+- If it's empty, or one of its titles chooses no example, nothing runs, and there's no report or update.
 - Every step of every run is in a chosen section that has something to run, or in one that such a section continues.
-- An update lists no example outside the chosen sections, and every step outside them expects what it did. Like the rest of what's said of the new text below, that's checked on every call.
+- An update lists no example outside the chosen sections.
 
 **Lines and replies**
 - Each step is on a later line than the one before it, and that line of the document has a prompt on it.
@@ -200,16 +203,22 @@ These hold for any document and syntax, whatever your tool replies, even if its 
 **An update**
 - It runs the document once, as a check with reruns does, and what's said above of every run holds for its runs too. Nothing runs if a named line isn't an example's prompt.
 - It has a change for each chosen example that failed in that run, and for no other.
-- It never says that it updated a blocked example, one that isn't in your list, or a broken one if you gave no list. An updated example did fail in a run, and all of the setup that it's meant to see passed in one.
-- The new text has the same sections, setup, skips and inputs. Each updated example accepts the reply that it failed with, and every other step expects what it did. This is checked on every call, by reading the new text back, and an example that would break it is left as unwritable.
+- It never says that it updated a blocked example. If you pass `only`, it updates none but those, and if you don't, it updates none that's `broken_by` another.
+- An updated example did fail in a run, and the setup that it's meant to see passed.
+- The new text has the same sections, setup, skips and inputs. Each updated example accepts the reply that it failed with. Every other step, chosen or not, expects the same reply as before. This is checked on every call, by reading the new text back.
 
-**Where the proofs stop**
-- They start from what `extract` found. That it finds every example, heading and directive, with the right input and reply, is only tested, by examples and on 3,600 generated manuals in different layouts. So is refusing a directive that's mistyped or inside the code or a comment, and which fences are in your language. So are splitting at wildcards and tidying whitespace, which are compared with slow models on all short texts.
-- Hidden dependencies, the other causes, and which line is named when several could be are only tested, mostly against a slow model on 3,000 generated manuals, half of them for a tool that prints timings. So is finding a culprit whenever there is one, and so that an `outdated` example has none. It's proved that no failure after an unexpected error is judged `outdated`, but not that this reaches the report.
-- An update that left every example would meet its claims. Which ones it updates, its reasons, the order and new lines of its changes, and that a check of the new text gives the other examples the same results are only tested, against a slow model on 4,000 updates. So are the bytes that it writes and leaves alone, inside and outside the chosen sections, on 2,400 updates of manuals in different layouts, and the choice of lines around wildcards, on short replies.
-- That a choice leaves its examples with the causes and dependencies that they have in a whole check is only tested, against the slow model on nearly 2,000 manuals. So are how many sessions and reruns it takes, and that a refusal of a list reaches you with the right title.
-- Also only tested are the text of `describe`, the order of `broken_setup`, which session an example counts in if it's in several, and that a session is dropped before the next starts.
-- A claim about the report says nothing if `check` fails or panics, so that a valid document and list aren't refused is only tested. Nothing is proved about time. test/large.stet runs manuals of 100,000 examples, and limits the number of evaluations. A reply that's unwritable because of text outside its example, such as an open comment above it, costs an update several more readings of the whole manual.
-- `check` and `update` are generic, and are proved for a stand-in tool in proved.stet, whose state is a number and which may give any reply or fail. Nothing checks that your `start` shares nothing with earlier sessions.
+**What's only tested**
+- Reading a manual: finding each example, heading and directive, with the right input and reply, refusing a mistyped or misplaced directive, and picking the fences in your language. The tests have examples, and 3,600 generated manuals in different layouts.
+- Splitting a reply at its wildcards, and tidying its whitespace. These are compared with slow models on all short texts.
+- Hidden dependencies, the causes other than `blocked_by_setup` and `broken_by`, and which line is named when several could be. It's also only tested that an example is called broken whenever it should be, and not `outdated`. Most of this is compared with a slow model on 3,000 generated manuals, half of them for a tool that prints timings.
+- Which examples an update changes, since one that changed none would meet the claims. That includes leaving an example for the other reasons in the table, such as `after_skip`, the order and new lines of its changes, and that the other examples get the same results in the new text. These are compared with a slow model on 4,000 updates.
+- The bytes of an update: that it writes your tool's own words, and leaves your prose and the other sections as they were. That's tested on 2,400 updates of manuals in different layouts. Keeping wildcards is tested on short replies.
+- That chosen examples have the causes and dependencies that they have in a whole check, against the slow model on nearly 2,000 manuals. How many sessions and reruns a choice takes, and which title a refusal gives you, are only tested too.
+- That a valid manual and list aren't refused, since the claims about a report say nothing if `check` fails or panics.
+- The text of `describe`, the order of `broken_setup`, which session an example counts in if it's in several, and that a session is dropped before the next starts.
+
+Nothing is proved about time. test/large.stet runs manuals of 100,000 examples, and limits the number of evaluations. If a reply is unwritable because of text outside its example, such as an open comment above it, an update reads the whole manual several more times.
+
+`check` and `update` are generic, and are proved for a stand-in tool in proved.stet, whose state is a number and which may give any reply or fail. Nothing checks that your `start` shares nothing with earlier sessions.
 
 Each indexing and sum that the compiler couldn't prove safe is checked at run time, and so is that a section continues an earlier one. The claims are on `check` and `update`, and in proved.stet, and src/rules.stet defines their words.
