@@ -86,3 +86,109 @@ Smaller things:
 - YAML front matter is read as a heading, such as "title: Manual". The empty title is then refused, although there are examples above the first real heading.
 - An example that needs a skipped one is called outdated.
 - An update of 1,000 replies that are each unwritable because of text outside their examples took 21 s, on a manual of 56 KB. Reading 20,000 examples in one comment that opens after other text took 23 s. An update with 20,000 equal lines between two wildcards, against 200,000 such lines, took 15 s. None of these seems likely in a real manual.
+
+## 2027-01-08, at 337265c
+I looked where the review above didn't, with two callers that aren't committed. The tool is the same, and `new` prints how many times its session has had `new`. I tried:
+- The reader against a CommonMark renderer, rustdoc's, on 20,000 generated manuals with nested lists, quotes, HTML and three prompts. I read the shortest differences of each kind. None panicked. On 89 real Markdown pages, none was refused, and the two found as many headings.
+- 12,000 manuals with a known answer, in sections that continue each other, with and without a choice. Where I spoiled replies, an update gave back the first text exactly. Where I put in examples that overwrite a value, the first of them was blamed, and the broken example was left.
+- About 45 manuals by hand: markers with leading spaces, wildcards in updates, several directives in a comment, and setup that needs an example.
+- A session that can't be copied, a `start` and an `evaluate` that fail, and an evaluator that runs a program or a check of its own. All worked.
+- Paragraphs, tables and inputs of 200,000 lines, an update around 50,000 wildcards, and 400 sections that branch. None took 2 s.
+
+### Bugs, worst first
+**1. If the prompt begins with four spaces, an update deletes the prose and the sections below an indented example.** The prompt is `"    >>> "`, as it would be if it were copied from the manual, and I choose `A`.
+
+```markdown
+# A
+
+    >>> set a 1
+
+Prose.
+
+# B
+
+More prose.
+```
+
+- Right answer: 1 passed, and an update changes nothing. NOTES.md allows a prompt its own leading spaces, and says that an indented block ends at text with fewer steps of four than its prompt. Its rule 13, and the ticket, say that an update changes no byte outside the chosen sections. The program does give this answer if the prompt has three leading spaces.
+- What it did: it called line 3 outdated, with all the rest of the manual as its reply. The update said "1 updated, 0 left", and its text ended at line 4. The prose and all of section B were gone.
+
+**2. A fence in a list ends too early, so the next one isn't read and the check passes.** The language is `"sql"`.
+
+````markdown
+- Write:
+
+    ```yaml
+    help: |
+      ```sh
+      run
+      ```
+    ```
+
+    ```sql
+    >>> echo 1
+    99
+    ```
+
+```sql
+>>> echo b
+b
+```
+````
+
+- Right answer: line 11 is outdated, with 1 passed and 1 failed. Line 7 is four columns in from its item, so in Markdown it closes nothing. Readers see one block of YAML and two of SQL, and so does the renderer. The program does give this answer if lines 5 to 7 have two more spaces.
+- What it did: "1 passed, 0 failed, 0 skipped", and `is_ok()` is true. Without lines 9 to 13 and with no language, it refuses this valid manual at line 8, for an unclosed block. It also refuses one where such lines are in an example's reply.
+
+**3. A line inside `<pre>` begins a section, and an update then spoils a right reply.**
+
+```markdown
+# A
+
+    >>> new
+    1
+
+<pre>
+# a comment
+</pre>
+
+    >>> new
+    2
+```
+
+- Right answer: 2 passed, and an update changes nothing. Readers see one heading, and README.md says "Nothing in HTML counts, such as `<h2>` or `<pre>`". NOTES.md says that HTML is read as prose, so if that's meant to cover this, it's README.md that's wrong.
+- What it did: it began a section called "a comment", called line 10 outdated, and updated its reply to `1`. If that reply is `99` and I choose `A`, the check is OK, with 1 passed and 1 skipped. An indented example inside `<pre>` is run, too.
+
+**4. A manual is refused if an indented listing mentions a directive in the middle of a line.**
+
+```markdown
+    grep "<!-- examples: skip -->" *.md
+
+Then:
+
+    >>> echo a
+    a
+```
+
+- Right answer: 1 passed. NOTES.md says "In any code, what looks like a comment is only text, so a directive has to begin its line to be noticed." The program does give this answer if the listing is fenced.
+- What it did: it refused line 1, with "a directive can't share its line with other text".
+
+### For the owner to decide
+These follow from README.md or NOTES.md, or aren't ruled out there. I saw each of them, and none is listed above.
+
+An update can mislead:
+- **It can leave an example that accepts any output.** The manual's reply is the three lines `Rows:`, `[...]` and `3 rows`. If the tool now prints `no rows`, or nothing, the new reply is just `[...]`, and it's called "updated". If the tool prints `Rows:` and `0 rows`, the count is dropped and never checked again.
+- It says "0 updated, 0 left" for a manual whose check fails, if the prompt is wrong and no examples were found, or if setup is broken and no example failed.
+- It writes a lone CR, as from a progress bar, into the manual. The check passes, but readers see two lines where the package counts one.
+
+Inputs can run when they weren't meant to, or with the wrong state:
+- **If setup breaks only in a rerun, the examples below it still run, and nothing is reported.** With the example `set a 1`, the setup `add a 1` and the example `echo drop`, one rerun gave `echo drop` to a session whose setup had just failed. README.md says to rely on setup to make examples safe.
+- A comment that has a remark on its first line and `examples: skip` on its second is ordinary, so the example runs.
+- A second directive on the next line of a skip's comment, such as `examples: continues A` or `examples: setup`, becomes the skip's reason. It's dropped without a word, and a later example is then called outdated.
+- With the wildcard `...`, as in Python's doctest, a reply's first line of `...` is read as a continuation, and adds an empty line to the input.
+
+A check can pass without checking a wrong example:
+- In a list inside a quote, an example at four columns from the quote's mark isn't read, although it would be outside the quote.
+- With the prompt `"> "`, an indented example isn't read below an empty list item, or below a `<div>` that has a line such as `- x`. Readers see it as code.
+- With a `language` set, a list item's line that begins with the prompt at four columns, such as the wrapped prose `$ 5 a month:`, hides the fence below it in that item.
+
+One cause can mislead. If the tool's ids now start at 1 and not 0, each `new` after the first is called broken by the one above it, and an update leaves it.
