@@ -1,6 +1,6 @@
 // A tiny tool for the tests to update manuals with.
 
-import doc_examples { Decision, Reply, Syntax, Update, update }
+import doc_examples { Decision, Reply, Report, Syntax, Update, check, update }
 
 pub type Values = Map<Text, Int>
 
@@ -22,6 +22,16 @@ pub fn evaluate(edit values: Values, input: Str, calls: Int) -> Reply {
     }
     else => :error("unknown command")
   }
+}
+
+pub fn checked(markdown: Str, syntax: Syntax = Syntax {}, sections: List<Text>? = none) -> Report {
+  check(
+    markdown,
+    () => Values(),
+    (edit values, input) => evaluate(edit values, input, 0),
+    syntax,
+    sections: sections,
+  )
 }
 
 pub fn updated(
