@@ -13,3 +13,20 @@ test "a prompt's own four columns don't make the rest of the manual its reply" {
   expect checked(text.replace("More prose.", "    >>> set b 2"), syntax).counts()
     == Counts { passed: 2, failed: 0, skipped: 0 }
 }
+
+const pads: List<Text> = ["", " ", "   ", "    ", "     ", "\t", "\t\t", "            "]
+
+test "whatever the prompt, an update keeps all that readers see below an indented example" {
+  mark = each(">>> ", "> ", "# ")
+  syntax = Syntax { prompt: each(pads) + mark }
+  (first, margin) =
+    each<(Text, Text)>(("", ""), ("> ", "> "), ("- ", "  "), ("10. ", "    "), ("> 1. ", ">    "))
+  code = margin + each("    ", "     ")
+  above = "# A\n\n{first}Type:\n{margin}\n{code}{mark}set a 1\n"
+  below = each<Text>("{margin}\n{margin}{each("", " ", "   ")}Prose.\n\n", "")
+    + "{each("", "   ")}# B\n\nMore prose.\n\n    {mark}set b 2\n    old\n"
+
+  result = updated("{above}{code}old\n{below}", syntax, sections: ["A"])
+  expect result.text == above + below and result.changes.size == 1
+  expect checked(result.text, syntax).counts() == Counts { passed: 1, failed: 1, skipped: 0 }
+}
