@@ -1,7 +1,7 @@
 # Notes
 
 ## Open questions
-None.
+- Should the four columns that make a block code come off a reply, even if they're also my prompt's own? For now they don't. So with the prompt `"    >>> "` and an example at four columns, a reply that's lined up with it begins with four spaces, and one without them is unwritable.
 
 ## Rules that must always hold
 1. Each of my examples is counted exactly once, as passed, failed or skipped.
@@ -16,7 +16,7 @@ None.
 10. If my tool replies as it did, every updated example passes in the new text, and every other passes, fails or is skipped as before.
 11. An update never changes a blocked example, or a broken one that I didn't name.
 12. With no list of titles, every section is chosen, and no answer depends on the rules for a list.
-13. An update changes no byte outside the sections that I chose.
+13. An update changes no byte outside the sections that I chose, whatever my prompt is.
 14. A slip in my list of titles never gives a passing check. An empty list is refused before anything runs, and so is a title unless a section that has it holds an example.
 
 ## Other rules
@@ -27,9 +27,10 @@ None.
 - A marker is matched as it's given, with its trailing space, unless it's alone on its line. If a line fits both the prompt and the continuation marker, the longer one wins. An empty continuation marker means that there is none.
 - Text before a block's first prompt is ignored, and so is a bare prompt with no reply.
 - Indentation is measured in columns, with a tab stop at every fourth. A prompt's own leading spaces aren't taken off the lines below it.
-- An indented block begins at a prompt that's four columns in from its quote, its list item or the page's edge. It ends at text that has fewer whole steps of four than any of its prompts so far.
+- An indented block begins at a prompt that's four columns in from its quote, its list item or the page's edge. It ends at text that has fewer whole steps of four than any of its prompts so far, not counting their own leading spaces. Whatever the prompt, it ends at text that isn't four columns in.
 - A directive that's indented above such a block's first prompt is obeyed. One inside the block is refused, even if the block is skipped or a language is set.
 - In a list, four columns from the page's edge will do, unless the prompt is `>`, `-`, `+`, `*` or `#`, which readers see as Markdown there.
+- If a prompt is four columns in from its list item's text, a blank line and then text that isn't end its block, unless the text above them was already further out than the prompt.
 - Outside of code, fences and comments count at any indentation, and in lists and quotes. A heading doesn't count if its line has four columns of indentation, or the mark of a quote or an item.
 - A fence is refused unless it's closed within its quote or list item. If it's indented as code and isn't closed there, it's just code.
 - HTML is read as prose, so a tag just above `---` is a heading.

@@ -19,7 +19,13 @@ pub data Heading { line: LineNumber, title: Str }
 pub data Code { lines: List<Line>, frame: Frame }
 
 // What's around a block of code. `indent` and `marks` are those of its fence, if it has one.
-pub data Frame { margin: List<Container>, indent: Int = 0, marks: Str? = none }
+pub data Frame {
+  margin: List<Container>,
+  indent: Int = 0,
+  marks: Str? = none,
+  // Whether its text has to be four columns in, from the margin or from the page's edge.
+  needs_indent: Bool = false,
+}
 
 // Returns what the block would have of a line, or none if the line would end it.
 pub fn Frame.inner(self, line: Line) -> Line? {
@@ -29,6 +35,10 @@ pub fn Frame.inner(self, line: Line) -> Line? {
 
   (inner, depth) = without_margin(line, @margin)
   if depth < @margin.size { return none }
+  if @needs_indent and not (is_indented(inner) or is_indented(line) or inner.text.is_blank()) {
+    return none
+  }
+
   content = inner.outdented(@indent)
   if @marks is some(marks) and is_closing_fence(content, marks) { none } else { content }
 }
@@ -245,16 +255,18 @@ fn read_indented(lines: [Line], start: Start, syntax: Syntax) -> (Block?, Int)
   claim if succeeds { 1 <= result.1 <= lines.size }
   claim if succeeds and result.0 is some(block) { is_part_of(block.lines(), lines[..result.1]) }
 
-  var code: List<Line> = [start.line]
-  var indent = if start.is_code { code_margin(prompt_indent(start.line, syntax)) } else { 0 }
+  frame = Frame { margin: start.margin, needs_indent: start.is_code }
+  var code: List<Line> = [start.line], prompt = start.line
+  var indent = code_margin(prompt_indent(start.line, syntax))
   for line in lines[1..] {
-    (inner, depth) = without_margin(line, start.margin)
-    if depth < start.margin.size { break }
+    inner = frame.inner(line) else break
     if begins_code(inner, line, syntax) {
       indent = min(indent, code_margin(prompt_indent(inner, syntax)))
+      prompt = inner
+    } else if start.is_code and not inner.text.is_blank() {
+      if inner.indent() < indent or is_prose_below(code, prompt, inner) { break }
     }
 
-    if inner.indent() < indent and not inner.text.is_blank() { break }
     code.push(inner)
   }
 
@@ -265,7 +277,15 @@ fn read_indented(lines: [Line], start: Start, syntax: Syntax) -> (Block?, Int)
 
   size = code.size
   if syntax.language is not none { return (:other_language, size) }
-  (:code(Code { lines: code, frame: Frame { margin: start.margin } }), size)
+  (:code(Code { lines: code, frame }), size)
+}
+
+// In a list, a prompt's own spaces can leave its reply level with the item's prose. So a blank line
+// is taken to part the two, unless the text above it was already further out than the prompt.
+fn is_prose_below(code: [Line], prompt: Line, line: Line) -> Bool {
+  if is_indented(line) or not is_indented(prompt) { return false }
+  above = code.last_where(earlier => not earlier.text.is_blank()) else return false
+  above.number + 1 < line.number and above.indent() >= prompt.indent()
 }
 
 // The label is the first word after the marks.

@@ -1,6 +1,6 @@
 // Runs large and awkward manuals through the built package, and counts the evaluations.
 
-import doc_examples { Counts, Reply, check, update }
+import doc_examples { Counts, Reply, Syntax, check, update }
 
 // The tool replies with the number of inputs that its session has had. For "time", it adds a
 // timing that's never the same.
@@ -42,6 +42,7 @@ fn measure_update(
   left: Int,
   most_evaluations: Int,
   sections: List<Text>? = none,
+  syntax: Syntax = Syntax {},
 ) {
   began = Clock.monotonic()
   var evaluations = 0
@@ -52,6 +53,7 @@ fn measure_update(
       evaluations += 1
       Reply.output(input.replace(";", "\n"))
     },
+    syntax,
     sections: sections,
   )
 
@@ -72,6 +74,12 @@ fn measure_updates() {
     reply => "# Part\n```\n>>> {reply}\n```\n"
   )
   measure_update("unwritable replies", unwritable.join("").repeat(20_000), 0, 100_000, 200_000)
+
+  // Each new reply would be outside its block.
+  padded = "# Part\n    >>> a\n".repeat(100_000)
+  measure_update("a padded prompt", padded, 0, 100_000, 200_000, syntax: Syntax {
+    prompt: "    >>> ",
+  })
 
   hazard = "# Part\nProse <!-- a\n    >>> a\n    old\n\n    old\n-->\n"
   measure_update("an open comment", hazard + sections, 100_000, 1, 250_002)

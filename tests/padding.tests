@@ -1,7 +1,7 @@
 // Prompts that have leading spaces of their own.
 
 import doc_examples { Counts, Syntax, Update }
-import ./shell { checked, updated }
+import ./shell { checked, decisions, updated }
 
 test "a prompt's own four columns don't make the rest of the manual its reply" {
   pad = each("    ", "\t")
@@ -29,4 +29,11 @@ test "whatever the prompt, an update keeps all that readers see below an indente
   result = updated("{above}{code}old\n{below}", syntax, sections: ["A"])
   expect result.text == above + below and result.changes.size == 1
   expect checked(result.text, syntax).counts() == Counts { passed: 1, failed: 1, skipped: 0 }
+}
+
+test "a reply is only written where it's still code" {
+  syntax = Syntax { prompt: "    >>> " }
+  text = "    >>> echo a\n    old\n\nProse.\n"
+  expect decisions(updated(text, syntax)) == [(1, :left(:unwritable))]
+  expect updated("    {text}", syntax).text == "        >>> echo a\n    a\n\nProse.\n"
 }
