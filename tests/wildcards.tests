@@ -34,6 +34,20 @@ test reworded {
   `echo at 5`, "error: at [...]"              => none
 }
 
+test "an example is left if all of its text would go from above or below its wildcard" {
+  input = each("echo no rows", "set a 1", `echo Rows:\n0 rows`)
+  text = manual(">>> {input} / Rows: / [...] / 3 rows")
+  result = updated(text, only: each<List<Int>?>(none, [1]))
+  expect result.text == text and decisions(result) == [(1, :left(:wildcard))]
+}
+
+test "the lines around the wildcards are chosen so that some text stays at each end" {
+  expect reworded(`echo Rows:\nx\n1 row`, "Rows: / ---- / [...] / 3 rows")
+    == "Rows: / [...] / 1 row"
+  expect reworded("echo took 5 ms", "Done / took [...] ms / Bye") == "took [...] ms"
+  expect reworded(`echo New:\nx`, "Old: / [...]") == "New: / [...]"
+}
+
 test "a wildcard's own line is never changed" {
   text = manual(">>> set a 2 / >>> time a / 1 in [...] ms")
   expect decisions(updated(text)) == [(2, :left(:wildcard))] and updated(text).text == text
