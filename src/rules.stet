@@ -8,6 +8,7 @@ part proofs/rules
 import ./changes { Change }
 import ./choice { Choice }
 import ./document { Document, Section, Step, is_ascending, is_in_order }
+import ./reply { Expected }
 import ./report { BrokenSetup, Finding, Outcome }
 import ./runner { first_run }
 import ./session { play }
@@ -258,7 +259,8 @@ pub spec fn may_update(finding: Finding, only: List<Int>?) -> Bool {
 }
 
 // Whether the two have the same sections, setup, skips and inputs, each updated example now accepts
-// the reply that it failed with, and every other step expects what it did.
+// the reply that it failed with and has text at the ends that had it, and every other step expects
+// what it did.
 pub spec fn is_faithful(
   document: Document,
   revised: Document,
@@ -290,8 +292,15 @@ pub spec fn is_faithful_step(
         finding.example.line == step.line
           and finding.outcome is :failed(failure)
           and revised.expected.accepts(failure.reply)
+          and keeps_its_ends(finding.example.expected, revised.expected)
       }
     } else {
       revised.expected == step.expected
     }
+}
+
+// Whether the new reply only begins or ends with a wildcard where the old one did.
+pub spec fn keeps_its_ends(before: Expected, after: Expected) -> Bool {
+  (if after.begins_with_wildcard() { before.begins_with_wildcard() })
+    and if after.ends_with_wildcard() { before.ends_with_wildcard() }
 }

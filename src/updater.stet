@@ -8,7 +8,7 @@ import ./layout { Layout, apply, find_layouts }
 import ./line { LineNumber }
 import ./reply { Expected }
 import ./report { Failure, Finding }
-import ./rules { are_allowed, is_faithful, is_faithful_step }
+import ./rules { are_allowed, is_faithful, is_faithful_step, keeps_its_ends }
 import ./runner { Run }
 import ./syntax { Syntax }
 
@@ -135,7 +135,9 @@ spec fn is_fit(finding: Finding, decision: Decision?, named: Set<Int>?) -> Bool 
 }
 
 spec fn mends(draft: Draft, finding: Finding) -> Bool {
-  finding.outcome is :failed(failure) and draft.expected.accepts(failure.reply)
+  finding.outcome is :failed(failure)
+    and draft.expected.accepts(failure.reply)
+    and keeps_its_ends(finding.example.expected, draft.expected)
 }
 
 fn Updater.plan(self) -> Plan {

@@ -94,6 +94,13 @@ fn every_reply(lines: [Text], longest: Int) -> List<List<Text>> {
 
 fn fenced(reply: [Text]) -> Text { "```\n>>> a\n{reply.join("\n")}\n```" }
 
+fn gains_wild_end(before: [Text], after: [Text]) -> Bool {
+  (was, now) = (before.join("\n"), after.join("\n"))
+  (was_content, content) = (was.trim_prefix("error:").trim(), now.trim_prefix("error:").trim())
+  (content.starts_with("[...]") and not was_content.starts_with("[...]"))
+    or (content.ends_with("[...]") and not was_content.ends_with("[...]"))
+}
+
 // Tries each number of lines above and below, in the order that they're preferred.
 fn reword_slowly(before: [Text], written: [Text], reply: Reply) -> Text? {
   old_above = try before.find_where(line => line.contains("[...]"))
@@ -102,7 +109,9 @@ fn reword_slowly(before: [Text], written: [Text], reply: Reply) -> Text? {
   counts = List.filled_by(written.size + 1, count => count)
   for above in counts.sorted_by(count => (count - old_above).abs()) {
     for below in counts.sorted_by(count => (count - old_below).abs()) {
-      text = fenced([copy written[..above], kept, copy written.last_items(below)].join([]))
+      lines = [copy written[..above], kept, copy written.last_items(below)].join([])
+      if gains_wild_end(before, lines) { continue }
+      text = fenced(lines)
       if check(text, () => 0, (edit _, _) => reply, reruns: false).is_ok() { return text }
     }
   }
@@ -119,6 +128,7 @@ test "every short reply is reworded as it is by trying each choice" {
     ["[...] b"],
     ["a[...]", "[...]a"],
     ["[...]", "", "b[...]"],
+    [" [...]"],
     ["error: [...] b"],
     ["error: a[...]"],
   )
