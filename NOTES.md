@@ -18,6 +18,7 @@
 12. With no list of titles, every section is chosen, and no answer depends on the rules for a list.
 13. An update changes no byte outside the sections that I chose, whatever my prompt is.
 14. A slip in my list of titles never gives a passing check. An empty list is refused before anything runs, and so is a title unless a section that has it holds an example.
+15. An update never makes a reply begin or end with a wildcard where it didn't before.
 
 ## Other rules
 - Replies are compared without regard to CR LF, spaces at the ends of lines, or blank lines at either end. Indentation and blank lines inside a reply count, apart from spaces before an error's message.
@@ -52,7 +53,8 @@
 - If several examples could be named, `broken_by` names the nearest, and the other causes name the earliest.
 - An update with an empty list of lines updates nothing. A setup's prompt can't be named, since it isn't an example's.
 - An error marker's trailing spaces are replaced by the one space, and a prompt's own leading spaces aren't part of its margin.
-- The lines that go around wildcards are chosen by the first run's reply alone. If that choice is unsteady or unwritable, no other is tried.
+- The lines that go around wildcards are chosen by the first run's reply alone. If that choice is unsteady or unwritable, no other is tried. So a line of my tool's that looks like a wildcard is unwritable, even at an end of the reply.
+- Spaces aren't text before a wildcard, and nor is the error marker, so `error: [...]` begins with one. An update still never brings a wildcard up from below that marker to begin a reply.
 - An update never puts an error marker alone on a line above its message, or moves it to or from a line with a wildcard. If it would have to, the example is left for its wildcard.
 - If an update leaves an empty line last in a manual that had no final line ending, that line loses just its own ending. So the manual then ends with that of the line above.
 - A chosen section still gets the state of those that it continues, so their setup and examples run. Those examples are counted as skipped, but may be named as a cause or a dependency. Nothing else outside the choice runs, and no rerun is made just to explain an example outside it.

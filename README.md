@@ -162,7 +162,7 @@ manual.md: 2 updated, 0 left
 | `after_failure` | Its cause isn't `outdated`, and an earlier failure in its session was left. |
 | `after_skip` | A skipped example is above it in its section, or in one that it continues, directly or not. |
 | `kind_changed` | Output became an error, or the reverse. |
-| `wildcard` | Its wildcards can't be kept. |
+| `wildcard` | Its wildcards can't be kept, with text at each end of the reply that had it. |
 | `unsteady` | Once updated, it would fail with the reply that it got when its session was repeated. |
 | `unwritable` | The new reply wouldn't be read back as itself, or would change how the rest is read. It may look like a prompt, a closing fence or a wildcard, for instance. |
 
@@ -170,7 +170,7 @@ To update just some examples, name their prompts' lines, as in `only: [4]`. That
 
 The first run's reply, tidied, replaces the old reply's lines, or goes just below the input if there were none. Blank lines around the old reply stay. An error is written as your marker, one space and its message. Each new line has its prompt's indentation and quote marks, with spaces for a list's marker. It has no trailing spaces, and ends as the manual's first line does, or else with LF. A manual that lacked a final line ending still does, unless an empty line is left at its end.
 
-In a reply with wildcards, the lines from the first that has one to the last that has one stay, and only those above and below are replaced. Where there's a choice, the number of lines above changes as little as it can, then the number below, and fewer lines win a tie.
+In a reply with wildcards, the lines from the first that has one to the last that has one stay, and only those above and below are replaced. A reply is never made to begin or end with a wildcard unless it did before, and spaces don't count as text. Among the choices that keep to that, the number of lines above changes as little as it can, then the number below, and fewer lines win a tie.
 
 ## What's proved
 These hold for any document and syntax, whatever your tool replies, even if its replies change from run to run. A *step* is an example or a piece of setup. With no list of titles, every step is *chosen*.
@@ -205,7 +205,7 @@ These hold for any document and syntax, whatever your tool replies, even if its 
 - It has a change for each chosen example that failed in that run, and for no other.
 - It never says that it updated a blocked example. If you pass `only`, it updates none but those, and if you don't, it updates none that's `broken_by` another.
 - An updated example did fail in a run, and the setup that it's meant to see passed.
-- The new text has the same sections, setup, skips and inputs. Each updated example accepts the reply that it failed with. Every other step, chosen or not, expects the same reply as before. This is checked on every call, by reading the new text back.
+- The new text has the same sections, setup, skips and inputs. Each updated example accepts the reply that it failed with, and only begins or ends with a wildcard where it did before. Every other step, chosen or not, expects the same reply as before. This is checked on every call, by reading the new text back.
 
 **What's only tested**
 - Reading a manual: finding each example, heading and directive, with the right input and reply, refusing a mistyped or misplaced directive, and picking the fences in your language. The tests have examples, and 3,600 generated manuals in different layouts.

@@ -36,13 +36,17 @@ fn keep_wildcards(before: Expected, layout: Layout, reply: Reply, syntax: Syntax
   at_top = Expected(read_reply(kept, syntax), syntax.wildcard)
   lower = Expected(:output(kept), syntax.wildcard)
 
+  // A wildcard that had text above or below it has to have some still.
+  may_be_top = old_above == 0 or not at_top.begins_with_wildcard()
+  least_below = if old_below > 0 and lower.ends_with_wildcard() { 1 } else { 0 }
+
   lines = lines_of(reply.content())
-  var starts = starts_below_top(lower, lines)
-  if not at_top.accepted_lengths(reply).is_empty() { starts.push(0) }
+  var starts = starts_below_top(lower, lines, least_below)
+  if may_be_top and not counts_below(at_top, reply, least_below).is_empty() { starts.push(0) }
   above = try nearest(starts, old_above)
 
   (middle, rest) = if above == 0 { (at_top, reply) } else { (lower, output_of(lines[above..])) }
-  belows = middle.accepted_lengths(rest).map(length => lines.size - above - length)
+  belows = counts_below(middle, rest, least_below)
   end = lines.size - (nearest(belows, old_below) else panic("that start had some end"))
 
   meant = [copy lines[..above], lines_of(middle.reply.content()), copy lines[end..]].join([])
@@ -70,7 +74,7 @@ fn count_plain_lines(before: Expected, layout: Layout, syntax: Syntax) -> (Int, 
 }
 
 // Returns the position of each line but the first where a match for the kept lines can begin.
-fn starts_below_top(kept: Expected, lines: [Text]) -> List<Int> {
+fn starts_below_top(kept: Expected, lines: [Text], least_below: Int) -> List<Int> {
   var starts = List<Int>()
   for at in 1..lines.size {
     if kept.may_begin_with(lines[at]) { starts.push(at) }
@@ -78,9 +82,18 @@ fn starts_below_top(kept: Expected, lines: [Text]) -> List<Int> {
 
   // If one of these leaves room for the rest, so does every earlier one.
   starts.truncate(
-    starts.partition_point(at => not kept.accepted_lengths(output_of(lines[at..])).is_empty())
+    starts.partition_point(
+      at => not counts_below(kept, output_of(lines[at..]), least_below).is_empty()
+    )
   )
   starts
+}
+
+// Returns each number of lines, from `least` up, that a match at the reply's top can leave below
+// it.
+fn counts_below(kept: Expected, reply: Reply, least: Int) -> List<Int> {
+  size = reply.content().count("\n") + 1
+  kept.accepted_lengths(reply).map(length => size - length).filter(count => count >= least)
 }
 
 fn output_of(lines: [Text]) -> Reply { :output(lines.join("\n")) }

@@ -66,7 +66,9 @@ internal fn Expected.has_wildcard(self) -> Bool { @pieces.size > 1 }
 internal fn Expected.wildcard_count(self) -> Int { @pieces.size - 1 }
 
 // Neither spaces nor an error's marker count as text before a wildcard.
-internal fn Expected.begins_with_wildcard(self) -> Bool { @has_wildcard() and @pieces[0].is_blank() }
+internal fn Expected.begins_with_wildcard(self) -> Bool {
+  @has_wildcard() and @pieces[0].is_blank()
+}
 
 internal fn Expected.ends_with_wildcard(self) -> Bool {
   @has_wildcard() and @pieces[@pieces.size - 1].is_blank()

@@ -207,10 +207,15 @@ fn Updater.decide(
 // Each draft that gets past this and is misread costs several readings of the whole manual. That
 // takes something outside the example, such as a comment that's open above it.
 fn Updater.may_write(self, example: Step, draft: Draft) -> Bool {
+  claim if result { keeps_its_ends(example.expected, draft.expected) }
+
+  (before, after) = (example.expected, draft.expected)
   found = @layouts[example.line].read_back(draft.splices, @syntax) else return false
   found.input == example.input
-    and found.reply == draft.expected.reply
-    and draft.expected.wildcard_count() == example.expected.wildcard_count()
+    and found.reply == after.reply
+    and after.wildcard_count() == before.wildcard_count()
+    and (before.begins_with_wildcard() or not after.begins_with_wildcard())
+    and (before.ends_with_wildcard() or not after.ends_with_wildcard())
     and not @misread.has(example.line)
 }
 

@@ -16,11 +16,17 @@ test reworded {
   `echo x\ny\ntook 5 ms`, "w / took [...] ms" => "x / y / took [...] ms"
   `echo 1\nb\n2\nZ`, "[...] / b / [...] / z"  => "[...] / b / [...] / Z"
   `echo 1\nB\n2`, "[...] / b / [...]"         => none
-  `echo `, "a / [...]"                        => "[...]"
+  `echo `, "a / [...]"                        => none
   // Fewer lines win a tie, and the lines above are settled first.
   `echo k1\nb\nk2`, "a / k[...]"              => "k[...]"
   `echo 1k\nb\n2k`, "[...]k / z"              => "[...]k"
-  `echo x\ny`, "a / [...] / z"                => "x / [...]"
+  `echo x\ny`, "a / [...]y / z"               => "x / [...]y"
+  // Text stays at each end that had some, and neither spaces nor the error marker are text.
+  `echo x\ny`, "a / [...] / z"                => none
+  `echo   x`, "a /   [...]"                   => none
+  `echo at 5`, "at [...] / z"                 => none
+  `fail x`, "a / error: [...]"                => none
+  `echo x`, "error: / [...]"                  => none
   // The error marker stays on the first line.
   `fail A\nat 5`, "error: a / at [...]"       => "error: A / at [...]"
   `fail at 5.\nZ`, "error: at [...]. / z"     => "error: at [...]. / Z"
