@@ -1,6 +1,6 @@
 // How far a skip reaches, where indented code looks like a fence.
 
-import doc_examples { Counts, Reply, Syntax, check }
+import doc_examples { Counts, InvalidDocument, Reply, Syntax, check, extract }
 
 const skip = "<!-- examples: skip -->"
 
@@ -22,4 +22,44 @@ test "a skip reaches past a listing that's underlined with tildes" {
 test "a skip covers all of an indented session whose banner is underlined with tildes" {
   session = "    Banner\n    ~~~~~~\n    >>> echo a\n    ~~~~~~\n    >>> echo drop"
   expect counts_without_session([skip, session], Syntax {}) == skipped(2)
+}
+
+// Lines that a compiler or a shell may print.
+const listed: List<Text> = ["a", "", "~~~", "      ~~~^~~", "~~~~ ^", "```", "- ```", ">~~~", "# a"]
+
+fn with_margin(margin: Str, lines: [Str]) -> Text {
+  lines.join("\n").lines().map(line => "{margin}{line}").join("\n")
+}
+
+test "no listing without a prompt keeps a skip from its examples" {
+  syntax = each(Syntax { language: "sql" }, Syntax {})
+  margin = each("    ", "\t", ">     ")
+  listing = with_margin(margin, [each(listed), each(listed), each(listed)])
+  expect counts_without_session([skip, "", listing, "", "```sql\n>>> a\n```"], syntax) == skipped(1)
+}
+
+test "no lines in a skipped session let a later example of it run" {
+  banner = "Banner\n{each("~~~", "  ~~~^~~", "---")}"
+  lines = [banner, ">>> a", each(listed), each(listed), ">>> b", each(listed), ">>> c"]
+  expect counts_without_session([skip, with_margin(each("    ", ">     "), lines)], Syntax {})
+    == skipped(3)
+}
+
+test "an indented fence takes a skip for itself, if it has examples or names a language" {
+  (fence, content) = each<(Text, Text)>(
+    ("```sh", "ls"),
+    ("~~~sh", "ls"),
+    ("~~~\{.sh}", "ls"),
+    ("```", ">>> a"),
+    ("~~~", ">>> a"),
+  )
+  note = with_margin("    ", [fence, content, fence.first_bytes(3), "", "~~~sql\n>>> b\n~~~"])
+  manual = [skip, "!!! note\n", note].join("\n")
+  for syntax in [Syntax { language: "sql" }, Syntax {}] {
+    if content == "ls" and syntax.language is none {
+      expect extract(manual) fails InvalidDocument { line: 1, mistake: :nothing_to_skip }
+    } else {
+      expect extract(manual, syntax).examples().last()?.role == :example
+    }
+  }
 }
