@@ -43,6 +43,7 @@
 - What comes before the first heading is a section with no title. Titles are compared as they're written, with their case and markup. An underlined title is just the line above the underline.
 - `continues` comes at most once in a section, before its setup and examples.
 - A `skip` reaches past prose and setup to the next code block, and indented text with no prompt counts as prose. One that isn't followed by examples in its section is refused, unless the next block is in another language.
+- A fence that's indented as code and names no language may be two rows of a listing. So with no prompt, it counts as prose too. If it has examples, and opens with tildes just below other text, its skip covers the rest of that indented text.
 - A manual whose examples are all skipped is OK, although nothing was checked.
 - Examples after broken setup still run. One that gives the right reply passes, and a blocked one counts as failed.
 - A hidden dependency is only reported, and doesn't fail an example.

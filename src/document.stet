@@ -3,7 +3,7 @@
 import ./comment { refuse_directives_in_code }
 import ./invalid { InvalidDocument, Mistake }
 import ./line { Line, LineNumber, is_consecutive, is_on_line }
-import ./markdown { Directive, Heading, read_blocks }
+import ./markdown { Code, Directive, Heading, read_blocks }
 import ./reply { Expected, Reply }
 import ./syntax { Syntax }
 import ./transcript { Exchange, read_exchanges }
@@ -95,7 +95,7 @@ pub fn extract(markdown: Str, syntax: Syntax) -> Document fails InvalidDocument 
 
     match block {
       :heading(heading) => builder.begin_section(heading)
-      :code(code) => builder.add_code(code.lines)
+      :code(code) => builder.add_code(code)
       :other_language => builder.pending_skip = none
       :directive(directive) => builder.obey(directive)
     }
@@ -117,6 +117,8 @@ type Builder {
   last_with_title: Map<Text, Size> = Map(),
   current: Section = Section { title: "" },
   pending_skip: Skip? = none,
+  // The last line and the role of a skipped listing, which may be read as several blocks.
+  skipped_listing: (Int, Role)? = none,
   // For the proofs: the document's lines, and the line of the latest step.
   source: ProofOnly<List<Str>>,
   last_line: ProofOnly<Int> = proof_only(0),
@@ -150,19 +152,22 @@ fn Builder.end_section(edit self) fails InvalidDocument {
   @finished.push(replace(edit @current, Section { title: "" }))
 }
 
-fn Builder.add_code(edit self, lines: [Line]) fails InvalidDocument {
-  proved require @may_read(lines)
+fn Builder.add_code(edit self, code: Code) fails InvalidDocument {
+  proved require @may_read(code.lines)
 
-  claim @last_line == old @last_line or any line in lines { line.number == @last_line }
+  claim @last_line == old @last_line or any line in code.lines { line.number == @last_line }
 
-  exchanges = read_exchanges(lines, @syntax)
+  exchanges = read_exchanges(code.lines, @syntax)
   var role = Role.example
   if @pending_skip.take() is some(skip) {
     if exchanges.is_empty() { refuse(skip.line, :nothing_to_skip) }
     role = :skipped(skip.reason)
+    if code.listing_end is some(end) { @skipped_listing = (end, role) }
+  } else if @skipped_listing is some((end, skipped)) and exchanges.any(found => found.line <= end) {
+    role = skipped
   }
 
-  if role is :example and not exchanges.is_empty() { refuse_directives_in_code(lines) }
+  if role is :example and not exchanges.is_empty() { refuse_directives_in_code(code.lines) }
 
   for exchange in exchanges { @add_step(exchange, role) }
 }

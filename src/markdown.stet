@@ -15,8 +15,9 @@ pub type Block = heading(Heading) | code(Code) | other_language | directive(Dire
 
 pub data Heading { line: LineNumber, title: Str }
 
-// The lines have lost the frame's margin.
-pub data Code { lines: List<Line>, frame: Frame }
+// The lines have lost the frame's margin. If the fence may only be a banner's underline,
+// `listing_end` is the last line of the indented text that it would then be part of.
+pub data Code { lines: List<Line>, frame: Frame, listing_end: Int? = none }
 
 // What's around a block of code. `indent` and `marks` are those of its fence, if it has one.
 pub data Frame {
@@ -51,6 +52,8 @@ data Context {
   margin: List<Container> = [],
   prose: Prose = :other,
   paragraph: Paragraph = Paragraph { line: 1, text: "" },
+  // The last answer of `find_listing_end`, so that no line is measured twice.
+  listing_end: Int = 0,
 }
 
 // The lines of a block that may have prompts.
@@ -126,15 +129,25 @@ fn read_block(edit context: Context, lines: [Line], syntax: Syntax) -> (Block?, 
 
   context.paragraph.refuse_directives()
   above = if start.depth == start.margin.size { context.prose } else { Prose.other }
-  context = Context { margin: start.open_margin() }
+  is_below_text = not context.paragraph.text.is_blank()
+  context = Context { margin: start.open_margin(), listing_end: context.listing_end }
   if start.is_code { return read_indented(lines, start, syntax) }
 
   if opening_fence(start.line.text.trim()) is some(fence) {
     frame = Frame { margin: start.margin, indent: start.line.indent(), marks: fence.marks }
     if fenced_code(lines, frame) is some(code) {
-      is_wanted = syntax.language.map(language => fence.is_in(language)) else true
       size = code.size + 2
-      return (if is_wanted { :code(Code { lines: code, frame }) } else { :other_language }, size)
+
+      // Two rows of marks in a listing look like a fence, and mustn't use up a skip.
+      may_be_listing = start.is_indented() and not fence.names_language()
+      if may_be_listing and not has_prompt(code, syntax) { return (none, size) }
+      if syntax.language is some(language) and not fence.is_in(language) {
+        return (:other_language, size)
+      }
+
+      may_underline = may_be_listing and is_below_text and fence.marks.starts_with("~")
+      listing_end = if may_underline { context.find_listing_end(lines, start) } else { none }
+      return (:code(Code { lines: code, frame, listing_end }), size)
     }
 
     // Indented code can look like a fence, as when tildes underline a mistake.
@@ -235,6 +248,23 @@ fn Start.open_margin(self) -> List<Container> {
   @margin.first_items(@margin.find_where(container => container is :indented(_)) else @margin.size)
 }
 
+// Returns the last line of the indented text that begins the lines, or none if they aren't
+// indented.
+fn Context.find_listing_end(edit self, lines: [Line], start: Start) -> Int? {
+  depth = try start.margin.find_where(container => container is :indented(_))
+  if @listing_end < start.line.number {
+    margin = start.margin[..depth + 1]
+    below = lines[1..].find_where(line => without_margin(line, margin).1 < margin.size)
+    @listing_end = start.line.number + (below else lines.size - 1)
+  }
+
+  @listing_end
+}
+
+fn has_prompt(lines: [Line], syntax: Syntax) -> Bool {
+  lines.any(line => syntax.after_prompt(line.text) is not none)
+}
+
 fn begins_code(inner: Line, whole: Line, syntax: Syntax) -> Bool {
   if syntax.after_prompt(inner.text) is none { return false }
 
@@ -265,17 +295,19 @@ fn read_indented(lines: [Line], start: Start, syntax: Syntax) -> (Block?, Int)
       prompt = inner
     } else if start.is_code and not inner.text.is_blank() {
       if inner.indent() < indent or is_prose_below(code, prompt, inner) { break }
+    } else if syntax.after_prompt(inner.text) is none {
+      // A prompt's ">" isn't the mark of a quote that the listing only seemed to open.
+      if begins_code(without_margin(line, start.open_margin()).0, line, syntax) { break }
     }
 
     code.push(inner)
   }
 
-  // Even if this block doesn't run, a skip in it may be meant for the next one.
-  if code.any(line => syntax.after_prompt(line.text) is not none) {
-    refuse_directives_in_code(code)
-  }
-
   size = code.size
+  if not has_prompt(code, syntax) { return (none, size) }
+
+  // Even if this block doesn't run, a skip in it may be meant for the next one.
+  refuse_directives_in_code(code)
   if syntax.language is not none { return (:other_language, size) }
   (:code(Code { lines: code, frame }), size)
 }
@@ -298,6 +330,9 @@ fn Fence.is_in(self, language: Str) -> Bool {
   name = @label.strip_prefix("\{.") else @label.trim_prefix("\{")
   @label == language or name.cut_in(language_ends).0.equals_no_case_ascii(language)
 }
+
+// What follows an underline's tildes, as in "~~~^~~", is no name.
+fn Fence.names_language(self) -> Bool { @label.bytes.any(byte => byte.is_letter()) }
 
 fn opening_fence(content: Str) -> Fence? {
   is_tildes = content.starts_with("~")

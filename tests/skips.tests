@@ -40,9 +40,14 @@ test "no listing without a prompt keeps a skip from its examples" {
 
 test "no lines in a skipped session let a later example of it run" {
   banner = "Banner\n{each("~~~", "  ~~~^~~", "---")}"
-  lines = [banner, ">>> a", each(listed), each(listed), ">>> b", each(listed), ">>> c"]
+  (first, second, third) = (each(listed), each(listed), each(listed))
+  lines = [banner, ">>> a", first, second, ">>> b", third, ">>> c"]
+
+  // Outside of code, these marks are a fence in a quote, and the prompt between them is its text.
+  has_quoted_fence =
+    banner != "Banner\n---" and first == "~~~" and second == ">~~~" and third == ">~~~"
   expect counts_without_session([skip, with_margin(each("    ", ">     "), lines)], Syntax {})
-    == skipped(3)
+    == skipped(if has_quoted_fence { 2 } else { 3 })
 }
 
 test "an indented fence takes a skip for itself, if it has examples or names a language" {
@@ -62,4 +67,16 @@ test "an indented fence takes a skip for itself, if it has examples or names a l
       expect extract(manual, syntax).examples().last()?.role == :example
     }
   }
+}
+
+test "a skipped session's skip ends with its indented text" {
+  session = with_margin("    ", ["Banner\n~~~\n>>> a\n~~~\n>>> b"])
+  expect extract([skip, session, "Then:", "    >>> c"].join("\n"))
+      .examples()
+      .map(example => example.role)
+    == [:skipped(""), :skipped(""), :example]
+}
+
+test "a prompt is read below a listing that opens like a fence in a quote" {
+  expect extract("    >~~~\n    >>> a").examples().map(example => example.input) == ["a"]
 }
