@@ -1,6 +1,6 @@
 // Directives that can't be obeyed. Passing over one would run an example that was to be skipped.
 
-import doc_examples { InvalidDocument, Reply, Syntax, check }
+import doc_examples { Counts, InvalidDocument, Reply, Syntax, check, update }
 import ./registers { Registers, check_lines, evaluate, verdicts }
 
 const skip = "<!-- examples: skip -->"
@@ -84,6 +84,26 @@ test "a reply can have an ordinary comment, or a directive after a wildcard" {
 
 test "an indented skip that comes before the block's first prompt is obeyed" {
   expect verdicts(check_lines(["    {skip}", "    >>> a = 1"])) == [(2, "skipped")]
+}
+
+test "a directive that's only shown in a listing is refused" {
+  listing = with_margin("    ", [each(skip, "<!-- examples: setup\n>>> echo drop\n-->")])
+  lines = ["Write:\n", listing[..], "\nThen:\n\n    >>> echo a\n    b"]
+  expect refusal(lines) == "line 3: {misplaced}"
+  expect update(lines.join("\n"), never_start, evaluate) fails InvalidDocument { line: 3, .. }
+}
+
+fn never_start() -> Registers { panic("a session started") }
+
+test "an indented directive is obeyed above an example in the same text, or if it's no code" {
+  example = "    >>> echo a\n    b"
+  manual = each<Text>(
+    "Write:\n\n    {skip}\n\n{example}",
+    "1.  Write:\n\n    {skip}\n\nThen:\n\n{example}",
+    "!!! note\n\n    {skip}\n    ```\n{example}\n    ```",
+  )
+  expect check(manual, never_start, evaluate).counts()
+    == Counts { passed: 0, failed: 0, skipped: 1 }
 }
 
 const misspelled = "a directive is spelled '<!-- examples: skip -->', "
