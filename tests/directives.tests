@@ -106,6 +106,61 @@ test "an indented directive is obeyed above an example in the same text, or if i
     == Counts { passed: 0, failed: 0, skipped: 1 }
 }
 
+test "a directive that's indented as code is obeyed exactly if an example follows in that text" {
+  (first, margin) = each<(Text, Text)>(("", ""), ("> ", "> "), ("- ", "  "), ("10. ", "    "))
+  indent = each("", "   ", "    ", "        ")
+  directive = each(
+    skip,
+    "<!--\nexamples: skip\n-->",
+    "<!-- examples: continues -->",
+    "<!-- examples: setup\n>>> a\n-->",
+  )
+
+  // What comes between the directive and the example, and whether it ends the indented text.
+  (between, is_end) = each<(Text, Bool)>(
+    ("", false),
+    ("    Then:", false),
+    ("    ~~~^~~\n", false),
+    ("    <!-- examples: setup\n    >>> a\n    -->", false),
+    ("Then:", true),
+    ("   <!-- a -->", true),
+  )
+
+  (example, is_indented) = each<(Text, Bool)>(
+    ("    >>> a", true),
+    ("    ```\n    >>> a\n    ```", true),
+    ("```\n>>> a\n```", false),
+  )
+  below = with_margin(margin, ["", with_margin(indent, [directive]), between, "", example])
+  found = refusal(["# A", "{first}Write:", below])
+  has_example = is_indented and not is_end
+  if indent.size >= 4 and not has_example {
+    expect found == "line 4: {misplaced}"
+  } else if between.contains("setup") and not has_example {
+    expect found == "line {4 + directive.lines().size}: {misplaced}"
+  } else {
+    expect found is none
+  }
+}
+
+test "what isn't read as an example doesn't get an indented directive obeyed" {
+  (below, syntax) = each<(Text, Syntax)>(
+    ("", Syntax {}),
+    (">>>", Syntax {}),
+    (">>> a", Syntax { language: "sql" }),
+    ("```sh\n>>> a\n```", Syntax { language: "sql" }),
+  )
+  listing = with_margin("    ", [each(skip, "<!-- examples: setup\n>>> a\n-->"), below])
+  expect refusal([listing, each("", "```sql\n>>> a\n```")], syntax) == "line 1: {misplaced}"
+}
+
+test "a fence may show a directive, whether or not it's indented" {
+  marks = each("```", "~~~")
+  fence = with_margin(each("", "    "), [marks + each("", "markdown"), each(directives), marks])
+  expect verdicts(check_lines([fence, each("", "Then:"), "    >>> a = 1"])).map(found => found.1)
+    == ["passed"]
+}
+
 const misspelled = "a directive is spelled '<!-- examples: skip -->', "
   + "'<!-- examples: continues -->' or '<!-- examples: setup'"
 
