@@ -9,7 +9,7 @@ import ./line { Line, LineNumber, is_consecutive, is_on_line }
 import ./margin { Container, code_margin, is_indented, open_container, without_margin }
 import ./prose { Prose, classify, hashed_title, is_underline }
 import ./syntax { Syntax }
-import ./transcript { prompt_indent }
+import ./transcript { prompt_indent, read_exchanges }
 
 pub type Block = heading(Heading) | code(Code) | other_language | directive(Directive)
 
@@ -45,7 +45,10 @@ pub fn Frame.inner(self, line: Line) -> Line? {
 }
 
 // A comment that begins with "examples:". The command is the rest of that line.
-pub data Directive { line: LineNumber, command: Str, body: List<Line> }
+pub data Directive { line: LineNumber, command: Str, body: List<Line>, listing: Listing? }
+
+// Where a directive that's indented as code opens, and the last line of that indented text.
+pub data Listing { start: LineNumber, end: Int }
 
 // The quotes and items that the lines so far have left open, and what the last one was part of.
 data Context {
@@ -99,7 +102,31 @@ pub fn read_blocks(markdown: Str, syntax: Syntax) -> List<Block> fails InvalidDo
   }
 
   context.paragraph.refuse_directives()
+  refuse_shown_directives(blocks, syntax)
   blocks
+}
+
+// A directive that's indented as code may only be on show, unless an example follows in that text.
+fn refuse_shown_directives(blocks: [Block], syntax: Syntax) fails InvalidDocument {
+  proved require every block in blocks { is_consecutive(block.lines()) }
+
+  // If an example is in time for the first of several directives, it's in time for them all.
+  var waiting: Listing? = none
+  for block in blocks {
+    if waiting is some(listing) {
+      :code(code) = block else continue
+      exchanges = read_exchanges(code.lines, syntax)
+      example = exchanges.first() else continue
+      if example.line > listing.end { break }
+      waiting = none
+    } else if block is :directive(directive) {
+      waiting = directive.listing
+    }
+  }
+
+  if waiting is some(listing) {
+    fail InvalidDocument { line: listing.start, mistake: :directive_in_code }
+  }
 }
 
 fn numbered_lines(markdown: Str) -> List<Line> {
@@ -303,11 +330,11 @@ fn read_indented(lines: [Line], start: Start, syntax: Syntax) -> (Block?, Int)
     code.push(inner)
   }
 
-  size = code.size
-  if not has_prompt(code, syntax) { return (none, size) }
-
   // Even if this block doesn't run, a skip in it may be meant for the next one.
   refuse_directives_in_code(code)
+
+  size = code.size
+  if not has_prompt(code, syntax) { return (none, size) }
   if syntax.language is not none { return (:other_language, size) }
   (:code(Code { lines: code, frame }), size)
 }
@@ -397,7 +424,9 @@ fn read_comment(edit context: Context, lines: [Line], start: Start, opening: Str
     trailing = after else continue
 
     refuse_near_miss(text_of(inside), lines[0].number)
-    directive = read_directive(inside)
+    listing =
+      context.find_listing_end(lines, start).map(end => Listing { start: lines[0].number, end })
+    directive = read_directive(inside, listing)
     if directive is not none and not trailing.is_blank() {
       fail InvalidDocument { line: line.number, mistake: :directive_shares_line }
     }
@@ -435,12 +464,13 @@ fn comment_line(line: Line, start: Start, comment: [Line]) -> Line? fails Invali
   if belongs { inner.outdented(start.line.indent()) } else { none }
 }
 
-fn read_directive(comment: [Line]) -> Block? {
+fn read_directive(comment: [Line], listing: Listing?) -> Block? {
   at = try comment.find_where(line => not line.text.is_blank())
   command = try comment[at].text.trim().strip_prefix(directive_label)
   :directive(Directive {
     line: comment[at].number,
     command: command.trim(),
     body: copy comment[at + 1..],
+    listing,
   })
 }

@@ -294,7 +294,9 @@ test "a comment may have an ordinary one inside it, and a quoted directive after
     == [(3, "passed")]
 }
 
-test "a directive stays unnoticed in indented code that opens like a fence and has no prompts" {
-  code = with_margin("    ", ["~~~", each<Text>(skip, "<!-- a {skip}")])
+test "indented code that only opens like a fence can't show a directive at a line's start" {
+  expect refusal([with_margin("    ", ["~~~", skip]), "Prose.", "", "    >>> a = 1"])
+    == "line 2: {misplaced}"
+  code = with_margin("    ", ["~~~", "<!-- a {skip}"])
   expect verdicts(check_lines([code, "Prose.", "", "    >>> a = 1"])) == [(5, "passed")]
 }
