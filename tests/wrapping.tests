@@ -1,6 +1,6 @@
 // Prose that wraps onto a line which looks like a list's item.
 
-import doc_examples { Counts, Syntax }
+import doc_examples { Counts, Document, Syntax, extract }
 import ./registers { causes }
 import ./shell { checked, updated }
 
@@ -19,4 +19,32 @@ test "a wrapped line that begins with a number doesn't hide the example below it
 test "but the number 1 begins a list, so what's below it is a quote" {
   expect checked(limits("1. For example:"), Syntax { prompt: "> " }).counts()
     == Counts { passed: 1, failed: 0, skipped: 0 }
+}
+
+// In Markdown, an item can only interrupt a paragraph if it has text, and a bullet or the number 1.
+const wrapped_lines: List<Text> = [
+  "2. a", "0) a", "10. a", "11.  a", "2. - a", "2.     > a", "10.", "1.", "*", "+",
+]
+
+const items: List<Text> = ["1. a", "1) a", "01. a", "- a", "* a", "+ a"]
+
+fn read(lines: [Str]) -> Document { extract(lines.join("\n"), Syntax { prompt: "> " }) }
+
+test "a manual is read the same wherever its prose wraps, unless readers see a list" {
+  (first, margin) = each<(Text, Text)>(("", ""), ("> ", "> "), ("- ", "  "), ("3. ", "   "))
+  line = each(wrapped_lines + items)
+  wrapped = margin + each("", " ") + line
+  found = read(["{first}It is", wrapped, margin, "{margin}    > b"]).examples()
+  expect found.map(example => example.input) == if items.has(line) { [] } else { ["b"] }
+}
+
+test "any number begins an item where there's no paragraph to interrupt" {
+  above = each("", "Prose.\n", "# A", "1. a", "- a\nb", "> a", "a | b\n-|-", "```\n```")
+  expect read([above, "2. b", "", "    > c"]).examples().is_empty()
+}
+
+test "a wrapped line can be underlined as a heading" {
+  line = each(wrapped_lines + items)
+  titles = read(["It is", line, each("===", "---")]).sections[1..].map(section => section.title)
+  expect titles == if items.has(line) { [] } else { [line].list() }
 }
