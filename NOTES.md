@@ -33,6 +33,7 @@
 - For a directive that's indented as code, the indented text ends at the first text that isn't four columns in, even within its comment. The example that follows may be skipped, but setup, a bare prompt and code that my `language` leaves unread don't count. It's refused at the line where its comment opens.
 - In a list, four columns from the page's edge will do, unless the prompt is `>`, `-`, `+`, `*` or `#`, which readers see as Markdown there.
 - If a prompt is four columns in from its list item's text, a blank line and then text that isn't end its block, unless the text above them was already further out than the prompt.
+- As in Markdown, an item only interrupts a paragraph of its own quote or item if it has text, and a bullet or the number 1. Any other such line is wrapped prose.
 - Outside of code, fences and comments count at any indentation, and in lists and quotes. A heading doesn't count if its line has four columns of indentation, or the mark of a quote or an item.
 - A fence is refused unless it's closed within its quote or list item. If it's indented as code and isn't closed there, it's just code.
 - HTML is read as prose, so a tag just above `---` is a heading.

@@ -42,6 +42,15 @@ pub fn open_container(line: Line) -> (Container, Line)? {
   (:item(rest.column - line.column + gap), rest.outdented(gap))
 }
 
+// Whether the line has an item's mark, but is more of any paragraph that's just above it. To
+// interrupt one, an item needs text, and a bullet or the number 1.
+pub fn is_weak_item(line: Line) -> Bool {
+  if is_indented(line) { return false }
+  rest = after_list_mark(line) else return false
+  mark = line.text.trim_suffix(rest.text).trim_start()
+  rest.text.is_blank() or mark.trim_start_chars("0") is not ("1." | "1)" | "-" | "+" | "*")
+}
+
 // Removes as much of the margin as the line has, and returns how many containers that was.
 pub fn without_margin(line: Line, margin: [Container]) -> (Line, Size) {
   from line

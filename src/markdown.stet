@@ -6,7 +6,9 @@ import ./comment {
 }
 import ./invalid { InvalidDocument }
 import ./line { Line, LineNumber, is_consecutive, is_on_line }
-import ./margin { Container, code_margin, is_indented, open_container, without_margin }
+import ./margin {
+  Container, code_margin, is_indented, is_weak_item, open_container, without_margin,
+}
 import ./prose { Prose, classify, hashed_title, is_underline }
 import ./syntax { Syntax }
 import ./transcript { prompt_indent, read_exchanges }
@@ -148,7 +150,7 @@ fn read_block(edit context: Context, lines: [Line], syntax: Syntax) -> (Block?, 
   claim if succeeds { 1 <= result.1 <= lines.size }
   claim if succeeds and result.0 is some(block) { is_part_of(block.lines(), lines[..result.1]) }
 
-  start = split_margin(lines[0], context.margin, syntax)
+  start = context.split_margin(lines[0], syntax)
   if context.wraps_onto(start, lines) {
     context.paragraph.text.add("\n{start.line.text}")
     return read_heading(edit context, lines)
@@ -232,7 +234,7 @@ fn begins_fence_or_comment(line: Line) -> Bool {
 // Below a quote or an item, and not in it, an underline is a horizontal rule.
 fn Context.is_underlined(self, title: Line, below: Line) -> Bool {
   @prose is :paragraph
-    and open_container(title) is none
+    and (open_container(title) is none or (@paragraph.line < title.number and is_weak_item(title)))
     and is_underline(below)
     and without_margin(below, @margin).1 == @margin.size
 }
@@ -249,18 +251,19 @@ spec fn is_part_of(part: [Line], source: [Line]) -> Bool {
 // A block's first line. The first `depth` containers of its margin were already open.
 data Start { margin: List<Container>, depth: Size, line: Line, is_code: Bool }
 
-fn split_margin(whole: Line, open: [Container], syntax: Syntax) -> Start {
+fn Context.split_margin(self, whole: Line, syntax: Syntax) -> Start {
   from whole
 
   claim result.line.is_part_of(whole)
 
-  (rest, depth) = without_margin(whole, open)
-  var margin = copy open[..depth], line = rest
+  (rest, depth) = without_margin(whole, @margin)
+  is_wrapped = @prose is :paragraph and depth == @margin.size and is_weak_item(rest)
+  var margin = copy @margin[..depth], line = rest
   while not begins_code(line, whole, syntax) {
     decreases line.text.size
 
-    (container, inner) = open_container(line)
-      else return Start { margin, depth, line, is_code: false }
+    opened = if is_wrapped { none } else { open_container(line) }
+    (container, inner) = opened else return Start { margin, depth, line, is_code: false }
     margin.push(container)
     line = inner
   }

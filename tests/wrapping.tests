@@ -34,7 +34,7 @@ test "a manual is read the same wherever its prose wraps, unless readers see a l
   (first, margin) = each<(Text, Text)>(("", ""), ("> ", "> "), ("- ", "  "), ("3. ", "   "))
   line = each(wrapped_lines + items)
   wrapped = margin + each("", " ") + line
-  found = read(["{first}It is", wrapped, margin, "{margin}    > b"]).examples()
+  found = read(["{first}It is", wrapped, margin, "{margin}     > b"]).examples()
   expect found.map(example => example.input) == if items.has(line) { [] } else { ["b"] }
 }
 
