@@ -158,6 +158,10 @@ fn main() {
   comments = "<!--\nExamples: none\n-->\n".repeat(100_000)
   measure("comments", "{comments}```\n{comments}>>> a\n1\n```", passed(1), 2)
 
+  // All of this is one indented text, whose end matters to each directive and underline in it.
+  note = "    <!-- examples: skip -->\n    Banner\n    ~~~\n    >>> a\n    ~~~\n".repeat(100_000)
+  measure("a long note", note, Counts { passed: 0, failed: 0, skipped: 100_000 }, 0)
+
   long_lines = ["> ", "- ", "x`", "x<!--", "#", "1"].map(piece => piece.repeat(1_000_000))
   measure(
     "long lines",
