@@ -8,7 +8,7 @@
 2. A section never sees state from another, unless it declares that it continues it.
 3. A failure after broken setup is marked as blocked by that setup, and no other failure is.
 4. An example passes only if my tool's reply is the one in the manual, apart from wildcards. An error never passes for output, or output for an error.
-5. An example that I marked to be skipped never runs, and my setup is never left out of a rerun.
+5. An example that I marked to be skipped never runs, and no example runs without the setup above it.
 6. An example is only said to be broken by an earlier one if a rerun without that one passed.
 7. A failure is reported at the line of the document where its prompt is.
 8. If I begin a line with a skip in an indented block that has prompts, or in a fence whose examples would run, the manual is refused and nothing runs. So it is if I mistype a skip in one of the ways that README.md lists.
@@ -36,7 +36,7 @@
 - As in Markdown, an item only interrupts a paragraph of its own quote or item if it has text, and a bullet or the number 1. Any other such line is wrapped prose.
 - Outside of code, fences and comments count at any indentation, and in lists and quotes. A heading doesn't count if its line has four columns of indentation, or the mark of a quote or an item.
 - A fence is refused unless it's closed within its quote or list item. If it's indented as code and isn't closed there, it's just code.
-- HTML is read as prose, so a tag just above `---` is a heading.
+- Since HTML is read as prose, a tag just above `---` is a heading.
 - Examples and headings in an ordinary comment are ignored. One that begins after other text is only a comment if its paragraph closes it.
 - A comment is refused if it has a directive anywhere inside it, even in backticks. So is an ordinary one that leaves its quote, item or indentation before its last line.
 - In a fence, an indented block, or indented text from a line that opens like a fence, what looks like a comment is only text. So a directive has to begin its line to be noticed, and if the fence is never closed, it's refused.
@@ -47,11 +47,11 @@
 - A `skip` reaches past prose and setup to the next code block, and indented text with no prompt counts as prose. One that isn't followed by examples in its section is refused, unless the next block is in another language.
 - A fence that's indented as code and names no language may be two rows of a listing. So with no prompt, it counts as prose too. If it has examples, and opens with tildes just below other text, its skip covers the rest of that indented text.
 - A manual whose examples are all skipped is OK, although nothing was checked.
-- Examples after broken setup still run. One that gives the right reply passes, and a blocked one counts as failed.
+- An example after broken setup passes if it gives the right reply, and a blocked one counts as failed. Setup that breaks only in a rerun blocks nothing.
 - A hidden dependency is only reported, and doesn't fail an example.
 - Reruns don't report a dependency that either of two examples supplies. An example that a failed one and a passing one each break is called outdated.
 - The first run decides whether an example passed. If it fails when the session is repeated, it only gets a note.
-- A section that several others continue is run again for each of them that runs. Its examples count in the first of those sessions, and its setup is reported if it breaks in any.
+- A section that several others continue is run again for each of them that runs. Its examples count in the first of those sessions, and its setup is reported if it breaks in the first run of any.
 - Setup that only breaks in a later session doesn't block a failure in an earlier one. The report then has broken setup above a failure that isn't marked as blocked.
 - If several examples could be named, `broken_by` names the nearest, and the other causes name the earliest.
 - An update with an empty list of lines updates nothing. A setup's prompt can't be named, since it isn't an example's.
@@ -61,7 +61,7 @@
 - An update never puts an error marker alone on a line above its message, or moves it to or from a line with a wildcard. If it would have to, the example is left for its wildcard.
 - If an update leaves an empty line last in a manual that had no final line ending, that line loses just its own ending. So the manual then ends with that of the line above.
 - A chosen section still gets the state of those that it continues, so their setup and examples run. Those examples are counted as skipped, but may be named as a cause or a dependency. Nothing else outside the choice runs, and no rerun is made just to explain an example outside it.
-- A chosen section's setup always runs. A chosen section with nothing but skipped examples starts no session, even if it continues another.
+- A chosen section's setup always runs at least once. A chosen section with nothing but skipped examples starts no session, even if it continues another.
 - Setup that breaks in a section that a chosen one continues is reported, blocks the failures after it, and fails the check.
 - In an update, an example that ran outside the choice isn't a skip for `after_skip`. If it failed, it's a failure that was left, for `after_failure`.
 - A heading with no text has the empty title, so that title chooses its section too.

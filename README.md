@@ -53,7 +53,7 @@ Examples go in fenced or indented code blocks. An example is a prompt, any conti
 
 A fence's language begins after any `{` or `{.`, and ends at the first space, comma or brace. The case of A to Z doesn't matter. So `SQL`, `sql,linenos` and `{.sql}` all name "sql", but `sqlite` and `text,sql` don't. A fence is also read if its first word is exactly your `language`, as with "{sql}".
 
-Every Markdown heading, of any level, begins a section with a new session, unless it's in a quote or begins a list item. Nothing in HTML counts, such as `<h2>` or `<pre>`. Directives are comments on lines of their own, so readers don't see them:
+Every Markdown heading, of any level, begins a section with a new session, unless it's in a quote or begins a list item. HTML is read as prose, so `<h2>` begins no section, and **a Markdown heading or an indented example counts even inside `<pre>`.** Directives are comments on lines of their own, so readers don't see them:
 
 ```markdown
 ## Bigger totals
@@ -102,7 +102,11 @@ An example that passes lists the earlier ones that it fails without, which are i
 
 A wildcard says that you know the reply varies, as in `1 in [...] ms`. So if such an example fails again with another reply, it's `broken_by` if a rerun passes, or else `outdated` if no earlier example in its session failed, and only otherwise `unsteady`. A reply that also varies outside its wildcards can be given one of these causes by chance.
 
-**Inputs run many times, with earlier examples left out.** So `start` has to give a session that shares nothing with the last one, which includes resetting any database or folder. Put whatever makes the examples safe to run in `start` or in setup, which is never left out. A session of n inputs takes about n² evaluations, and up to twice that if some fail. Pass `reruns: false` to run each session once. The package has no time limit, and doesn't catch a panic in your evaluator.
+**Inputs run many times, with earlier examples left out.** So `start` has to give a session that shares nothing with the last one, which includes resetting any database or folder. No example runs without the setup above it, but a rerun may stop before setup that's below the last example it needs.
+
+**Examples still run after setup breaks,** even if it breaks only in a rerun, which isn't reported. So put whatever makes them safe to run in `start`, or in setup that needs no example.
+
+A session of n inputs takes about n² evaluations, and up to twice that if some fail. Pass `reruns: false` to run each session once. The package has no time limit, and doesn't catch a panic in your evaluator.
 
 ## Choosing sections
 While you edit part of a manual, pass its titles as `sections`, to `check` or `update`:
@@ -190,7 +194,7 @@ These hold for any document and syntax, whatever your tool replies, even if its 
 **Every run, including the reruns**
 - It calls `start` once, and `evaluate` is only ever given that session.
 - Its steps come once each, in the document's order. A step only comes after steps of its own section, and of those that it continues, directly or through others.
-- No step runs without all of the setup above it in those sections. That's as much as is proved of the rule that setup is never left out. **A rerun stops at the last example that it needs, so don't rely on setup below that to clean up.**
+- No step runs without all of the setup above it in those sections. That setup may have broken. **A rerun may stop at the last example that it needs, so don't rely on setup below that to clean up.**
 - An example that was extracted as one to skip never runs, and nothing runs if `extract` refuses the document.
 
 **A list of titles**
@@ -210,11 +214,11 @@ These hold for any document and syntax, whatever your tool replies, even if its 
 - The new text has the same sections, setup, skips and inputs. Each updated example accepts the reply that it failed with, and only begins or ends with a wildcard where it did before. Every other step, chosen or not, expects the same reply as before. This is checked on every call, by reading the new text back.
 
 **What's only tested**
-- Reading a manual: finding each example, heading and directive, with the right input and reply, refusing a mistyped or misplaced directive, and picking the fences in your language. The tests have examples, and 3,600 generated manuals in different layouts.
+- Reading a manual: finding each example, heading and directive, with the right input and reply, finding the examples that a skip covers, refusing a directive that's mistyped, misplaced or only shown, and picking the fences in your language. The tests have examples, and 3,600 generated manuals in different layouts.
 - Splitting a reply at its wildcards, and tidying its whitespace. These are compared with slow models on all short texts.
 - Hidden dependencies, the causes other than `blocked_by_setup` and `broken_by`, and which line is named when several could be. It's also only tested that an example is called broken whenever it should be, and not `outdated`. Most of this is compared with a slow model on 3,000 generated manuals, half of them for a tool that prints timings.
 - Which examples an update changes, since one that changed none would meet the claims. That includes leaving an example for the other reasons in the table, such as `after_skip`, the order and new lines of its changes, and that the other examples get the same results in the new text. These are compared with a slow model on 4,000 updates.
-- The bytes of an update: that it writes your tool's own words, and leaves your prose and the other sections as they were. That's tested on 2,400 updates of manuals in different layouts. Keeping wildcards is tested on short replies.
+- The bytes of an update: that it writes your tool's own words, and leaves your prose and the other sections as they were. That's tested on 2,400 updates of manuals in different layouts, and with prompts that have leading spaces or tabs. Which lines go around the wildcards, and telling whether a reply begins or ends with one, are tested on short replies.
 - That chosen examples have the causes and dependencies that they have in a whole check, against the slow model on nearly 2,000 manuals. How many sessions and reruns a choice takes, and which title a refusal gives you, are only tested too.
 - That a valid manual and list aren't refused, since the claims about a report say nothing if `check` fails or panics.
 - The text of `describe`, the order of `broken_setup`, which session an example counts in if it's in several, and that a session is dropped before the next starts.

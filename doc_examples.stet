@@ -104,7 +104,8 @@ pub fn check<State, E>(
 
   claim if succeeds { is_all_that_broke(result.broken_setup) }
 
-  // No run shows a step what it isn't meant to see, has a skipped example, or lacks any setup.
+  // No run shows a step what it isn't meant to see, has a skipped example, or lacks the setup above
+  // one of its steps.
   claim before play(script) {
     extract(markdown, syntax) returns document and may_run(document, script)
   }

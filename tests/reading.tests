@@ -128,3 +128,8 @@ test "a prompt's own leading spaces aren't indentation" {
   syntax = Syntax { prompt: " in> ", continuation: " ..> " }
   expect exchanges(["```", " in> a", " ..> b", "  1", "```"], syntax) == [("a\nb", "  1")]
 }
+
+test "HTML is read as prose, so a heading and an indented example count inside it" {
+  lines = ["<h2>A</h2>\n<pre>\n# B\n    >>> a\n    1\n</pre>"]
+  expect titles(lines) == ["B"] and exchanges(lines) == [("a", "1")]
+}

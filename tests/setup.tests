@@ -69,3 +69,25 @@ test "setup runs even if no example comes after it" {
   report = check_lines(["    >>> x = 1", "# A\n<!-- examples: setup\n>>> x := 1\n-->"])
   expect report.broken_setup.map(setup => setup.step.line) == [4] and not report.is_ok()
 }
+
+test "a rerun goes on past setup that breaks in it, and may stop before setup that's further down" {
+  manual = [
+    "    >>> x = 1",
+    "<!-- examples: setup\n>>> x += 1\n-->",
+    "    >>> y = 1",
+    "<!-- examples: setup\n>>> z = 1\n-->",
+  ].join("\n")
+
+  var inputs = List<Text>()
+  report = check(
+    manual,
+    () => Registers(),
+    (edit registers, input) => {
+      inputs.push(input)
+      evaluate(edit registers, input)
+    },
+  )
+
+  expect report.is_ok()
+  expect inputs.join(", ").ends_with("z = 1, x += 1, y = 1")
+}
