@@ -32,14 +32,14 @@
 - A directive inside such a block is refused, even if the block is skipped or a language is set.
 - For a directive that's indented as code, the indented text ends at the first text that isn't four columns in, even within its comment. The example that follows may be skipped, but setup, a bare prompt and code that my `language` leaves unread don't count. It's refused at the line where its comment opens.
 - In a list, four columns from the page's edge will do, unless the prompt is `>`, `-`, `+`, `*` or `#`, which readers see as Markdown there.
-- If a prompt is four columns in from its list item's text, a blank line and then text that isn't end its block, unless the text above them was already further out than the prompt.
+- Where a prompt is four columns in from its list item's text, text after a blank line that isn't four columns in is the item's prose. But if the text above the blank line is already further out than the prompt, as with a prompt that has spaces of its own, the reply goes on.
 - As in Markdown, an item only interrupts a paragraph of its own quote or item if it has text, and a bullet or the number 1. Any other such line is wrapped prose.
 - Outside of code, fences and comments count at any indentation, and in lists and quotes. A heading doesn't count if its line has four columns of indentation, or the mark of a quote or an item.
 - A fence is refused unless it's closed within its quote or list item. If it's indented as code and isn't closed there, it's just code.
 - Since HTML is read as prose, a tag just above `---` is a heading.
 - Examples and headings in an ordinary comment are ignored. One that begins after other text is only a comment if its paragraph closes it.
 - A comment is refused if it has a directive anywhere inside it, even in backticks. So is an ordinary one that leaves its quote, item or indentation before its last line.
-- In a fence, an indented block, or indented text from a line that opens like a fence, what looks like a comment is only text. So a directive has to begin its line to be noticed, and if the fence is never closed, it's refused.
+- In a fence or an indented block of examples, what looks like a comment is only text, so a directive has to begin its line to be noticed. So it is in indented code that opens like a fence and is never closed, where such a directive is always refused.
 - In a mistyped directive, a line break counts as a space, and a word ends at anything but a letter, a digit or `_`. It's refused at the line where its comment opens. After a correct `examples:`, a mistyped word is refused as an unknown directive.
 - A comment ends at the first `-->`, as in HTML, so setup can't contain that.
 - What comes before the first heading is a section with no title. Titles are compared as they're written, with their case and markup. An underlined title is just the line above the underline.

@@ -74,7 +74,7 @@ Every Markdown heading, of any level, begins a section with a new session, unles
 
 A directive goes outside the code. The manual is refused if one begins a line of an indented block that has prompts, or of a fence whose examples would run. A fence that's skipped, is in another language or has no examples may show directives. If a reply really has such a line, put a wildcard in front.
 
-A directive that's indented as code, four columns in from its quote, its list item's text or the page's edge, is obeyed only if an example follows it before that indented text ends. Otherwise the manual is refused at its line. **So one that you only show is still obeyed if the same listing goes on to an example.** To show a directive safely, put it in a fence, indented or not.
+A directive that's indented as code, four columns in from its quote, its list item's text or the page's edge, is obeyed only if an example follows it before that indented text ends. Otherwise the manual is refused at its line. **So one that you only show is still obeyed if the same listing goes on to an example.** To show a directive safely, put it in a fence that has no examples, indented or not.
 
 A directive inside another comment is refused. A mistyped directive is refused too, wherever a directive would be noticed. That's a comment that begins with any extra hyphens, "example" or "examples", a colon and the whole word "skip", "setup" or "continues", in any case and with or without spaces, such as `<!--- Example: skip --->`. **Any other comment is ordinary, unless it begins with `examples:`.** So the example below `<!-- examples skip -->` or `<!-- exmaples: skip -->` runs.
 
