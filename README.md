@@ -41,7 +41,7 @@ manual.md: 3 passed, 0 failed, 0 skipped
 demo/ checks a calculator's manual, which is wrong on purpose. Build it with `stet build demo/main.stet -o tmp/demo`, and run `tmp/demo demo/manual.md`. To see an update, run `tmp/demo --update demo/manual.md | diff demo/manual.md -`.
 
 ## Writing examples
-Examples go in fenced or indented code blocks. An example is a prompt, any continuation lines, and then its reply, which runs to the next prompt or the end of the block. With no reply, it has to print nothing. **A block's first prompt isn't read if it lacks its space,** as in `>>>1`, so that example is neither run nor counted. To change the markers, pass a `Syntax`, such as `Syntax { prompt: "sql> " }`.
+Examples go in fenced or indented code blocks. An example is a prompt, any continuation lines, and then its reply, which runs to the next prompt or the end of the block. With no reply, it has to print nothing. **A block's first prompt isn't read if it lacks its space,** as in `>>>1`, so that example is neither run nor counted. To change the markers, pass a `Syntax`, such as `Syntax { prompt: "sql> " }`. Leave a block's indentation out of the prompt, since a prompt's own spaces aren't taken off its reply.
 
 | Field | Default | Meaning |
 |-|-|-|
