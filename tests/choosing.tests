@@ -226,3 +226,25 @@ test "a failure outside the choice holds back just those that it may have caused
   expect decisions(updated(text, only: [6], sections: ["B"]))
     == [(6, :updated), (8, :left(:not_named))]
 }
+
+test "it holds them back in each chosen section that continues it" {
+  below = "<!-- examples: continues A --> / >>> get a / 1"
+  lines = "# A / >>> set a 2 / ok / # B / {below} / # C / {below}"
+  report = checked(lines, ["B", "C"])
+  expect verdicts(report)[0] == (2, "skipped")
+  expect causes(report) == [(6, :affected_by(2)), (10, :affected_by(2))]
+
+  result = updated(manual(lines), sections: ["B", "C"])
+  expect decisions(result) == [(6, :left(:after_failure)), (10, :left(:after_failure))]
+  expect result.text == manual(lines)
+}
+
+test "a chosen reply with a timing is only updated if a wildcard covers that" {
+  above = "# A / >>> set a 2 / # B / {continues} / >>> time a"
+  covered = updated(manual("{above} / Took: / 2 in [...] ms"), sections: ["B"])
+  expect decisions(covered) == [(5, :updated)] and covered.text == manual("{above} / 2 in [...] ms")
+
+  text = manual("{above} / Took: / 2 in 0 ms")
+  uncovered = updated(text, sections: ["B"])
+  expect decisions(uncovered) == [(5, :left(:unsteady))] and uncovered.text == text
+}

@@ -2,6 +2,7 @@
 
 import doc_examples { Counts, InvalidDocument, Reply, Syntax, check, update }
 import ./registers { Registers, check_lines, evaluate, verdicts }
+import ./shell { checked }
 
 const skip = "<!-- examples: skip -->"
 const misplaced = "a directive goes outside the code, and isn't indented with it"
@@ -299,4 +300,15 @@ test "indented code that only opens like a fence can't show a directive at a lin
     == "line 2: {misplaced}"
   code = with_margin("    ", ["~~~", "<!-- a {skip}"])
   expect verdicts(check_lines([code, "Prose.", "", "    >>> a = 1"])) == [(5, "passed")]
+}
+
+test "a note can continue a section, and have setup" {
+  note = [
+    "<!-- examples: continues A -->",
+    "<!-- examples: setup\n>>> add a 1\n-->",
+    ">>> get a\n2",
+  ].join("\n")
+  report = checked("# A\n    >>> set a 1\n# B\n!!! note\n{with_margin("    ", [note])}")
+  expect report.describe("m")
+    == "m:9: note: needs the example at line 2\nm: 2 passed, 0 failed, 0 skipped"
 }

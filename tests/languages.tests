@@ -1,7 +1,8 @@
 // Which fences are read when a language is set.
 
 import doc_examples { InvalidDocument, Syntax, check, extract }
-import ./registers { Registers, evaluate, verdicts }
+import ./registers { Registers, causes, evaluate, verdicts }
+import ./shell { checked, updated }
 
 fn fence_verdicts(language: Str, info: Str) -> List<(Int, Text)> {
   report = check("```{info}\n>>> a = 1\n```", () => Registers(), evaluate, Syntax { language })
@@ -45,4 +46,11 @@ test "a line with anything after its marks doesn't close a fence, even if it nam
     line: 1,
     mistake: :unclosed_fence,
   }
+}
+
+test "a fence in a note is read below one that has tildes in it" {
+  fences = "    ```\n    x\n    ~~~^~~\n    ```\n    ```sql\n    >>> echo a\n    b\n    ```\n"
+  (text, syntax) = ("!!! note\n\n{fences}", each(Syntax { language: "sql" }, Syntax {}))
+  expect causes(checked(text, syntax)) == [(8, :outdated)]
+  expect updated(text, syntax).text == text.replace("    b\n", "    a\n")
 }

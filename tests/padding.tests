@@ -1,6 +1,7 @@
 // Prompts that have leading spaces of their own.
 
 import doc_examples { Counts, Syntax, Update }
+import ./registers { causes }
 import ./shell { checked, decisions, updated }
 
 test "a prompt's own four columns don't make the rest of the manual its reply" {
@@ -36,4 +37,11 @@ test "a reply is only written where it's still code" {
   text = "    >>> echo a\n    old\n\nProse.\n"
   expect decisions(updated(text, syntax)) == [(1, :left(:unwritable))]
   expect updated("    {text}", syntax).text == "        >>> echo a\n    a\n\nProse.\n"
+}
+
+test "a prompt's own four columns aren't taken off a reply that's lined up with it" {
+  (text, syntax) = ("    >>> echo a\n    a\n", Syntax { prompt: "    >>> " })
+  expect causes(checked(text, syntax)) == [(1, :outdated)]
+  result = updated(text, syntax)
+  expect decisions(result) == [(1, :left(:unwritable))] and result.text == text
 }

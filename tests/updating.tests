@@ -1,7 +1,7 @@
 // Which examples an update changes, and which it leaves.
 
 import doc_examples { Change, InvalidDocument, Reply, Update, update }
-import ./shell { decisions, manual, updated }
+import ./shell { checked, decisions, manual, updated }
 
 const skip = "<!-- examples: skip -->"
 
@@ -98,4 +98,12 @@ test "the text for people has the new text's lines, and ends with both counts" {
   expect updated(result.text).describe("m") == "m: 0 updated, 0 left"
   expect updated(manual(">>> sett a 1 / >>> get a / 1"), only: [1]).describe("m")
     == "m:1: updated\nm:3: left: not named\nm: 1 updated, 1 left"
+}
+
+test "an update lists nothing for broken setup if no example failed" {
+  text = manual("<!-- examples: setup / >>> sett a 1 / --> / >>> echo a / a")
+  report = checked(text)
+  expect report.counts().passed == 1 and not report.is_ok()
+  expect report.broken_setup.map(setup => setup.step.line) == [2]
+  expect updated(text) == Update { text, changes: [] }
 }

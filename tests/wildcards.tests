@@ -154,3 +154,9 @@ test "every short reply is reworded as it is by trying each choice" {
     expect decisions(result) == [(2, if slowly is none { :left(:wildcard) } else { :updated })]
   }
 }
+
+test "the lines around a wildcard keep the margin of a list in a quote, and their CR LF" {
+  text =
+    ["> - ```", `>   >>> echo A\nx\nZ`, ">   a", ">   [...]", ">   z", ">   ```", ""].join("\r\n")
+  expect updated(text).text == text.replace("   a", "   A").replace("   z", "   Z")
+}
