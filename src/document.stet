@@ -1,9 +1,10 @@
 // Extracts a document's sections, with the setup and the examples of each.
 
+import ./block { Code, Directive, Heading }
 import ./comment { refuse_directives_in_code }
 import ./invalid { InvalidDocument, Mistake }
 import ./line { Line, LineNumber, is_consecutive, is_on_line }
-import ./markdown { Code, Directive, Heading, read_blocks }
+import ./markdown { read_blocks }
 import ./reply { Expected, Reply }
 import ./syntax { Syntax }
 import ./transcript { Exchange, read_exchanges }

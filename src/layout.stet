@@ -1,9 +1,10 @@
 // Finds where each reply is in the manual's text, and replaces it there.
 
+import ./block { Code }
 import ./comment { refuse_directives_in_code }
 import ./invalid { InvalidDocument }
 import ./line { Line, LineNumber }
-import ./markdown { Code, Frame, read_blocks }
+import ./markdown { read_blocks }
 import ./syntax { Syntax }
 import ./transcript { Exchange, prompt_indent, read_exchanges }
 

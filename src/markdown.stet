@@ -1,5 +1,6 @@
 // Finds the parts of a Markdown document that matter to examples: headings, code and directives.
 
+import ./block { Block, Code, Directive, Frame, Heading, Listing, Passage }
 import ./comment {
   Paragraph, after_opening, comment_closing, comment_opening, directive_label, is_directive,
   refuse_directives_in_code, refuse_inner_directives, refuse_near_miss,
@@ -13,45 +14,6 @@ import ./prose { Prose, classify, hashed_title, is_underline }
 import ./syntax { Syntax }
 import ./transcript { prompt_indent, read_exchanges }
 
-pub type Block = heading(Heading) | code(Code) | other_language | directive(Directive)
-
-pub data Heading { line: LineNumber, title: Str }
-
-// The lines have lost the frame's margin. If the fence may only be a banner's underline,
-// `listing_end` is the last line of the indented text that it would then be part of.
-pub data Code { lines: List<Line>, frame: Frame, listing_end: Int? = none }
-
-// What's around a block of code. `indent` and `marks` are those of its fence, if it has one.
-pub data Frame {
-  margin: List<Container>,
-  indent: Int = 0,
-  marks: Str? = none,
-  // Whether its text has to be four columns in, from the margin or from the page's edge.
-  needs_indent: Bool = false,
-}
-
-// Returns what the block would have of a line, or none if the line would end it.
-pub fn Frame.inner(self, line: Line) -> Line? {
-  from line
-
-  claim if result is some(content) { content.is_part_of(line) }
-
-  (inner, depth) = without_margin(line, @margin)
-  if depth < @margin.size { return none }
-  if @needs_indent and not (is_indented(inner) or is_indented(line) or inner.text.is_blank()) {
-    return none
-  }
-
-  content = inner.outdented(@indent)
-  if @marks is some(marks) and is_closing_fence(content, marks) { none } else { content }
-}
-
-// A comment that begins with "examples:". The command is the rest of that line.
-pub data Directive { line: LineNumber, command: Str, body: List<Line>, listing: Listing? }
-
-// Where a directive that's indented as code opens, and the last line of that indented text.
-pub data Listing { start: LineNumber, end: Int }
-
 // The quotes and items that the lines so far have left open, and what the last one was part of.
 data Context {
   margin: List<Container> = [],
@@ -59,15 +21,6 @@ data Context {
   paragraph: Paragraph = Paragraph { line: 1, text: "" },
   // The last answer of `find_listing_end`, so that no line is measured twice.
   listing_end: Int = 0,
-}
-
-// The lines of a block that may have prompts.
-pub spec fn Block.lines(self) -> [Line] {
-  match self {
-    :code(code) => code.lines
-    :directive(directive) => directive.body
-    :heading(_) | :other_language => []
-  }
 }
 
 pub fn read_blocks(markdown: Str, syntax: Syntax) -> List<Block> fails InvalidDocument {
@@ -98,9 +51,9 @@ pub fn read_blocks(markdown: Str, syntax: Syntax) -> List<Block> fails InvalidDo
       every line in block.lines() { line.number <= at }
     }
 
-    (block, size) = read_block(edit context, lines[at..], syntax)
-    if block is some(found) { blocks.push(found) }
-    at += size
+    passage = read_passage(edit context, lines[at..], syntax)
+    at += passage.size
+    if take passage.block is some(block) { blocks.push(block) }
   }
 
   context.paragraph.refuse_directives()
@@ -140,15 +93,14 @@ fn numbered_lines(markdown: Str) -> List<Line> {
   lines
 }
 
-// Returns the block that the lines begin with, unless it's of no interest, and how many it takes.
-fn read_block(edit context: Context, lines: [Line], syntax: Syntax) -> (Block?, Int)
+// Reads the passage that the lines begin with.
+fn read_passage(edit context: Context, lines: [Line], syntax: Syntax) -> Passage
     fails InvalidDocument {
   from lines, syntax
   require lines.size > 0
   proved require is_consecutive(lines)
 
-  claim if succeeds { 1 <= result.1 <= lines.size }
-  claim if succeeds and result.0 is some(block) { is_part_of(block.lines(), lines[..result.1]) }
+  claim if succeeds { result.is_start_of(lines) }
 
   start = context.split_margin(lines[0], syntax)
   if context.wraps_onto(start, lines) {
@@ -169,14 +121,14 @@ fn read_block(edit context: Context, lines: [Line], syntax: Syntax) -> (Block?, 
 
       // Two rows of marks in a listing look like a fence, and mustn't use up a skip.
       may_be_listing = start.is_indented() and not fence.names_language()
-      if may_be_listing and not has_prompt(code, syntax) { return (none, size) }
+      if may_be_listing and not has_prompt(code, syntax) { return Passage { block: none, size } }
       if syntax.language is some(language) and not fence.is_in(language) {
-        return (:other_language, size)
+        return Passage { block: :other_language, size }
       }
 
       may_underline = may_be_listing and is_below_text and fence.marks.starts_with("~")
       listing_end = if may_underline { context.find_listing_end(lines, start) } else { none }
-      return (:code(Code { lines: code, frame, listing_end }), size)
+      return Passage { block: :code(Code { lines: code, frame, listing_end }), size }
     }
 
     // Indented code can look like a fence, as when tildes underline a mistake.
@@ -194,15 +146,21 @@ fn read_block(edit context: Context, lines: [Line], syntax: Syntax) -> (Block?, 
 }
 
 // The context already has the first line.
-fn read_heading(edit context: Context, lines: [Line]) -> (Block?, Int) {
+fn read_heading(edit context: Context, lines: [Line]) -> Passage {
   from lines
   require lines.size > 0
 
   line = lines[0].number
-  if hashed_title(lines[0]) is some(title) { return (:heading(Heading { line, title }), 1) }
-  if lines.size == 1 or not context.is_underlined(lines[0], lines[1]) { return (none, 1) }
+  if hashed_title(lines[0]) is some(title) {
+    return Passage { block: :heading(Heading { line, title }), size: 1 }
+  }
+
+  if lines.size == 1 or not context.is_underlined(lines[0], lines[1]) {
+    return Passage { block: none, size: 1 }
+  }
+
   context.prose = :other
-  (:heading(Heading { line, title: lines[0].text.trim() }), 2)
+  Passage { block: :heading(Heading { line, title: lines[0].text.trim() }), size: 2 }
 }
 
 // Whether the line is more of the paragraph above. It may be indented, or leave out the margin.
@@ -237,15 +195,6 @@ fn Context.is_underlined(self, title: Line, below: Line) -> Bool {
     and (open_container(title) is none or (@paragraph.line < title.number and is_weak_item(title)))
     and is_underline(below)
     and without_margin(below, @margin).1 == @margin.size
-}
-
-// Whether these are neighboring lines of the source, in order.
-spec fn is_part_of(part: [Line], source: [Line]) -> Bool {
-  is_consecutive(part) and every line in part {
-    source.size > 0
-      and source[0].number <= line.number < source[0].number + source.size
-      and source[line.number - source[0].number].text.bytes.contains(line.text)
-  }
 }
 
 // A block's first line. The first `depth` containers of its margin were already open.
@@ -307,13 +256,11 @@ fn begins_code(inner: Line, whole: Line, syntax: Syntax) -> Bool {
 
 // Text that's a level further out than the prompts ends the code, since some kinds of Markdown
 // indent the prose of a note or a tab.
-fn read_indented(lines: [Line], start: Start, syntax: Syntax) -> (Block?, Int)
-    fails InvalidDocument {
+fn read_indented(lines: [Line], start: Start, syntax: Syntax) -> Passage fails InvalidDocument {
   require lines.size > 0
   proved require is_consecutive(lines) and start.line.is_part_of(lines[0])
 
-  claim if succeeds { 1 <= result.1 <= lines.size }
-  claim if succeeds and result.0 is some(block) { is_part_of(block.lines(), lines[..result.1]) }
+  claim if succeeds { result.is_start_of(lines) }
 
   frame = Frame { margin: start.margin, needs_indent: start.is_code }
   var code: List<Line> = [start.line], prompt = start.line
@@ -337,9 +284,9 @@ fn read_indented(lines: [Line], start: Start, syntax: Syntax) -> (Block?, Int)
   refuse_directives_in_code(code)
 
   size = code.size
-  if not has_prompt(code, syntax) { return (none, size) }
-  if syntax.language is not none { return (:other_language, size) }
-  (:code(Code { lines: code, frame }), size)
+  if not has_prompt(code, syntax) { return Passage { block: none, size } }
+  if syntax.language is not none { return Passage { block: :other_language, size } }
+  Passage { block: :code(Code { lines: code, frame }), size }
 }
 
 // In a list, a prompt's own spaces can leave its reply level with the item's prose. So a blank line
@@ -396,19 +343,18 @@ fn fenced_code(lines: [Line], frame: Frame) -> List<Line>? {
   none
 }
 
-fn is_closing_fence(line: Line, marks: Str) -> Bool {
+pub fn is_closing_fence(line: Line, marks: Str) -> Bool {
   fence = opening_fence(line.text.trim()) else return false
   not is_indented(line) and fence.label.is_empty() and fence.marks.starts_with(marks)
 }
 
 // `opening` is the rest of the first line, after the mark that opens the comment.
-fn read_comment(edit context: Context, lines: [Line], start: Start, opening: Str) -> (Block?, Int)
+fn read_comment(edit context: Context, lines: [Line], start: Start, opening: Str) -> Passage
     fails InvalidDocument {
   require lines.size > 0
   proved require is_consecutive(lines)
 
-  claim if succeeds { 1 <= result.1 <= lines.size }
-  claim if succeeds and result.0 is some(block) { is_part_of(block.lines(), lines[..result.1]) }
+  claim if succeeds { result.is_start_of(lines) }
 
   var inside = List<Line>()
   for index, line in lines {
@@ -437,7 +383,7 @@ fn read_comment(edit context: Context, lines: [Line], start: Start, opening: Str
     refuse_inner_directives(inside, lines[0].number)
     context.paragraph = Paragraph { line: line.number, text: trailing }
     if context.paragraph.has_open_comment() { context.prose = :paragraph }
-    return (directive, index + 1)
+    return Passage { block: directive, size: index + 1 }
   }
 
   refuse_near_miss(text_of(inside), lines[0].number)
