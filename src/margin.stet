@@ -24,8 +24,9 @@ pub fn is_rule(line: Line) -> Bool {
     and line.text.bytes.count(byte => not blanks.has(byte)) >= 3
 }
 
-// Returns the container that the line begins with, and the rest of the line.
-pub fn open_container(line: Line) -> (Container, Line)? {
+// Returns the container that the line begins with, and the rest of the line. Where the line could
+// be more of a paragraph, some marks of items are only wrapped prose.
+pub fn open_container(line: Line, is_in_paragraph: Bool) -> (Container, Line)? {
   claim if result is some((_, inner)) { inner.is_part_of(line) }
 
   if line.text.is_blank() { return none }
@@ -36,19 +37,18 @@ pub fn open_container(line: Line) -> (Container, Line)? {
 
   if after_quote_mark(line) is some(quoted) { return (:quote, quoted) }
 
-  // If code follows an item's mark, only one space belongs to the mark.
   rest = try after_list_mark(line)
+  if is_in_paragraph and not interrupts_paragraph(line, rest) { return none }
+
+  // If code follows an item's mark, only one space belongs to the mark.
   gap = if rest.text.is_blank() or rest.indent() > code_indent { 1 } else { rest.indent() }
   (:item(rest.column - line.column + gap), rest.outdented(gap))
 }
 
-// Whether the line has an item's mark, but is more of any paragraph that's just above it. To
-// interrupt one, an item needs text, and a bullet or the number 1.
-pub fn is_weak_item(line: Line) -> Bool {
-  if is_indented(line) { return false }
-  rest = after_list_mark(line) else return false
-  mark = line.text.trim_suffix(rest.text).trim_start()
-  rest.text.is_blank() or mark.trim_start_chars("0") is not ("1." | "1)" | "-" | "+" | "*")
+// To interrupt a paragraph, an item needs text after its mark, and a bullet or the number 1.
+fn interrupts_paragraph(item: Line, rest: Line) -> Bool {
+  mark = item.text.trim_suffix(rest.text).trim_start()
+  not rest.text.is_blank() and mark.trim_start_chars("0") is "1." | "1)" | "-" | "+" | "*"
 }
 
 // Removes as much of the margin as the line has, and returns how many containers that was.

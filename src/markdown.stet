@@ -7,10 +7,9 @@ import ./comment {
 }
 import ./invalid { InvalidDocument }
 import ./line { Line, LineNumber, is_consecutive, is_on_line }
-import ./margin {
-  Container, code_margin, is_indented, is_weak_item, open_container, without_margin,
-}
+import ./margin { Container, code_margin, is_indented, open_container, without_margin }
 import ./prose { Prose, classify, hashed_title, is_underline }
+import ./start { Start, begins_code, split_margin }
 import ./syntax { Syntax }
 import ./transcript { prompt_indent, read_exchanges }
 
@@ -102,10 +101,10 @@ fn read_passage(edit context: Context, lines: [Line], syntax: Syntax) -> Passage
 
   claim if succeeds { result.is_start_of(lines) }
 
-  start = context.split_margin(lines[0], syntax)
+  start = split_margin(lines[0], context.margin, context.prose is :paragraph, syntax)
   if context.wraps_onto(start, lines) {
     context.paragraph.text.add("\n{start.line.text}")
-    return read_heading(edit context, lines)
+    return read_heading(edit context, lines, true)
   }
 
   context.paragraph.refuse_directives()
@@ -120,7 +119,7 @@ fn read_passage(edit context: Context, lines: [Line], syntax: Syntax) -> Passage
       size = code.size + 2
 
       // Two rows of marks in a listing look like a fence, and mustn't use up a skip.
-      may_be_listing = start.is_indented() and not fence.names_language()
+      may_be_listing = start.is_in_listing() and not fence.names_language()
       if may_be_listing and not has_prompt(code, syntax) { return Passage { block: none, size } }
       if syntax.language is some(language) and not fence.is_in(language) {
         return Passage { block: :other_language, size }
@@ -132,7 +131,7 @@ fn read_passage(edit context: Context, lines: [Line], syntax: Syntax) -> Passage
     }
 
     // Indented code can look like a fence, as when tildes underline a mistake.
-    if start.is_indented() { return read_indented(lines, start, syntax) }
+    if start.is_in_listing() { return read_indented(lines, start, syntax) }
     fail InvalidDocument { line: lines[0].number, mistake: :unclosed_fence }
   }
 
@@ -141,12 +140,12 @@ fn read_passage(edit context: Context, lines: [Line], syntax: Syntax) -> Passage
   }
 
   context.paragraph = Paragraph { line: start.line.number, text: start.line.text }
-  if not start.is_indented() { context.prose = classify(start.line, above) }
-  read_heading(edit context, lines)
+  if not start.is_in_listing() { context.prose = classify(start.line, above) }
+  read_heading(edit context, lines, false)
 }
 
 // The context already has the first line.
-fn read_heading(edit context: Context, lines: [Line]) -> Passage {
+fn read_heading(edit context: Context, lines: [Line], is_wrapped: Bool) -> Passage {
   from lines
   require lines.size > 0
 
@@ -155,7 +154,7 @@ fn read_heading(edit context: Context, lines: [Line]) -> Passage {
     return Passage { block: :heading(Heading { line, title }), size: 1 }
   }
 
-  if lines.size == 1 or not context.is_underlined(lines[0], lines[1]) {
+  if lines.size == 1 or not context.is_underlined(lines[0], lines[1], is_wrapped) {
     return Passage { block: none, size: 1 }
   }
 
@@ -190,41 +189,11 @@ fn begins_fence_or_comment(line: Line) -> Bool {
 }
 
 // Below a quote or an item, and not in it, an underline is a horizontal rule.
-fn Context.is_underlined(self, title: Line, below: Line) -> Bool {
+fn Context.is_underlined(self, title: Line, below: Line, is_wrapped: Bool) -> Bool {
   @prose is :paragraph
-    and (open_container(title) is none or (@paragraph.line < title.number and is_weak_item(title)))
+    and open_container(title, is_wrapped) is none
     and is_underline(below)
     and without_margin(below, @margin).1 == @margin.size
-}
-
-// A block's first line. The first `depth` containers of its margin were already open.
-data Start { margin: List<Container>, depth: Size, line: Line, is_code: Bool }
-
-fn Context.split_margin(self, whole: Line, syntax: Syntax) -> Start {
-  from whole
-
-  claim result.line.is_part_of(whole)
-
-  (rest, depth) = without_margin(whole, @margin)
-  is_wrapped = @prose is :paragraph and depth == @margin.size and is_weak_item(rest)
-  var margin = copy @margin[..depth], line = rest
-  while not begins_code(line, whole, syntax) {
-    decreases line.text.size
-
-    opened = if is_wrapped { none } else { open_container(line) }
-    (container, inner) = opened else return Start { margin, depth, line, is_code: false }
-    margin.push(container)
-    line = inner
-  }
-
-  Start { margin, depth, line, is_code: true }
-}
-
-fn Start.is_indented(self) -> Bool { @margin.any(container => container is :indented(_)) }
-
-// What's indented may be code, so the marks in it don't affect later blocks.
-fn Start.open_margin(self) -> List<Container> {
-  @margin.first_items(@margin.find_where(container => container is :indented(_)) else @margin.size)
 }
 
 // Returns the last line of the indented text that begins the lines, or none if they aren't
@@ -242,16 +211,6 @@ fn Context.find_listing_end(edit self, lines: [Line], start: Start) -> Int? {
 
 fn has_prompt(lines: [Line], syntax: Syntax) -> Bool {
   lines.any(line => syntax.after_prompt(line.text) is not none)
-}
-
-fn begins_code(inner: Line, whole: Line, syntax: Syntax) -> Bool {
-  if syntax.after_prompt(inner.text) is none { return false }
-
-  // Authors forget that code in a list needs more than four spaces. Their examples still count,
-  // unless the prompt could just as well begin a quote, a list or a heading.
-  is_markup = syntax.prompt.trim() is ">" | "-" | "+" | "*" | "#"
-  is_indented(inner)
-    or (not is_markup and is_indented(whole) and syntax.after_prompt(whole.text) is not none)
 }
 
 // Text that's a level further out than the prompts ends the code, since some kinds of Markdown
