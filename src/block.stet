@@ -1,6 +1,7 @@
 // The parts of a Markdown document that matter to examples.
 
 import ./line { Line, LineNumber, is_consecutive }
+import ./listing { Listing }
 import ./margin { Container, is_indented, without_margin }
 import ./markdown { is_closing_fence }
 
@@ -8,9 +9,14 @@ pub type Block = heading(Heading) | code(Code) | other_language | directive(Dire
 
 pub data Heading { line: LineNumber, title: Str }
 
-// The lines have lost the frame's margin. If the fence may only be a banner's underline,
-// `listing_end` is the last line of the indented text that it would then be part of.
-pub data Code { lines: List<Line>, frame: Frame, listing_end: Int? = none }
+pub data Code {
+  // These have lost the frame's margin.
+  lines: List<Line>,
+  frame: Frame,
+  // If its fence may only be a banner's underline, it may be just a part of the session that's
+  // shown in this listing.
+  listing: Listing? = none,
+}
 
 // What's around a block of code. `indent` and `marks` are those of its fence, if it has one.
 pub data Frame {
@@ -37,11 +43,16 @@ pub fn Frame.inner(self, line: Line) -> Line? {
   if @marks is some(marks) and is_closing_fence(content, marks) { none } else { content }
 }
 
-// A comment that begins with "examples:". The command is the rest of that line.
-pub data Directive { line: LineNumber, command: Str, body: List<Line>, listing: Listing? }
-
-// Where a directive that's indented as code opens, and the last line of that indented text.
-pub data Listing { start: LineNumber, end: Int }
+// A comment that begins with "examples:".
+pub data Directive {
+  opening_line: LineNumber,
+  // The line that has "examples:", and the rest of that line.
+  line: LineNumber,
+  command: Str,
+  body: List<Line>,
+  // The listing that it's in, if it's indented as code.
+  listing: Listing?,
+}
 
 // The lines of a block that may have prompts.
 pub spec fn Block.lines(self) -> [Line] {

@@ -5,6 +5,7 @@ import ./comment { refuse_directives_in_code }
 import ./invalid { InvalidDocument, Mistake }
 import ./line { Line, LineNumber, is_consecutive, is_on_line }
 import ./markdown { read_blocks }
+import ./reach { Skips, refuse_shown_directives }
 import ./reply { Expected, Reply }
 import ./syntax { Syntax }
 import ./transcript { Exchange, read_exchanges }
@@ -89,6 +90,7 @@ pub fn extract(markdown: Str, syntax: Syntax) -> Document fails InvalidDocument 
 
   var builder = Builder { syntax, source: proof_only(markdown.lines()) }
   blocks = read_blocks(markdown, syntax)
+  refuse_shown_directives(blocks, syntax)
   for at, block in blocks {
     invariant every later in at..blocks.size {
       every line in blocks[later].lines() { builder.last_line < line.number }
@@ -97,7 +99,7 @@ pub fn extract(markdown: Str, syntax: Syntax) -> Document fails InvalidDocument 
     match block {
       :heading(heading) => builder.begin_section(heading)
       :code(code) => builder.add_code(code)
-      :other_language => builder.pending_skip = none
+      :other_language => builder.skips.pass_other_language()
       :directive(directive) => builder.obey(directive)
     }
   }
@@ -110,16 +112,12 @@ spec fn have_prompts(steps: [Step], source: [Str], syntax: Syntax) -> Bool {
   every step in steps { is_on_line(source, step.line, syntax.prompt.trim()) }
 }
 
-data Skip { line: LineNumber, reason: Text }
-
 type Builder {
   syntax: Syntax,
   finished: List<Section> = [],
   last_with_title: Map<Text, Size> = Map(),
   current: Section = Section { title: "" },
-  pending_skip: Skip? = none,
-  // The last line and the role of a skipped listing, which may be read as several blocks.
-  skipped_listing: (Int, Role)? = none,
+  skips: Skips = Skips(),
   // For the proofs: the document's lines, and the line of the latest step.
   source: ProofOnly<List<Str>>,
   last_line: ProofOnly<Int> = proof_only(0),
@@ -148,7 +146,7 @@ fn Builder.begin_section(edit self, heading: Heading) fails InvalidDocument {
 }
 
 fn Builder.end_section(edit self) fails InvalidDocument {
-  if @pending_skip is some(skip) { refuse(skip.line, :nothing_to_skip) }
+  @skips.refuse_waiting()
   @last_with_title[@current.title] = @finished.size
   @finished.push(replace(edit @current, Section { title: "" }))
 }
@@ -159,15 +157,7 @@ fn Builder.add_code(edit self, code: Code) fails InvalidDocument {
   claim @last_line == old @last_line or any line in code.lines { line.number == @last_line }
 
   exchanges = read_exchanges(code.lines, @syntax)
-  var role = Role.example
-  if @pending_skip.take() is some(skip) {
-    if exchanges.is_empty() { refuse(skip.line, :nothing_to_skip) }
-    role = :skipped(skip.reason)
-    if code.listing_end is some(end) { @skipped_listing = (end, role) }
-  } else if @skipped_listing is some((end, skipped)) and exchanges.any(found => found.line <= end) {
-    role = skipped
-  }
-
+  role = @skips.enter_code(exchanges, code.listing)
   if role is :example and not exchanges.is_empty() { refuse_directives_in_code(code.lines) }
 
   for exchange in exchanges { @add_step(exchange, role) }
@@ -188,10 +178,7 @@ fn Builder.obey(edit self, directive: Directive) fails InvalidDocument {
   parts = [rest else ""].list() + directive.body.map(line => line.text)
   argument = parts.map(part => part.trim()).filter(part => not part.is_empty()).join(" ")
   match word {
-    "skip" => {
-      if @pending_skip is some(skip) { refuse(skip.line, :nothing_to_skip) }
-      @pending_skip = Skip { line: directive.line, reason: argument }
-    }
+    "skip" => @skips.add(directive.line, argument)
     "continues" => @continue_section(directive.line, argument)
     else => refuse(directive.line, :unknown_directive)
   }

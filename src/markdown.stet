@@ -1,25 +1,25 @@
 // Finds the parts of a Markdown document that matter to examples: headings, code and directives.
 
-import ./block { Block, Code, Directive, Frame, Heading, Listing, Passage }
+import ./block { Block, Code, Directive, Frame, Heading, Passage }
 import ./comment {
   Paragraph, after_opening, comment_closing, comment_opening, directive_label, is_directive,
   refuse_directives_in_code, refuse_inner_directives, refuse_near_miss,
 }
 import ./invalid { InvalidDocument }
 import ./line { Line, LineNumber, is_consecutive, is_on_line }
+import ./listing { Listing, ListingFinder }
 import ./margin { Container, code_margin, is_indented, open_container, without_margin }
 import ./prose { Prose, classify, hashed_title, is_underline }
 import ./start { Start, begins_code, split_margin }
 import ./syntax { Syntax }
-import ./transcript { prompt_indent, read_exchanges }
+import ./transcript { prompt_indent }
 
 // The quotes and items that the lines so far have left open, and what the last one was part of.
 data Context {
   margin: List<Container> = [],
   prose: Prose = :other,
   paragraph: Paragraph = Paragraph { line: 1, text: "" },
-  // The last answer of `find_listing_end`, so that no line is measured twice.
-  listing_end: Int = 0,
+  listings: ListingFinder = ListingFinder {},
 }
 
 pub fn read_blocks(markdown: Str, syntax: Syntax) -> List<Block> fails InvalidDocument {
@@ -56,31 +56,7 @@ pub fn read_blocks(markdown: Str, syntax: Syntax) -> List<Block> fails InvalidDo
   }
 
   context.paragraph.refuse_directives()
-  refuse_shown_directives(blocks, syntax)
   blocks
-}
-
-// A directive that's indented as code may only be on show, unless an example follows in that text.
-fn refuse_shown_directives(blocks: [Block], syntax: Syntax) fails InvalidDocument {
-  proved require every block in blocks { is_consecutive(block.lines()) }
-
-  // If an example is in time for the first of several directives, it's in time for them all.
-  var waiting: Listing? = none
-  for block in blocks {
-    if waiting is some(listing) {
-      :code(code) = block else continue
-      exchanges = read_exchanges(code.lines, syntax)
-      example = exchanges.first() else continue
-      if example.line > listing.end { break }
-      waiting = none
-    } else if block is :directive(directive) {
-      waiting = directive.listing
-    }
-  }
-
-  if waiting is some(listing) {
-    fail InvalidDocument { line: listing.start, mistake: :directive_in_code }
-  }
 }
 
 fn numbered_lines(markdown: Str) -> List<Line> {
@@ -110,7 +86,7 @@ fn read_passage(edit context: Context, lines: [Line], syntax: Syntax) -> Passage
   context.paragraph.refuse_directives()
   above = if start.depth == start.margin.size { context.prose } else { Prose.other }
   is_below_text = not context.paragraph.text.is_blank()
-  context = Context { margin: start.open_margin(), listing_end: context.listing_end }
+  context = Context { margin: start.open_margin(), listings: context.listings }
   if start.is_code { return read_indented(lines, start, syntax) }
 
   if opening_fence(start.line.text.trim()) is some(fence) {
@@ -126,8 +102,8 @@ fn read_passage(edit context: Context, lines: [Line], syntax: Syntax) -> Passage
       }
 
       may_underline = may_be_listing and is_below_text and fence.marks.starts_with("~")
-      listing_end = if may_underline { context.find_listing_end(lines, start) } else { none }
-      return Passage { block: :code(Code { lines: code, frame, listing_end }), size }
+      listing = if may_underline { context.listings.find(lines, start) } else { none }
+      return Passage { block: :code(Code { lines: code, frame, listing }), size }
     }
 
     // Indented code can look like a fence, as when tildes underline a mistake.
@@ -194,19 +170,6 @@ fn Context.is_underlined(self, title: Line, below: Line, is_wrapped: Bool) -> Bo
     and open_container(title, is_wrapped) is none
     and is_underline(below)
     and without_margin(below, @margin).1 == @margin.size
-}
-
-// Returns the last line of the indented text that begins the lines, or none if they aren't
-// indented.
-fn Context.find_listing_end(edit self, lines: [Line], start: Start) -> Int? {
-  depth = try start.margin.find_where(container => container is :indented(_))
-  if @listing_end < start.line.number {
-    margin = start.margin[..depth + 1]
-    below = lines[1..].find_where(line => without_margin(line, margin).1 < margin.size)
-    @listing_end = start.line.number + (below else lines.size - 1)
-  }
-
-  @listing_end
 }
 
 fn has_prompt(lines: [Line], syntax: Syntax) -> Bool {
@@ -332,9 +295,7 @@ fn read_comment(edit context: Context, lines: [Line], start: Start, opening: Str
     trailing = after else continue
 
     refuse_near_miss(text_of(inside), lines[0].number)
-    listing =
-      context.find_listing_end(lines, start).map(end => Listing { start: lines[0].number, end })
-    directive = read_directive(inside, listing)
+    directive = read_directive(inside, context.listings.find(lines, start))
     if directive is not none and not trailing.is_blank() {
       fail InvalidDocument { line: line.number, mistake: :directive_shares_line }
     }
@@ -376,6 +337,7 @@ fn read_directive(comment: [Line], listing: Listing?) -> Block? {
   at = try comment.find_where(line => not line.text.is_blank())
   command = try comment[at].text.trim().strip_prefix(directive_label)
   :directive(Directive {
+    opening_line: comment[0].number,
     line: comment[at].number,
     command: command.trim(),
     body: copy comment[at + 1..],
