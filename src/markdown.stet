@@ -3,16 +3,17 @@
 import ./block { Block, Code, Directive, Frame, Heading, Passage }
 import ./comment {
   Paragraph, after_opening, comment_closing, comment_opening, directive_label, is_directive,
-  refuse_directives_in_code, refuse_inner_directives, refuse_near_miss,
+  refuse_inner_directives, refuse_near_miss,
 }
+import ./indented { read_indented_code, read_unclosed_row }
 import ./invalid { InvalidDocument }
 import ./line { Line, LineNumber, is_consecutive, is_on_line }
 import ./listing { Listing, ListingFinder }
-import ./margin { Container, code_margin, is_indented, open_container, without_margin }
+import ./margin { Container, is_indented, open_container, without_margin }
 import ./prose { Prose, classify, hashed_title, is_underline }
-import ./start { Start, begins_code, split_margin }
+import ./start { Start, split_margin }
 import ./syntax { Syntax }
-import ./transcript { prompt_indent }
+import ./transcript { has_prompt }
 
 // The quotes and items that the lines so far have left open, and what the last one was part of.
 data Context {
@@ -87,7 +88,7 @@ fn read_passage(edit context: Context, lines: [Line], syntax: Syntax) -> Passage
   above = if start.depth == start.margin.size { context.prose } else { Prose.other }
   is_below_text = not context.paragraph.text.is_blank()
   context = Context { margin: start.open_margin(), listings: context.listings }
-  if start.is_code { return read_indented(lines, start, syntax) }
+  if start.is_code { return read_indented_code(lines, start, syntax) }
 
   if opening_fence(start.line.text.trim()) is some(fence) {
     frame = Frame { margin: start.margin, indent: start.line.indent(), marks: fence.marks }
@@ -106,8 +107,7 @@ fn read_passage(edit context: Context, lines: [Line], syntax: Syntax) -> Passage
       return Passage { block: :code(Code { lines: code, frame, listing }), size }
     }
 
-    // Indented code can look like a fence, as when tildes underline a mistake.
-    if start.is_in_listing() { return read_indented(lines, start, syntax) }
+    if start.is_in_listing() { return read_unclosed_row(lines, start, syntax) }
     fail InvalidDocument { line: lines[0].number, mistake: :unclosed_fence }
   }
 
@@ -170,53 +170,6 @@ fn Context.is_underlined(self, title: Line, below: Line, is_wrapped: Bool) -> Bo
     and open_container(title, is_wrapped) is none
     and is_underline(below)
     and without_margin(below, @margin).1 == @margin.size
-}
-
-fn has_prompt(lines: [Line], syntax: Syntax) -> Bool {
-  lines.any(line => syntax.after_prompt(line.text) is not none)
-}
-
-// Text that's a level further out than the prompts ends the code, since some kinds of Markdown
-// indent the prose of a note or a tab.
-fn read_indented(lines: [Line], start: Start, syntax: Syntax) -> Passage fails InvalidDocument {
-  require lines.size > 0
-  proved require is_consecutive(lines) and start.line.is_part_of(lines[0])
-
-  claim if succeeds { result.is_start_of(lines) }
-
-  frame = Frame { margin: start.margin, needs_indent: start.is_code }
-  var code: List<Line> = [start.line], prompt = start.line
-  var indent = code_margin(prompt_indent(start.line, syntax))
-  for line in lines[1..] {
-    inner = frame.inner(line) else break
-    if begins_code(inner, line, syntax) {
-      indent = min(indent, code_margin(prompt_indent(inner, syntax)))
-      prompt = inner
-    } else if start.is_code and not inner.text.is_blank() {
-      if inner.indent() < indent or is_prose_below(code, prompt, inner) { break }
-    } else if syntax.after_prompt(inner.text) is none {
-      // A prompt's ">" isn't the mark of a quote that the listing only seemed to open.
-      if begins_code(without_margin(line, start.open_margin()).0, line, syntax) { break }
-    }
-
-    code.push(inner)
-  }
-
-  // Even if this block doesn't run, a skip in it may be meant for the next one.
-  refuse_directives_in_code(code)
-
-  size = code.size
-  if not has_prompt(code, syntax) { return Passage { block: none, size } }
-  if syntax.language is not none { return Passage { block: :other_language, size } }
-  Passage { block: :code(Code { lines: code, frame }), size }
-}
-
-// In a list, a prompt's own spaces can leave its reply level with the item's prose. So a blank line
-// is taken to part the two, unless the text above it was already further out than the prompt.
-fn is_prose_below(code: [Line], prompt: Line, line: Line) -> Bool {
-  if is_indented(line) or not is_indented(prompt) { return false }
-  above = code.last_where(earlier => not earlier.text.is_blank()) else return false
-  above.number + 1 < line.number and above.indent() >= prompt.indent()
 }
 
 // The label is the first word after the marks.

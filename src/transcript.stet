@@ -60,6 +60,10 @@ internal fn read_exchanges(lines: [Line], syntax: Syntax) -> List<Exchange> {
   exchanges
 }
 
+pub fn has_prompt(lines: [Line], syntax: Syntax) -> Bool {
+  lines.any(line => syntax.after_prompt(line.text) is not none)
+}
+
 pub fn read_reply(written: Str, syntax: Syntax) -> Reply {
   if syntax.after_error(written) is some(message) { return Reply.error(message).tidied() }
 
