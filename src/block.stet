@@ -1,9 +1,9 @@
 // The parts of a Markdown document that matter to examples.
 
+import ./fence { is_closing_fence }
 import ./line { Line, LineNumber, is_consecutive }
 import ./listing { Listing }
 import ./margin { Container, is_indented, without_margin }
-import ./markdown { is_closing_fence }
 
 pub type Block = heading(Heading) | code(Code) | other_language | directive(Directive)
 

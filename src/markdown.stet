@@ -1,19 +1,19 @@
 // Finds the parts of a Markdown document that matter to examples: headings, code and directives.
 
-import ./block { Block, Code, Directive, Frame, Heading, Passage }
+import ./block { Block, Directive, Heading, Passage }
 import ./comment {
   Paragraph, after_opening, comment_closing, comment_opening, directive_label, is_directive,
   refuse_inner_directives, refuse_near_miss,
 }
-import ./indented { read_indented_code, read_unclosed_row }
+import ./fence { opening_fence, read_fence }
+import ./indented { read_indented_code }
 import ./invalid { InvalidDocument }
 import ./line { Line, LineNumber, is_consecutive, is_on_line }
 import ./listing { Listing, ListingFinder }
-import ./margin { Container, is_indented, open_container, without_margin }
+import ./margin { Container, open_container, without_margin }
 import ./prose { Prose, classify, hashed_title, is_underline }
 import ./start { Start, split_margin }
 import ./syntax { Syntax }
-import ./transcript { has_prompt }
 
 // The quotes and items that the lines so far have left open, and what the last one was part of.
 data Context {
@@ -90,25 +90,8 @@ fn read_passage(edit context: Context, lines: [Line], syntax: Syntax) -> Passage
   context = Context { margin: start.open_margin(), listings: context.listings }
   if start.is_code { return read_indented_code(lines, start, syntax) }
 
-  if opening_fence(start.line.text.trim()) is some(fence) {
-    frame = Frame { margin: start.margin, indent: start.line.indent(), marks: fence.marks }
-    if fenced_code(lines, frame) is some(code) {
-      size = code.size + 2
-
-      // Two rows of marks in a listing look like a fence, and mustn't use up a skip.
-      may_be_listing = start.is_in_listing() and not fence.names_language()
-      if may_be_listing and not has_prompt(code, syntax) { return Passage { block: none, size } }
-      if syntax.language is some(language) and not fence.is_in(language) {
-        return Passage { block: :other_language, size }
-      }
-
-      may_underline = may_be_listing and is_below_text and fence.marks.starts_with("~")
-      listing = if may_underline { context.listings.find(lines, start) } else { none }
-      return Passage { block: :code(Code { lines: code, frame, listing }), size }
-    }
-
-    if start.is_in_listing() { return read_unclosed_row(lines, start, syntax) }
-    fail InvalidDocument { line: lines[0].number, mistake: :unclosed_fence }
+  if opening_fence(start.line) is some(fence) {
+    return read_fence(lines, start, fence, is_below_text, edit context.listings, syntax)
   }
 
   if after_opening(start.line.text) is some(opening) {
@@ -161,7 +144,7 @@ fn has_comment_end(lines: [Line]) -> Bool {
 }
 
 fn begins_fence_or_comment(line: Line) -> Bool {
-  opening_fence(line.text.trim()) is not none or after_opening(line.text) is not none
+  opening_fence(line) is not none or after_opening(line.text) is not none
 }
 
 // Below a quote or an item, and not in it, an underline is a horizontal rule.
@@ -170,57 +153,6 @@ fn Context.is_underlined(self, title: Line, below: Line, is_wrapped: Bool) -> Bo
     and open_container(title, is_wrapped) is none
     and is_underline(below)
     and without_margin(below, @margin).1 == @margin.size
-}
-
-// The label is the first word after the marks.
-data Fence { marks: Str, label: Str }
-
-const language_ends = ascii_set(",\{}")
-
-// A language that has braces or commas of its own has to be the whole label.
-fn Fence.is_in(self, language: Str) -> Bool {
-  name = @label.strip_prefix("\{.") else @label.trim_prefix("\{")
-  @label == language or name.cut_in(language_ends).0.equals_no_case_ascii(language)
-}
-
-// What follows an underline's tildes, as in "~~~^~~", is no name.
-fn Fence.names_language(self) -> Bool { @label.bytes.any(byte => byte.is_letter()) }
-
-fn opening_fence(content: Str) -> Fence? {
-  is_tildes = content.starts_with("~")
-  info = if is_tildes { content.trim_start_chars("~") } else { content.trim_start_chars("`") }
-  marks = content.trim_suffix(info)
-
-  // With more backticks on the line, it's a code span in a paragraph.
-  if marks.size < 3 or (not is_tildes and info.has('`')) { return none }
-  Fence { marks, label: info.words().first() else "" }
-}
-
-// Returns none unless the fence is closed within its margin.
-fn fenced_code(lines: [Line], frame: Frame) -> List<Line>? {
-  from lines
-  require lines.size > 0
-
-  claim if result is some(code) {
-    code.size + 2 <= lines.size and every at, line in code { line.is_part_of(lines[at + 1]) }
-  }
-
-  var code = List<Line>()
-  for line in lines[1..] {
-    content = frame.inner(line) else {
-      is_closed = without_margin(line, frame.margin).1 == frame.margin.size
-      return if is_closed { code } else { none }
-    }
-
-    code.push(content)
-  }
-
-  none
-}
-
-pub fn is_closing_fence(line: Line, marks: Str) -> Bool {
-  fence = opening_fence(line.text.trim()) else return false
-  not is_indented(line) and fence.label.is_empty() and fence.marks.starts_with(marks)
 }
 
 // `opening` is the rest of the first line, after the mark that opens the comment.
