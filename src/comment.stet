@@ -1,12 +1,15 @@
 // Finds where comments begin and end, even in the middle of a paragraph.
 
-import unicode
+import ./block { Passage }
+import ./directive { is_directive, read_directive, refuse_inner_directives, refuse_near_miss }
 import ./invalid { InvalidDocument }
-import ./line { Line, LineNumber }
+import ./line { Line, LineNumber, is_consecutive }
+import ./listing { ListingFinder }
+import ./margin { without_margin }
+import ./start { Start }
 
-pub const comment_opening = "<!--"
+const comment_opening = "<!--"
 pub const comment_closing = "-->"
-pub const directive_label = "examples:"
 
 // Returns what follows the opening of a comment, if the text begins with one.
 pub fn after_opening(text: Str) -> Str? {
@@ -18,34 +21,79 @@ pub fn after_opening(text: Str) -> Str? {
   rest
 }
 
-// The comment is given without its opening.
-pub fn is_directive(comment: Str) -> Bool { comment.trim_start().starts_with(directive_label) }
+// `rest` is what follows the comment on its last line.
+pub data Comment { passage: Passage, rest: Paragraph }
 
-// A near miss would pass for an ordinary comment, so the example that it marks would run.
-pub fn refuse_near_miss(comment: Str, line: LineNumber) fails InvalidDocument {
-  if is_near_miss(comment) {
-    fail InvalidDocument { line, mistake: :misspelled_directive }
+// Reads a comment that begins a line. `opening` is the rest of that line, after the opening mark.
+internal fn read_comment(
+  lines: [Line],
+  start: Start,
+  opening: Str,
+  edit listings: ListingFinder,
+) -> Comment fails InvalidDocument {
+  require lines.size > 0
+  proved require is_consecutive(lines)
+
+  claim if succeeds { result.passage.is_start_of(lines) }
+
+  var inside = List<Line>()
+  for index, line in lines {
+    invariant inside.size == index and every at, kept in inside {
+      kept.number == lines[at].number and (at == 0 or lines[at].text.bytes.contains(kept.text))
+    }
+
+    whole = if index == 0 {
+      Line { ..line, text: opening }
+    } else {
+      comment_line(line, start, inside) else break
+    }
+
+    (text, after) = whole.text.cut_text(comment_closing)
+    inside.push(Line { ..whole, text })
+    trailing = after else continue
+
+    refuse_near_miss(text_of(inside), lines[0].number)
+    directive = read_directive(inside, listings.find(lines, start))
+    if directive is not none and not trailing.is_blank() {
+      fail InvalidDocument { line: line.number, mistake: :directive_shares_line }
+    }
+
+    refuse_inner_directives(inside, lines[0].number)
+    return Comment {
+      passage: Passage { block: directive, size: index + 1 },
+      rest: Paragraph { line: line.number, text: trailing },
+    }
   }
+
+  refuse_near_miss(text_of(inside), lines[0].number)
+  fail InvalidDocument { line: lines[0].number, mistake: :unclosed_comment }
 }
 
-fn is_near_miss(comment: Str) -> Bool {
-  if is_directive(comment) { return false }
-  (label, rest) = split_word(comment.trim_start().trim_start_chars("-"))
-  (command, _) = split_word(rest.trim_start().strip_prefix(":") else return false)
-  label.lower_ascii() is "example" | "examples"
-    and command.lower_ascii() is "skip" | "setup" | "continues"
-}
+fn text_of(lines: [Line]) -> Text { lines.map(line => line.text).join("\n") }
 
-// Returns the word that the text begins with, after any whitespace, and what follows it.
-fn split_word(text: Str) -> (Str, Str) {
-  unicode.split_prefix_where(
-    text.trim_start(),
-    c => unicode.is_letter(c) or c.is_digit() or c == '_',
-  )
+// Returns a further line of a comment without its margin, or none if the comment was surely meant
+// to have ended by then. Reading on would hide examples, or the directive that skips them.
+fn comment_line(line: Line, start: Start, comment: [Line]) -> Line? fails InvalidDocument {
+  from line
+
+  claim if succeeds and result is some(inner) { inner.is_part_of(line) }
+
+  (inner, depth) = without_margin(line, start.margin)
+  if inner.text.cut_last_text(comment_opening).1 is some(next) {
+    refuse_near_miss(next, line.number)
+    if is_directive(next) { return none }
+  }
+
+  // Setup, and a comment's last line, are often written without the margin.
+  belongs = depth == start.margin.size
+    or inner.text.contains(comment_closing)
+    or (comment.first_where(above => not above.text.is_blank()) is some(first)
+      and is_directive(first.text))
+  if belongs { inner.outdented(start.line.indent()) } else { none }
 }
 
 // Returns all of the text after each further opening that comes before the comment's end.
-fn inner_comments(comment: Str) -> List<Str> {
+pub fn inner_comments(comment: Str) -> List<Str> {
   beyond = comment.size - comment.cut_text(comment_closing).0.size
   var inner = List<Str>(), rest = comment
   while rest.cut_text(comment_opening).1 is some(next) and next.size >= beyond {
@@ -58,52 +106,8 @@ fn inner_comments(comment: Str) -> List<Str> {
   inner
 }
 
-const quote_margin = ascii_set("> \t")
-
-// A directive inside another comment would be ignored. That comment opens on this line.
-pub fn refuse_inner_directives(comment: [Line], line: LineNumber) fails InvalidDocument {
-  // The directive may be in a quote of its own.
-  text = comment.map(inside => inside.text.trim_start_chars(quote_margin)).join("\n")
-  inner = inner_comments(text).first_where(is_meant_as_directive) else return
-  refuse_near_miss(inner, line + text.trim_suffix(inner).count("\n"))
-  fail InvalidDocument { line, mistake: :unclosed_comment }
-}
-
-fn is_meant_as_directive(comment: Str) -> Bool { is_directive(comment) or is_near_miss(comment) }
-
-// A directive that begins a line of code would be taken for a banner or a reply.
-pub fn refuse_directives_in_code(code: [Line]) fails InvalidDocument {
-  for at, line in code {
-    opening = after_opening(line.text) else continue
-    comment = with_lines_below(opening, code[at + 1..])
-    refuse_near_miss(comment, line.number)
-    if is_directive(comment) {
-      fail InvalidDocument { line: line.number, mistake: :directive_in_code }
-    }
-  }
-}
-
-// A comment's first word may be on a later line. Stopping at the next comment keeps this linear.
-fn with_lines_below(opening: Str, below: [Line]) -> Text {
-  var text: Text = opening
-  for line in below {
-    if after_opening(line.text) is not none { break }
-    text.add("\n{line.text}")
-  }
-
-  text
-}
-
 // Lines of prose, without their margins. A code span or a comment can run from one to another.
 pub data Paragraph { line: LineNumber, text: Text }
-
-// A directive after other text would be ignored.
-pub fn Paragraph.refuse_directives(self) fails InvalidDocument {
-  comment = @comments().first_where(is_meant_as_directive) else return
-  line = @line + @text.trim_suffix(comment).count("\n")
-  refuse_near_miss(comment, line)
-  fail InvalidDocument { line, mistake: :directive_shares_line }
-}
 
 pub fn Paragraph.has_open_comment(self) -> Bool {
   @comments().last() is some(comment) and not comment.contains(comment_closing)
@@ -112,7 +116,7 @@ pub fn Paragraph.has_open_comment(self) -> Bool {
 const inline_marks = ascii_set("\\`<")
 
 // Returns all of the text after each comment's opening, unless that's escaped or in a code span.
-fn Paragraph.comments(self) -> List<Str> {
+pub fn Paragraph.comments(self) -> List<Str> {
   var comments = List<Str>(), rest = @text[..], may_close = true
   while rest.find_in(inline_marks) is some(at) {
     decreases rest.size

@@ -1,7 +1,7 @@
 // Extracts a document's sections, with the setup and the examples of each.
 
 import ./block { Code, Directive, Heading }
-import ./comment { refuse_directives_in_code }
+import ./directive { refuse_directives_in_code }
 import ./invalid { InvalidDocument, Mistake }
 import ./line { Line, LineNumber, is_consecutive, is_on_line }
 import ./markdown { read_blocks }

@@ -1,7 +1,7 @@
 // Reads code that has no fence around it.
 
 import ./block { Code, Frame, Passage }
-import ./comment { refuse_directives_in_code }
+import ./directive { refuse_directives_in_code }
 import ./invalid { InvalidDocument }
 import ./line { Line, is_consecutive }
 import ./margin { code_margin, is_indented, without_margin }

@@ -1,7 +1,7 @@
 // Finds where each reply is in the manual's text, and replaces it there.
 
 import ./block { Code }
-import ./comment { refuse_directives_in_code }
+import ./directive { refuse_directives_in_code }
 import ./invalid { InvalidDocument }
 import ./line { Line, LineNumber }
 import ./markdown { read_blocks }

@@ -1,15 +1,13 @@
 // Finds the parts of a Markdown document that matter to examples: headings, code and directives.
 
-import ./block { Block, Directive, Heading, Passage }
-import ./comment {
-  Paragraph, after_opening, comment_closing, comment_opening, directive_label, is_directive,
-  refuse_inner_directives, refuse_near_miss,
-}
+import ./block { Block, Heading, Passage }
+import ./comment { Comment, Paragraph, after_opening, comment_closing, read_comment }
+import ./directive { refuse_directives_in_prose }
 import ./fence { opening_fence, read_fence }
 import ./indented { read_indented_code }
 import ./invalid { InvalidDocument }
-import ./line { Line, LineNumber, is_consecutive, is_on_line }
-import ./listing { Listing, ListingFinder }
+import ./line { Line, is_consecutive, is_on_line }
+import ./listing { ListingFinder }
 import ./margin { Container, open_container, without_margin }
 import ./prose { Prose, classify, hashed_title, is_underline }
 import ./start { Start, split_margin }
@@ -56,7 +54,7 @@ pub fn read_blocks(markdown: Str, syntax: Syntax) -> List<Block> fails InvalidDo
     if take passage.block is some(block) { blocks.push(block) }
   }
 
-  context.paragraph.refuse_directives()
+  refuse_directives_in_prose(context.paragraph)
   blocks
 }
 
@@ -84,7 +82,7 @@ fn read_passage(edit context: Context, lines: [Line], syntax: Syntax) -> Passage
     return read_heading(edit context, lines, true)
   }
 
-  context.paragraph.refuse_directives()
+  refuse_directives_in_prose(context.paragraph)
   above = if start.depth == start.margin.size { context.prose } else { Prose.other }
   is_below_text = not context.paragraph.text.is_blank()
   context = Context { margin: start.open_margin(), listings: context.listings }
@@ -95,7 +93,10 @@ fn read_passage(edit context: Context, lines: [Line], syntax: Syntax) -> Passage
   }
 
   if after_opening(start.line.text) is some(opening) {
-    return read_comment(edit context, lines, start, opening)
+    Comment { passage, rest } = read_comment(lines, start, opening, edit context.listings)
+    if rest.has_open_comment() { context.prose = :paragraph }
+    context.paragraph = rest
+    return passage
   }
 
   context.paragraph = Paragraph { line: start.line.number, text: start.line.text }
@@ -153,79 +154,4 @@ fn Context.is_underlined(self, title: Line, below: Line, is_wrapped: Bool) -> Bo
     and open_container(title, is_wrapped) is none
     and is_underline(below)
     and without_margin(below, @margin).1 == @margin.size
-}
-
-// `opening` is the rest of the first line, after the mark that opens the comment.
-fn read_comment(edit context: Context, lines: [Line], start: Start, opening: Str) -> Passage
-    fails InvalidDocument {
-  require lines.size > 0
-  proved require is_consecutive(lines)
-
-  claim if succeeds { result.is_start_of(lines) }
-
-  var inside = List<Line>()
-  for index, line in lines {
-    invariant inside.size == index and every at, kept in inside {
-      kept.number == lines[at].number and (at == 0 or lines[at].text.bytes.contains(kept.text))
-    }
-
-    whole = if index == 0 {
-      Line { ..line, text: opening }
-    } else {
-      comment_line(line, start, inside) else break
-    }
-
-    (text, after) = whole.text.cut_text(comment_closing)
-    inside.push(Line { ..whole, text })
-    trailing = after else continue
-
-    refuse_near_miss(text_of(inside), lines[0].number)
-    directive = read_directive(inside, context.listings.find(lines, start))
-    if directive is not none and not trailing.is_blank() {
-      fail InvalidDocument { line: line.number, mistake: :directive_shares_line }
-    }
-
-    refuse_inner_directives(inside, lines[0].number)
-    context.paragraph = Paragraph { line: line.number, text: trailing }
-    if context.paragraph.has_open_comment() { context.prose = :paragraph }
-    return Passage { block: directive, size: index + 1 }
-  }
-
-  refuse_near_miss(text_of(inside), lines[0].number)
-  fail InvalidDocument { line: lines[0].number, mistake: :unclosed_comment }
-}
-
-fn text_of(lines: [Line]) -> Text { lines.map(line => line.text).join("\n") }
-
-// Returns a further line of a comment without its margin, or none if the comment was surely meant
-// to have ended by then. Reading on would hide examples, or the directive that skips them.
-fn comment_line(line: Line, start: Start, comment: [Line]) -> Line? fails InvalidDocument {
-  from line
-
-  claim if succeeds and result is some(inner) { inner.is_part_of(line) }
-
-  (inner, depth) = without_margin(line, start.margin)
-  if inner.text.cut_last_text(comment_opening).1 is some(next) {
-    refuse_near_miss(next, line.number)
-    if is_directive(next) { return none }
-  }
-
-  // Setup, and a comment's last line, are often written without the margin.
-  belongs = depth == start.margin.size
-    or inner.text.contains(comment_closing)
-    or (comment.first_where(above => not above.text.is_blank()) is some(first)
-      and is_directive(first.text))
-  if belongs { inner.outdented(start.line.indent()) } else { none }
-}
-
-fn read_directive(comment: [Line], listing: Listing?) -> Block? {
-  at = try comment.find_where(line => not line.text.is_blank())
-  command = try comment[at].text.trim().strip_prefix(directive_label)
-  :directive(Directive {
-    opening_line: comment[0].number,
-    line: comment[at].number,
-    command: command.trim(),
-    body: copy comment[at + 1..],
-    listing,
-  })
 }
