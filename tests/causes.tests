@@ -1,5 +1,6 @@
 import doc_examples { Reply, check }
-import ./registers { Registers, causes, check_lines, evaluate }
+import ./helpers { causes }
+import ./registers { Registers, check_lines, evaluate }
 
 test "examples that fail by themselves are each outdated" {
   report = check_lines(["    >>> x = 1", "    >>> x\n    2", "    >>> x\n    3"])

@@ -3,10 +3,9 @@
 import doc_examples {
   Counts, InvalidChoice, InvalidDocument, NotAnExample, Report, Update, check, update,
 }
-import ./registers { causes, verdicts }
-import ./shell { Values, decisions, evaluate, manual, updated }
+import ./helpers { causes, decisions, manual, skip, verdicts }
+import ./shell { Values, evaluate, updated }
 
-const skip = "<!-- examples: skip -->"
 const continues = "<!-- examples: continues -->"
 const bad_setup = "<!-- examples: setup / >>> sett a 1 / -->"
 

@@ -1,6 +1,5 @@
 import doc_examples { InvalidDocument, extract }
-
-const skip = "<!-- examples: skip -->"
+import ./helpers { skip }
 
 // None of these leaves a code span or a comment open.
 const phrases: List<Text> = [

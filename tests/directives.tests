@@ -1,10 +1,10 @@
 // Directives that can't be obeyed. Passing over one would run an example that was to be skipped.
 
 import doc_examples { Counts, InvalidDocument, Reply, Syntax, check, update }
-import ./registers { Registers, check_lines, evaluate, verdicts }
+import ./helpers { skip, verdicts, with_margin }
+import ./registers { Registers, check_lines, evaluate }
 import ./shell { checked }
 
-const skip = "<!-- examples: skip -->"
 const misplaced = "a directive goes outside the code, and isn't indented with it"
 
 // Returns the text of the refusal, if there is one, and expects that no session started before it.
@@ -41,10 +41,6 @@ const directives: List<Text> = [
   "<!-- examples: setup",
   "<!-- examples: nonsense -->",
 ]
-
-fn with_margin(margin: Str, lines: [Str]) -> Text {
-  lines.join("\n").lines().map(line => "{margin}{line}").join("\n")
-}
 
 test "any directive is refused in indented code that has prompts, whether or not it would run" {
   code = with_margin(each("    ", "\t", ">     "), [

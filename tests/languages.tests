@@ -1,7 +1,8 @@
 // Which fences are read when a language is set.
 
 import doc_examples { InvalidDocument, Syntax, check, extract }
-import ./registers { Registers, causes, evaluate, verdicts }
+import ./helpers { causes, verdicts }
+import ./registers { Registers, evaluate }
 import ./shell { checked, updated }
 
 fn fence_verdicts(language: Str, info: Str) -> List<(Int, Text)> {

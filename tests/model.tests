@@ -2,7 +2,7 @@
 
 import doc_examples { Cause, Decision, Outcome, Reply, Report, check, extract, update }
 import random
-import ./registers { causes, verdicts }
+import ./helpers { causes, skip, verdicts }
 
 type Kind = setup | shown | skipped
 type Operation = set(Int) | add_one | print | nonsense

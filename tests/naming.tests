@@ -1,9 +1,8 @@
 // Updates of just the examples whose lines are named.
 
 import doc_examples { NotAnExample, Reply, Update, update }
-import ./shell { decisions, manual, updated }
-
-const skip = "<!-- examples: skip -->"
+import ./helpers { decisions, manual, skip }
+import ./shell { updated }
 
 test "a broken example is updated if it's named, and the others are left" {
   result = updated(manual(">>> set a 1 / >>> set a 2 / >>> get a / 1 / >>> get a / 7"), only: [3])

@@ -1,8 +1,8 @@
 // Prompts that have leading spaces of their own.
 
 import doc_examples { Counts, Syntax, Update }
-import ./registers { causes }
-import ./shell { checked, decisions, updated }
+import ./helpers { causes, decisions }
+import ./shell { checked, updated }
 
 test "a prompt's own four columns don't make the rest of the manual its reply" {
   pad = each("    ", "\t")

@@ -1,6 +1,7 @@
 // Manuals that are easy to read differently from the way that their readers see them.
 
 import doc_examples { InvalidDocument, Role, Syntax, extract }
+import ./helpers { skip }
 
 // Each example's input and reply.
 fn exchanges(lines: [Str], syntax: Syntax = Syntax {}) -> List<(Text, Text)> {
@@ -11,8 +12,6 @@ fn exchanges(lines: [Str], syntax: Syntax = Syntax {}) -> List<(Text, Text)> {
 fn roles(lines: [Str]) -> List<Role> {
   extract(lines.join("\n")).examples().map(example => example.role)
 }
-
-const skip = "<!-- examples: skip -->"
 
 test "a tab indents as far as four spaces" {
   expect exchanges(["    >>> a", "\t1"]) == [("a", "1")]

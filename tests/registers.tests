@@ -1,6 +1,6 @@
 // A tiny tool for the tests to check manuals against.
 
-import doc_examples { Cause, Reply, Report, check }
+import doc_examples { Reply, Report, check }
 
 pub type Registers = Map<Text, Int>
 
@@ -22,25 +22,3 @@ pub fn evaluate(edit registers: Registers, input: Str) -> Reply {
 }
 
 pub fn check_lines(lines: [Str]) -> Report { check(lines.join("\n"), () => Registers(), evaluate) }
-
-// Each example's line, and "passed", "failed" or "skipped".
-pub fn verdicts(report: Report) -> List<(Int, Str)> {
-  report.findings.map(
-    finding => (
-      Int(finding.example.line),
-      match finding.outcome {
-        :passed(_) => "passed"
-        :failed(_) => "failed"
-        :skipped => "skipped"
-      },
-    )
-  )
-}
-
-// Each failed example's line, and why it failed.
-pub fn causes(report: Report) -> List<(Int, Cause)> {
-  report.findings.filter_map(finding => {
-    :failed(failure) = finding.outcome else return none
-    (Int(finding.example.line), failure.cause)
-  })
-}

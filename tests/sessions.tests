@@ -1,5 +1,6 @@
 import doc_examples { Counts, InvalidDocument, Reply, check }
-import ./registers { Registers, check_lines, evaluate, verdicts }
+import ./helpers { verdicts }
+import ./registers { Registers, check_lines, evaluate }
 
 test "a section's blocks share a session, and each example is counted at its prompt's line" {
   report = check_lines([

@@ -1,5 +1,6 @@
-import doc_examples { Counts, Reply, check }
-import ./registers { Registers, causes, check_lines, evaluate }
+import doc_examples { Counts, check }
+import ./helpers { causes }
+import ./registers { Registers, check_lines, evaluate }
 
 test "failures after broken setup are blocked by the first that broke, and others still pass" {
   report = check_lines([

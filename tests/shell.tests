@@ -1,6 +1,6 @@
 // A tiny tool for the tests to update manuals with.
 
-import doc_examples { Decision, Reply, Report, Syntax, Update, check, update }
+import doc_examples { Reply, Report, Syntax, Update, check, update }
 
 pub type Values = Map<Text, Int>
 
@@ -52,19 +52,4 @@ pub fn updated(
     only,
     sections,
   )
-}
-
-// Parts the lines at " / ", and indents all but the headings and the comments.
-pub fn manual(lines: Str) -> Text {
-  lines.split_text(" / ")
-    .map(line => {
-      is_code = not ["#", "<!--", "-->"].any(mark => line.starts_with(mark))
-      if is_code and not line.is_empty() { "    {line}\n" } else { "{line}\n" }
-    })
-    .join("")
-}
-
-// Each failed example's old line, and what was done with it.
-pub fn decisions(result: Update) -> List<(Int, Decision)> {
-  result.changes.map(change => (Int(change.old_line), change.decision))
 }

@@ -1,8 +1,7 @@
 // How far a skip reaches, where indented code looks like a fence.
 
 import doc_examples { Counts, InvalidDocument, Reply, Syntax, check, extract }
-
-const skip = "<!-- examples: skip -->"
+import ./helpers { skip, with_margin }
 
 fn never_start() -> Int { panic("a session started") }
 
@@ -26,10 +25,6 @@ test "a skip covers all of an indented session whose banner is underlined with t
 
 // Lines that a compiler or a shell may print.
 const listed: List<Text> = ["a", "", "~~~", "      ~~~^~~", "~~~~ ^", "```", "- ```", ">~~~", "# a"]
-
-fn with_margin(margin: Str, lines: [Str]) -> Text {
-  lines.join("\n").lines().map(line => "{margin}{line}").join("\n")
-}
 
 test "no listing without a prompt keeps a skip from its examples" {
   syntax = each(Syntax { language: "sql" }, Syntax {})

@@ -1,7 +1,8 @@
 // The causes that are given when a tool's replies have timings in them.
 
 import doc_examples { Cause, Reply, check }
-import ./registers { Registers, causes, evaluate }
+import ./helpers { causes }
+import ./registers { Registers, evaluate }
 
 // "time x" prints a register, and how often that has been asked for in all sessions.
 fn timed_causes(lines: [Str]) -> List<(Int, Cause)> {

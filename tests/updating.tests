@@ -1,9 +1,8 @@
 // Which examples an update changes, and which it leaves.
 
 import doc_examples { Change, InvalidDocument, Reply, Update, update }
-import ./shell { checked, decisions, manual, updated }
-
-const skip = "<!-- examples: skip -->"
+import ./helpers { decisions, manual, skip }
+import ./shell { checked, updated }
 
 test "outdated replies are replaced, removed and added" {
   result = updated(manual(">>> set a 1 / ok / >>> add a 1 / = 2 / >>> get a"))

@@ -1,7 +1,8 @@
 // Updates of replies that have wildcards.
 
 import doc_examples { Reply, Syntax, check, update }
-import ./shell { decisions, manual, updated }
+import ./helpers { decisions, manual }
+import ./shell { updated }
 
 // Returns the new reply, or none if the example is left for its wildcards.
 fn reworded(input: Str, reply: Str) -> Text? {

@@ -1,7 +1,7 @@
 // Prose that wraps onto a line which looks like a list's item.
 
 import doc_examples { Counts, Document, Syntax, extract }
-import ./registers { causes }
+import ./helpers { causes }
 import ./shell { checked, updated }
 
 fn limits(wrapped: Str) -> Text {

@@ -1,7 +1,8 @@
 // What an update writes, and what it can't.
 
 import doc_examples { Reply, Syntax, update }
-import ./shell { decisions, manual, updated }
+import ./helpers { decisions, manual }
+import ./shell { updated }
 
 test "a reply keeps its quote and the manual's line endings" {
   (above, below) = ("> ```\r\n> >>> echo a\\n\\nb\r\n", ">\r\n> >>> set a 1\r\n> ```\r\n")
