@@ -1,10 +1,8 @@
 // Checks and updates of just the sections whose titles are listed.
 
-import doc_examples {
-  Counts, InvalidChoice, InvalidDocument, NotAnExample, Report, Update, check, update,
-}
+import doc_examples { Counts, InvalidChoice, InvalidDocument, NotAnExample, Report, Update }
 import ./helpers { causes, decisions, manual, skip, verdicts }
-import ./shell { Values, evaluate, updated }
+import ./shell { Shell, checked, checked_without_session, updated, updated_without_session }
 
 const continues = "<!-- examples: continues -->"
 const bad_setup = "<!-- examples: setup / >>> sett a 1 / -->"
@@ -12,65 +10,41 @@ const bad_setup = "<!-- examples: setup / >>> sett a 1 / -->"
 const three_sections = "# A / >>> set a 1 / >>> get a / 7 / # B / >>> echo b / b"
   + " / # C / >>> echo c / x / >>> echo d / d"
 
-// Returns the report, and the inputs of each session that was started.
-fn watch(lines: Str, sections: List<Text>?, reruns: Bool = true) -> (Report, List<List<Text>>) {
-  var sessions = 0, inputs = List<(Int, Text)>()
-  report = check(
-    manual(lines),
-    () => {
-      sessions += 1
-      (sessions - 1, Values())
-    },
-    (edit session, input) => {
-      inputs.push((session.0, input))
-      evaluate(edit session.1, input, 0)
-    },
-    reruns: reruns,
-    sections: sections,
-  )
-
-  var runs = List.filled(sessions, List<Text>())
-  for (session, input) in inputs { runs[session].push(input) }
-  (report, runs)
+fn check_titles(lines: Str, titles: List<Text>?, reruns: Bool = true) -> Report {
+  checked(manual(lines), reruns: reruns, sections: titles)
 }
 
-fn checked(lines: Str, sections: List<Text>?) -> Report { watch(lines, sections).0 }
-
-// The inputs of each session, without reruns.
-fn first_runs(lines: Str, sections: List<Text>) -> List<List<Text>> {
-  watch(lines, sections, reruns: false).1
+// The inputs of each session that such a check starts.
+fn runs(lines: Str, titles: List<Text>?, reruns: Bool = true) -> List<List<Text>> {
+  var shell = Shell {}
+  _ = shell.check(manual(lines), reruns: reruns, sections: titles)
+  shell.sessions()
 }
 
-fn never_start() -> Values { panic("a session started") }
-
-fn check_without_session(lines: Str, sections: List<Text>) -> Report {
-  check(
-    manual(lines),
-    never_start,
-    (edit values, input) => evaluate(edit values, input, 0),
-    sections: sections,
-  )
+fn first_runs(lines: Str, titles: List<Text>?) -> List<List<Text>> {
+  runs(lines, titles, reruns: false)
 }
 
 test "only the chosen section runs, and the others' examples are counted as skipped" {
-  (report, runs) = watch(three_sections, ["B"])
-  expect report.is_ok() and runs == [["echo b"], ["echo b"]]
+  report = check_titles(three_sections, ["B"])
+  expect report.is_ok() and runs(three_sections, ["B"]) == [["echo b"], ["echo b"]]
   expect report.describe("m.md") == "m.md: 1 passed, 0 failed, 4 skipped"
 }
 
 test "the list's order and repeats don't matter, and lines are the whole manual's" {
-  report = checked(three_sections, ["C", "A", "C"])
+  report = check_titles(three_sections, ["C", "A", "C"])
   expect causes(report) == [(3, :outdated), (9, :outdated)]
   expect report.counts() == Counts { passed: 2, failed: 2, skipped: 1 }
-  expect verdicts(watch(three_sections, ["C", "A", "C"], reruns: false).0) == verdicts(report)
-  expect watch(three_sections, ["C", "A", "C"]) == watch(three_sections, ["A", "C"])
-  expect checked(three_sections, none).counts() == Counts { passed: 3, failed: 2, skipped: 0 }
+  expect verdicts(check_titles(three_sections, ["C", "A", "C"], reruns: false)) == verdicts(report)
+  expect report == check_titles(three_sections, ["A", "C"])
+  expect runs(three_sections, ["C", "A", "C"]) == runs(three_sections, ["A", "C"])
+  expect check_titles(three_sections, none).counts() == Counts { passed: 3, failed: 2, skipped: 0 }
 }
 
 test "a title chooses every section that has it, and the empty one the top of the manual" {
   lines = ">>> echo a / a / # X / >>> echo b / b / # X / >>> echo c / c"
-  expect verdicts(checked(lines, ["X"])) == [(1, "skipped"), (4, "passed"), (7, "passed")]
-  expect verdicts(checked(lines, [""])) == [(1, "passed"), (4, "skipped"), (7, "skipped")]
+  expect verdicts(check_titles(lines, ["X"])) == [(1, "skipped"), (4, "passed"), (7, "passed")]
+  expect verdicts(check_titles(lines, [""])) == [(1, "passed"), (4, "skipped"), (7, "skipped")]
 }
 
 test "a heading with no text has the empty title too" {
@@ -82,15 +56,21 @@ test "a deeper heading's section isn't chosen with the one above it" {
 }
 
 test "the first title without an example is refused before a session starts" {
-  expect check_without_session(three_sections, ["B", "c", "D"]) fails :no_examples("c")
-  expect check_without_session(three_sections, [""]) fails :no_examples("")
-  expect check_without_session("# A / ## B / >>> echo b / b", ["A"]) fails :no_examples("A")
-  expect check_without_session("# A / {bad_setup} / # B / >>> b", ["A"]) fails :no_examples("A")
+  expect checked_without_session(manual(three_sections), sections: [
+    "B", "c", "D",
+  ]) fails :no_examples("c")
+  expect checked_without_session(manual(three_sections), sections: [""]) fails :no_examples("")
+  expect checked_without_session(manual("# A / ## B / >>> echo b / b"), sections: [
+    "A",
+  ]) fails :no_examples("A")
+  expect checked_without_session(manual("# A / {bad_setup} / # B / >>> b"), sections: [
+    "A",
+  ]) fails :no_examples("A")
   expect "{InvalidChoice.no_examples("c")}" == "no section with the title 'c' has an example"
 }
 
 test "so is an empty list" {
-  expect check_without_session(three_sections, []) fails :no_titles
+  expect checked_without_session(manual(three_sections), sections: []) fails :no_titles
   expect "{InvalidChoice.no_titles}" == "the list of sections is empty"
 }
 
@@ -98,36 +78,40 @@ test "titles are compared as they're written" {
   (lines, slip) =
     ("## The `a` *b* ## / >>> a", each<Text>("The a b", "the `a` *b*", "The `a` *b* "))
   expect first_runs(lines, ["The `a` *b*"]) == [["a"]]
-  expect check_without_session(lines, [slip]) fails :no_examples(_)
+  expect checked_without_session(manual(lines), sections: [slip]) fails :no_examples(_)
 }
 
 test "a mistake anywhere in the manual is refused before the list is" {
   lines = "# A / <!-- examples: setpu / >>> sett a 1 / --> / >>> echo a / a / # B / >>> echo b / b"
-  expect check_without_session(lines, each<List<Text>>(["B"], ["D"], [])) fails InvalidDocument {
-    line: 2,
-    mistake: :unknown_directive,
-  }
+  expect checked_without_session(
+    manual(lines),
+    sections: each<List<Text>>(["B"], ["D"], []),
+  ) fails InvalidDocument { line: 2, mistake: :unknown_directive }
 }
 
 test "setup outside the choice doesn't run" {
-  (report, runs) = watch("# A / {bad_setup} / >>> echo a / a / # B / >>> echo b / b", ["B"])
+  lines = "# A / {bad_setup} / >>> echo a / a / # B / >>> echo b / b"
+  report = check_titles(lines, ["B"])
   expect report.is_ok() and report.counts() == Counts { passed: 1, failed: 0, skipped: 1 }
-  expect runs == [["echo b"], ["echo b"]]
+  expect runs(lines, ["B"]) == [["echo b"], ["echo b"]]
 }
 
 test "a chosen section's setup runs, even if it has no examples" {
-  report = checked("# A / {bad_setup} / # A / >>> echo a / a", ["A"])
+  report = check_titles("# A / {bad_setup} / # A / >>> echo a / a", ["A"])
   expect report.broken_setup.map(setup => setup.step.line) == [3] and not report.is_ok()
 }
 
 test "a section of skipped examples can be chosen, and starts no session" {
-  report = check_without_session("# A / >>> a / # B / {continues} / {skip} / >>> b", ["B"])
+  report = checked_without_session(
+    manual("# A / >>> a / # B / {continues} / {skip} / >>> b"),
+    sections: ["B"],
+  )
   expect report.is_ok() and report.counts() == Counts { passed: 0, failed: 0, skipped: 2 }
 }
 
 test "a chosen section gets the state of one that it continues, whose examples have no entries" {
   lines = "# A / >>> set a 1 / >>> get a / 7 / >>> get a / 1 / # B / {continues} / >>> get a / 1"
-  report = checked(lines, ["B"])
+  report = check_titles(lines, ["B"])
   expect report.is_ok()
   expect report.describe("m")
     == "m:9: note: needs the example at line 2\nm: 1 passed, 0 failed, 3 skipped"
@@ -135,14 +119,14 @@ test "a chosen section gets the state of one that it continues, whose examples h
 
 test "an example outside the choice can be a cause" {
   lines = "# A / >>> set a 1 / >>> set a 2 / # B / {continues} / >>> get a / 1"
-  expect causes(checked(lines, ["B"])) == [(6, :broken_by(3))]
+  expect causes(check_titles(lines, ["B"])) == [(6, :broken_by(3))]
 }
 
 test "setup that breaks in a continued section is reported, and blocks" {
   above = "# A / {bad_setup} / # B / {continues}"
-  expect causes(checked("{above} / >>> get a / 1", ["B"])) == [(7, :blocked_by_setup(3))]
+  expect causes(check_titles("{above} / >>> get a / 1", ["B"])) == [(7, :blocked_by_setup(3))]
 
-  report = checked("{above} / >>> echo b / b", ["B"])
+  report = check_titles("{above} / >>> echo b / b", ["B"])
   expect report.broken_setup.map(setup => setup.step.line) == [3] and not report.is_ok()
 }
 
@@ -156,20 +140,20 @@ test "a session ends with the last chosen section that has something to run" {
 }
 
 test "no rerun is made to explain a failure outside the choice" {
-  (_, runs) = watch("# A / >>> echo a / a / >>> b / # B / {continues} / >>> echo c / c", ["B"])
+  lines = "# A / >>> echo a / a / >>> b / # B / {continues} / >>> echo c / c"
   whole: List<Text> = ["echo a", "b", "echo c"]
-  expect runs == [whole, whole, ["b", "echo c"], ["echo a", "echo c"]]
+  expect runs(lines, ["B"]) == [whole, whole, ["b", "echo c"], ["echo a", "echo c"]]
 }
 
 test "a session that's only needed for its setup is run once" {
   lines = "# A / >>> a / >>> b / # B / {continues} / {bad_setup} / # B / >>> c"
-  expect watch(lines, ["B"]).1 == [["a", "b", "sett a 1"], ["c"], ["c"]]
+  expect runs(lines, ["B"]) == [["a", "b", "sett a 1"], ["c"], ["c"]]
 }
 
 test "reruns stop at the last chosen example" {
   lines = "# A / >>> a / # B / {continues} / >>> b / # A / {continues} / {bad_setup}"
   whole: List<Text> = ["a", "b", "sett a 1"]
-  expect watch(lines, ["A"]).1 == [whole, whole]
+  expect runs(lines, ["A"]) == [whole, whole]
 }
 
 test "an update changes and lists only the chosen sections' failures" {
@@ -191,21 +175,11 @@ test "even if it ran and failed" {
     == Update { text, changes: [] }
 }
 
-fn update_without_session(only: List<Int>?, sections: List<Text>) -> Update {
-  update(
-    manual(three_sections),
-    never_start,
-    (edit values, input) => evaluate(edit values, input, 0),
-    only: only,
-    sections: sections,
-  )
-}
-
 test "an update refuses the lists that a check does, and then a line that isn't a prompt" {
-  only = each<List<Int>?>(none, [4])
-  expect update_without_session(only, ["B", "c", "D"]) fails :no_examples("c")
-  expect update_without_session(only, []) fails :no_titles
-  expect update_without_session([4], ["C"]) fails NotAnExample { line: 4 }
+  (text, only) = (manual(three_sections), each<List<Int>?>(none, [4]))
+  expect updated_without_session(text, only, ["B", "c", "D"]) fails :no_examples("c")
+  expect updated_without_session(text, only, []) fails :no_titles
+  expect updated_without_session(text, [4], ["C"]) fails NotAnExample { line: 4 }
 }
 
 test "an example that ran outside the choice isn't a skip that holds an update back" {
@@ -229,7 +203,7 @@ test "a failure outside the choice holds back just those that it may have caused
 test "it holds them back in each chosen section that continues it" {
   below = "<!-- examples: continues A --> / >>> get a / 1"
   lines = "# A / >>> set a 2 / ok / # B / {below} / # C / {below}"
-  report = checked(lines, ["B", "C"])
+  report = check_titles(lines, ["B", "C"])
   expect verdicts(report)[0] == (2, "skipped")
   expect causes(report) == [(6, :affected_by(2)), (10, :affected_by(2))]
 

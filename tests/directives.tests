@@ -1,20 +1,17 @@
 // Directives that can't be obeyed. Passing over one would run an example that was to be skipped.
 
-import doc_examples { Counts, InvalidDocument, Reply, Syntax, check, update }
+import doc_examples { Counts, InvalidDocument, Reply, Syntax, check }
 import ./helpers { skip, verdicts, with_margin }
-import ./registers { Registers, check_lines, evaluate }
-import ./shell { checked }
+import ./registers { check_lines }
+import ./shell { Shell, checked, checked_without_session, updated_without_session }
 
 const misplaced = "a directive goes outside the code, and isn't indented with it"
 
 // Returns the text of the refusal, if there is one, and expects that no session started before it.
 fn refusal(lines: [Str], syntax: Syntax = Syntax {}) -> Text? {
-  var sessions = 0
-  _ = check(lines.join("\n"), () => {
-    sessions += 1
-    Registers()
-  }, evaluate, syntax) catch InvalidDocument(problem) {
-    expect sessions == 0
+  var shell = Shell {}
+  _ = shell.check(lines.join("\n"), syntax) catch InvalidDocument(problem) {
+    expect shell.started == 0
     return "{problem}"
   }
 
@@ -87,10 +84,8 @@ test "a directive that's only shown in a listing is refused" {
   listing = with_margin("    ", [each(skip, "<!-- examples: setup\n>>> echo drop\n-->")])
   lines = ["Write:\n", listing[..], "\nThen:\n\n    >>> echo a\n    b"]
   expect refusal(lines) == "line 3: {misplaced}"
-  expect update(lines.join("\n"), never_start, evaluate) fails InvalidDocument { line: 3, .. }
+  expect updated_without_session(lines.join("\n")) fails InvalidDocument { line: 3, .. }
 }
-
-fn never_start() -> Registers { panic("a session started") }
 
 test "an indented directive is obeyed above an example in the same text, or if it's no code" {
   example = "    >>> echo a\n    b"
@@ -99,8 +94,7 @@ test "an indented directive is obeyed above an example in the same text, or if i
     "1.  Write:\n\n    {skip}\n\nThen:\n\n{example}",
     "!!! note\n\n    {skip}\n    ```\n{example}\n    ```",
   )
-  expect check(manual, never_start, evaluate).counts()
-    == Counts { passed: 0, failed: 0, skipped: 1 }
+  expect checked_without_session(manual).counts() == Counts { passed: 0, failed: 0, skipped: 1 }
 }
 
 test "a directive that's indented as code is obeyed exactly if an example follows in that text" {

@@ -122,18 +122,23 @@ fn generate(seed: u64, is_timed: Bool) -> Manual {
 
 data Session { number: Int = 0, seen: List<Int> = [] }
 
+// How many evaluations there were in all sessions, and the lines of their inputs.
+data Calls { count: Int = 0, lines: Set<Int> = Set() }
+
 // Besides evaluating, this watches what each session is given, in the reruns too.
-fn Manual.evaluate(self, edit session: Session, text: Str, calls: Int) -> Reply {
+fn Manual.evaluate(self, edit session: Session, text: Str, edit calls: Calls) -> Reply {
   input = @inputs[text.to_int() else panic("an input is its line number")]
   expect input.kind is not :skipped
   expect session.seen
     == input.history.filter(line => @inputs[line].kind is :setup or session.seen.has(line))
 
   session.seen.push(input.line)
+  calls.count += 1
+  calls.lines.add(input.line)
   time: Text = match input.timing {
     :untimed => ""
     :constant => " in 1 ms"
-    :covered | :uncovered => " in {calls} ms"
+    :covered | :uncovered => " in {calls.count} ms"
   }
 
   if apply(edit session.number, input.operation) is some(n) {
@@ -141,6 +146,17 @@ fn Manual.evaluate(self, edit session: Session, text: Str, calls: Int) -> Reply 
   } else {
     :error("what?{time}")
   }
+}
+
+fn Manual.check_text(self, text: Str, sections: List<Text>? = none) -> (Report, Calls) {
+  var calls = Calls {}
+  report = check(
+    text,
+    () => Session {},
+    (edit session, input) => @evaluate(edit session, input, edit calls),
+    sections: sections,
+  )
+  (report, calls)
 }
 
 fn Manual.expect_outcome(self, input: Input, outcome: Outcome) {
@@ -202,16 +218,7 @@ test "every example gets the outcome that it has when it's run from scratch" {
   is_timed = each(false, true)
   for seed in 0..1500 {
     manual = generate(u64(seed), is_timed)
-    var calls = 0
-    report = check(
-      manual.lines.join("\n"),
-      () => Session {},
-      (edit session, text) => {
-        calls += 1
-        manual.evaluate(edit session, text, calls)
-      },
-    )
-
+    (report, _) = manual.check_text(manual.lines.join("\n"))
     inputs = manual.inputs.values()
     examples = inputs.filter(input => input.kind is not :setup)
     expect report.findings.map(finding => Int(finding.example.line))
@@ -250,19 +257,7 @@ test "a check of some sections gives them the same outcomes, and runs just what 
     manual = generate(u64(seed), is_timed)
     titles = manual.pick_titles(seed) else continue
     text = manual.lines.join("\n")
-    var calls = 0, seen = Set<Int>()
-    report = check(
-      text,
-      () => Session {},
-      (edit session, input) => {
-        calls += 1
-        reply = manual.evaluate(edit session, input, calls)
-        seen.extend(session.seen)
-        reply
-      },
-      sections: titles,
-    )
-
+    (report, calls) = manual.check_text(text, titles)
     inputs = manual.inputs.values()
     examples = inputs.filter(input => input.kind is not :setup)
     expect report.findings.map(finding => Int(finding.example.line))
@@ -277,28 +272,13 @@ test "a check of some sections gives them the same outcomes, and runs just what 
 
     chosen = inputs.filter(input => titles.has(input.title) and input.kind is not :skipped)
     needed = Set.of(chosen.flat_map(input => input.history + [input.line]))
-    expect seen == needed and calls <= manual.check_text(text).1
+    expect calls.lines == needed and calls.count <= manual.check_text(text).1.count
 
     broken = inputs.filter(
       input => input.kind is :setup and needed.has(input.line) and not manual.passes(input.line)
     )
     expect report.broken_setup.map(setup => Int(setup.step.line)) == broken.map(input => input.line)
   }
-}
-
-// Returns the report, and how many evaluations it took.
-fn Manual.check_text(self, text: Str, sections: List<Text>? = none) -> (Report, Int) {
-  var calls = 0
-  report = check(
-    text,
-    () => Session {},
-    (edit session, input) => {
-      calls += 1
-      @evaluate(edit session, input, calls)
-    },
-    sections: sections,
-  )
-  (report, calls)
 }
 
 // `left` has the lines of the earlier failures that were left.
@@ -330,22 +310,19 @@ test "an update changes the examples that it should, and no other's outcome" {
     manual = generate(u64(seed), is_timed)
     text = manual.lines.join("\n")
     sections = if has_titles { manual.pick_titles(seed) } else { none }
-    (report, checked) = (manual.check_text(text).0, manual.check_text(text, sections).1)
+    (report, check_calls) = (manual.check_text(text).0, manual.check_text(text, sections).1)
     names = verdicts(report).map(((line, _)) => line).filter(line => (line + seed) % 3 > 0)
     only = if has_names { some(names) } else { none }
 
-    var calls = 0
+    var calls = Calls {}
     result = update(
       text,
       () => Session {},
-      (edit session, input) => {
-        calls += 1
-        manual.evaluate(edit session, input, calls)
-      },
+      (edit session, input) => manual.evaluate(edit session, input, edit calls),
       only: only,
       sections: sections,
     )
-    expect calls == checked
+    expect calls == check_calls
 
     var lines = copy manual.lines, left = List<Int>(), decided = List<(Int, Decision)>()
     for (line, cause) in causes(report) {

@@ -1,8 +1,8 @@
 // Updates of just the examples whose lines are named.
 
-import doc_examples { NotAnExample, Reply, Update, update }
+import doc_examples { NotAnExample, Update }
 import ./helpers { decisions, manual, skip }
-import ./shell { updated }
+import ./shell { updated, updated_without_session }
 
 test "a broken example is updated if it's named, and the others are left" {
   result = updated(manual(">>> set a 1 / >>> set a 2 / >>> get a / 1 / >>> get a / 7"), only: [3])
@@ -51,17 +51,8 @@ test "a line that isn't an example's prompt is refused before a session starts" 
     ">>> set a 1 / >>> set a 2 / >>> get a / 1 / >>> a / ... b / <!-- examples: setup / >>> c / -->"
   )
   line = each(4, 6, 7, 8, 10, 0, -1, Int.max_value())
-  var sessions = 0
-  _ = update(
-    text,
-    () => {
-      sessions += 1
-      0
-    },
-    (edit _, _) => Reply.output(""),
-    only: [3, line],
-  ) catch NotAnExample(problem) {
-    expect "{problem}" == "line {line} isn't an example's prompt" and sessions == 0
+  _ = updated_without_session(text, only: [3, line]) catch NotAnExample(problem) {
+    expect "{problem}" == "line {line} isn't an example's prompt"
     return
   }
 

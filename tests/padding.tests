@@ -10,7 +10,8 @@ test "a prompt's own four columns don't make the rest of the manual its reply" {
   text = "# A\n\n{pad}>>> set a 1\n\nProse.\n\n# B\n\nMore prose.\n"
   sections = each<List<Text>?>(none, ["A"])
   expect updated(text, syntax, sections: sections) == Update { text, changes: [] }
-  expect checked(text, syntax, sections).counts() == Counts { passed: 1, failed: 0, skipped: 0 }
+  expect checked(text, syntax, sections: sections).counts()
+    == Counts { passed: 1, failed: 0, skipped: 0 }
   expect checked(text.replace("More prose.", "    >>> set b 2"), syntax).counts()
     == Counts { passed: 2, failed: 0, skipped: 0 }
 }

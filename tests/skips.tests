@@ -1,12 +1,11 @@
 // How far a skip reaches, where indented code looks like a fence.
 
-import doc_examples { Counts, InvalidDocument, Reply, Syntax, check, extract }
+import doc_examples { Counts, InvalidDocument, Syntax, extract }
 import ./helpers { skip, with_margin }
-
-fn never_start() -> Int { panic("a session started") }
+import ./shell { checked_without_session }
 
 fn counts_without_session(lines: [Str], syntax: Syntax) -> Counts {
-  check(lines.join("\n"), never_start, (edit _, _) => Reply.output(""), syntax).counts()
+  checked_without_session(lines.join("\n"), syntax).counts()
 }
 
 fn skipped(count: Int) -> Counts { Counts { passed: 0, failed: 0, skipped: count } }

@@ -1,8 +1,8 @@
 // Which examples an update changes, and which it leaves.
 
-import doc_examples { Change, InvalidDocument, Reply, Update, update }
+import doc_examples { Change, InvalidDocument, Update }
 import ./helpers { decisions, manual, skip }
-import ./shell { checked, updated }
+import ./shell { Shell, checked, updated }
 
 test "outdated replies are replaced, removed and added" {
   result = updated(manual(">>> set a 1 / ok / >>> add a 1 / = 2 / >>> get a"))
@@ -65,28 +65,19 @@ test "a reply that changes when its session is repeated is left, even if it's na
   expect decisions(result) == [(2, :left(:unsteady))] and result.text == text
 }
 
-// The tool gives these replies to "a", one in each session that has it, and then repeats the last.
-fn with_replies(text: Str, replies: [Text]) -> Update {
-  var calls = 0
-  update(
-    text,
-    () => 0,
-    (edit _, input) => {
-      if input != "a" { return Reply.output("") }
-      calls += 1
-      Reply.output(replies[min(calls, replies.size) - 1])
-    },
-  )
+fn with_replies(text: Str, replies: List<Text>) -> Update {
+  var shell = Shell { replies }
+  shell.update(text)
 }
 
 test "so is one that passes when it's repeated, or is unwritable as well" {
   replies = each<List<Text>>(["new", "old"], [">>> 1", ">>> 2"])
-  expect decisions(with_replies(manual(">>> a / old"), replies)) == [(1, :left(:unsteady))]
+  expect decisions(with_replies(manual(">>> next / old"), replies)) == [(1, :left(:unsteady))]
 }
 
 test "an example that's in several sessions is judged by the first of them" {
   continues = "<!-- examples: continues A -->"
-  text = manual("# A / >>> a / old / # B / {continues} / # C / {continues} / >>> c")
+  text = manual("# A / >>> next / old / # B / {continues} / # C / {continues} / >>> set c 1")
   expect decisions(with_replies(text, ["1", "2", "1"])) == [(2, :left(:unsteady))]
   expect with_replies(text, ["1", "1", "2", "3"]).text == text.replace("old", "1")
 }

@@ -66,16 +66,9 @@ test "the lines that stay keep their bytes" {
 }
 
 test "a timed reply is updated if its wildcards cover the timing" {
-  var calls = 0
-  result = update(
-    manual(">>> a / old / in [...] ms / >>> b / old / [...]"),
-    () => 0,
-    (edit _, _) => {
-      calls += 1
-      Reply.output(if calls % 2 == 1 { "new\nin {calls} ms" } else { "in {calls} ms\nnew" })
-    },
-    only: [1, 4],
-  )
+  (covered, uncovered) = (`>>> echo new\nin $calls ms`, `>>> echo in $calls ms\nnew`)
+  text = manual("{covered} / old / in [...] ms / {uncovered} / old / [...]")
+  result = updated(text, only: [1, 4])
   expect decisions(result) == [(1, :updated), (4, :left(:unsteady))]
 }
 
