@@ -1,5 +1,5 @@
-import doc_examples { Reliance, Reply, Report, check }
-import ./registers { Registers, check_lines, evaluate }
+import doc_examples { Reliance, Report }
+import ./shell { Shell, check_lines, checked }
 
 fn reliances(report: Report) -> List<Reliance> {
   report.findings.filter_map(finding => {
@@ -10,11 +10,11 @@ fn reliances(report: Report) -> List<Reliance> {
 
 test "an example needs just the earlier ones that it fails without" {
   report = check_lines([
-    "    >>> x = 1",
-    "    >>> y = 1",
-    "    >>> x += 2",
-    "    >>> x\n    3",
-    "    >>> x\n    [...]",
+    "    >>> set x 1",
+    "    >>> set y 1",
+    "    >>> raise x 2",
+    "    >>> get x\n    3",
+    "    >>> get x\n    [...]",
   ])
   expect reliances(report) == [:needs([]), :needs([]), :needs([1]), :needs([1, 3]), :needs([1])]
   expect report.is_ok()
@@ -22,37 +22,22 @@ test "an example needs just the earlier ones that it fails without" {
 
 test "needs reach into a continued section, and leave out setup" {
   report = check_lines([
-    "<!-- examples: setup\n>>> x = 1\n-->",
-    "    >>> x += 1",
-    "# Next\n<!-- examples: continues -->\n    >>> x\n    2",
+    "<!-- examples: setup\n>>> set x 1\n-->",
+    "    >>> raise x 1",
+    "# Next\n<!-- examples: continues -->\n    >>> get x\n    2",
   ])
   expect reliances(report) == [:needs([]), :needs([4])]
 }
 
 test "an example that only passes the first time blames no other" {
-  var calls = 0
-  report = check(
-    "    >>> a\n    [...]\n    >>> b\n    2",
-    () => 0,
-    (edit _, _) => {
-      calls += 1
-      Reply.output("{calls}")
-    },
-  )
+  report = checked("    >>> echo $calls\n    [...]\n    >>> echo $calls\n    2")
   expect reliances(report) == [:needs([]), :unsteady]
 }
 
 test "without reruns, each input of a chain of sections is evaluated once" {
-  var inputs = List<Text>()
-  manual = "    >>> x = 1\n# Next\n<!-- examples: continues -->\n    >>> x += 1"
-  report = check(
-    manual,
-    () => Registers(),
-    (edit registers, input) => {
-      inputs.push(input)
-      evaluate(edit registers, input)
-    },
-    reruns: false,
-  )
-  expect inputs == ["x = 1", "x += 1"] and reliances(report) == [:undiagnosed, :undiagnosed]
+  manual = "    >>> set x 1\n# Next\n<!-- examples: continues -->\n    >>> raise x 1"
+  var shell = Shell {}
+  report = shell.check(manual, reruns: false)
+  expect shell.sessions() == [["set x 1", "raise x 1"]]
+  expect reliances(report) == [:undiagnosed, :undiagnosed]
 }

@@ -2,8 +2,7 @@
 
 import doc_examples { Counts, InvalidDocument, Reply, Syntax, check }
 import ./helpers { skip, verdicts, with_margin }
-import ./registers { check_lines }
-import ./shell { Shell, checked, checked_without_session, updated_without_session }
+import ./shell { Shell, check_lines, checked, checked_without_session, updated_without_session }
 
 const misplaced = "a directive goes outside the code, and isn't indented with it"
 
@@ -19,13 +18,13 @@ fn refusal(lines: [Str], syntax: Syntax = Syntax {}) -> Text? {
 }
 
 test "a skip that's indented like the example above it is refused" {
-  expect refusal(["    >>> a = 1", "", "    {skip}", "    >>> a = 2"]) == "line 3: {misplaced}"
-  expect verdicts(check_lines(["    >>> a = 1", "", skip, "    >>> a = 2"]))
+  expect refusal(["    >>> set a 1", "", "    {skip}", "    >>> set a 2"]) == "line 3: {misplaced}"
+  expect verdicts(check_lines(["    >>> set a 1", "", skip, "    >>> set a 2"]))
     == [(1, "passed"), (4, "skipped")]
 }
 
 test "a skip just inside a fence is refused, unless the fence is skipped" {
-  fence = "```\n{skip}\n>>> a = 1\n```"
+  fence = "```\n{skip}\n>>> set a 1\n```"
   expect refusal([fence]) == "line 2: {misplaced}"
   expect verdicts(check_lines([skip, fence])) == [(4, "skipped")]
 }
@@ -77,7 +76,7 @@ test "a reply can have an ordinary comment, or a directive after a wildcard" {
 }
 
 test "an indented skip that comes before the block's first prompt is obeyed" {
-  expect verdicts(check_lines(["    {skip}", "    >>> a = 1"])) == [(2, "skipped")]
+  expect verdicts(check_lines(["    {skip}", "    >>> set a 1"])) == [(2, "skipped")]
 }
 
 test "a directive that's only shown in a listing is refused" {
@@ -148,7 +147,7 @@ test "what isn't read as an example doesn't get an indented directive obeyed" {
 test "a fence may show a directive, whether or not it's indented" {
   marks = each("```", "~~~")
   fence = with_margin(each("", "    "), [marks + each("", "markdown"), each(directives), marks])
-  expect verdicts(check_lines([fence, each("", "Then:"), "    >>> a = 1"])).map(found => found.1)
+  expect verdicts(check_lines([fence, each("", "Then:"), "    >>> set a 1"])).map(found => found.1)
     == ["passed"]
 }
 
@@ -162,7 +161,7 @@ test "a mistyped directive is refused" {
     "<!-- example: skip -->",
     "<!-- EXAMPLES : Continues -->",
   )
-  expect refusal([comment, "    >>> a = 1"]) == "line 1: {misspelled}"
+  expect refusal([comment, "    >>> set a 1"]) == "line 1: {misspelled}"
 }
 
 test "a comment that only talks about examples is ordinary" {
@@ -171,7 +170,7 @@ test "a comment that only talks about examples is ordinary" {
     "<!-- Example setup for a laptop -->",
     "<!-- Example: skipping rows -->",
   )
-  expect verdicts(check_lines([comment, "    >>> a = 1"])) == [(2, "passed")]
+  expect verdicts(check_lines([comment, "    >>> set a 1"])) == [(2, "passed")]
 }
 
 test "every spelling that's near a directive's is refused" {
@@ -181,12 +180,12 @@ test "every spelling that's near a directive's is refused" {
   comment = "{opening}{label}{word}{each("-->", " a --->", ", slow -->", "—slow -->")}"
   is_directive = comment.starts_with("<!--examples:") or comment.starts_with("<!-- examples:")
   if not is_directive {
-    expect refusal([comment, "    >>> a = 1"]) == "line 1: {misspelled}"
+    expect refusal([comment, "    >>> set a 1"]) == "line 1: {misspelled}"
   }
 }
 
 test "a directive whose own word is mistyped is refused as unknown" {
-  expect refusal(["<!-- examples: {each("SKIP", "Setup", "skip,")} -->", "    >>> a = 1"])
+  expect refusal(["<!-- examples: {each("SKIP", "Setup", "skip,")} -->", "    >>> set a 1"])
     == "line 1: a directive has to be 'setup', 'skip' or 'continues'"
 }
 
@@ -203,7 +202,7 @@ test "a comment that lacks a part of a directive, or has more between them, is o
     "My examples: skip",
     "-->Examples: skip",
   )
-  expect verdicts(check_lines(["<!-- {text} -->", "    >>> a = 1"])) == [(2, "passed")]
+  expect verdicts(check_lines(["<!-- {text} -->", "    >>> set a 1"])) == [(2, "passed")]
 }
 
 // Each @ is a place for a comment, and each manual is fine without one.
@@ -267,29 +266,29 @@ test "a directive inside another comment is refused" {
     "<!-- a `{skip}` -->",
     "<!-- examples: skip <!-- examples: continues -->",
   )
-  expect refusal(["", with_margin(each("", "> ", "    "), [comment]), "", "    >>> a = 1"])
+  expect refusal(["", with_margin(each("", "> ", "    "), [comment]), "", "    >>> set a 1"])
     == "line 2: {unclosed}"
 }
 
 test "so is one inside a comment that begins after other text" {
   before = each("Prose", "# A", "<!-- a -->")
-  expect refusal(["{before} <!-- b {each<Text>(skip, "`{skip}`")}", "", "    >>> a = 1"])
+  expect refusal(["{before} <!-- b {each<Text>(skip, "`{skip}`")}", "", "    >>> set a 1"])
     == "line 1: a directive can't share its line with other text"
-  expect refusal(["Prose <!-- a", "b <!--", "examples: skip -->", "", "    >>> a = 1"])
+  expect refusal(["Prose <!-- a", "b <!--", "examples: skip -->", "", "    >>> set a 1"])
     == "line 2: a directive can't share its line with other text"
 }
 
 test "a comment may have an ordinary one inside it, and a quoted directive after it" {
   comment = each<Text>("<!-- a <!-- b --> `{skip}`", "<!-- a <!--> examples: skip")
-  expect verdicts(check_lines(["{each("", "Prose ")}{comment}", "", "    >>> a = 1"]))
+  expect verdicts(check_lines(["{each("", "Prose ")}{comment}", "", "    >>> set a 1"]))
     == [(3, "passed")]
 }
 
 test "indented code that only opens like a fence can't show a directive at a line's start" {
-  expect refusal([with_margin("    ", ["~~~", skip]), "Prose.", "", "    >>> a = 1"])
+  expect refusal([with_margin("    ", ["~~~", skip]), "Prose.", "", "    >>> set a 1"])
     == "line 2: {misplaced}"
   code = with_margin("    ", ["~~~", "<!-- a {skip}"])
-  expect verdicts(check_lines([code, "Prose.", "", "    >>> a = 1"])) == [(5, "passed")]
+  expect verdicts(check_lines([code, "Prose.", "", "    >>> set a 1"])) == [(5, "passed")]
 }
 
 test "a note can continue a section, and have setup" {

@@ -1,12 +1,11 @@
 // Which fences are read when a language is set.
 
-import doc_examples { InvalidDocument, Syntax, check, extract }
+import doc_examples { InvalidDocument, Syntax, extract }
 import ./helpers { causes, verdicts }
-import ./registers { Registers, evaluate }
 import ./shell { checked, updated }
 
 fn fence_verdicts(language: Str, info: Str) -> List<(Int, Text)> {
-  report = check("```{info}\n>>> a = 1\n```", () => Registers(), evaluate, Syntax { language })
+  report = checked("```{info}\n>>> set a 1\n```", Syntax { language })
   verdicts(report).map(((line, verdict)) => (line, copy verdict))
 }
 

@@ -1,24 +1,24 @@
 import doc_examples { Counts, InvalidDocument, Reply, check }
 import ./helpers { verdicts }
-import ./registers { Registers, check_lines, evaluate }
+import ./shell { Shell, Values, check_lines, checked_without_session, evaluate }
 
 test "a section's blocks share a session, and each example is counted at its prompt's line" {
   report = check_lines([
     "```",
-    ">>> x =",
+    ">>> set x",
     "... 12",
     "```",
     "Later on:",
     "```",
-    ">>> x",
+    ">>> get x",
     "1[...]",
-    ">>> x",
+    ">>> get x",
     "13",
-    ">>> y",
+    ">>> get y",
     "error: no y",
     "```",
     "<!-- examples: skip -->",
-    "    >>> x = 0",
+    "    >>> set x 0",
   ])
   expect verdicts(report)
     == [(2, "passed"), (7, "passed"), (9, "failed"), (11, "passed"), (15, "skipped")]
@@ -28,20 +28,21 @@ test "a section's blocks share a session, and each example is counted at its pro
 }
 
 test "an example with no reply has to print nothing" {
-  expect verdicts(check_lines(["    >>> x = 1", "    >>> x"])) == [(1, "passed"), (2, "failed")]
+  expect verdicts(check_lines(["    >>> set x 1", "    >>> get x"]))
+    == [(1, "passed"), (2, "failed")]
 }
 
 test "setup runs, and a skipped example doesn't" {
   report = check_lines([
     "<!-- examples: setup",
-    ">>> x = 1",
+    ">>> set x 1",
     "-->",
     "<!-- examples: skip -->",
     "```",
-    ">>> x = 2",
+    ">>> set x 2",
     "```",
     "```",
-    ">>> x",
+    ">>> get x",
     "1",
     "```",
   ])
@@ -51,23 +52,23 @@ test "setup runs, and a skipped example doesn't" {
 test "a section sees only the ones that it continues, as they ended" {
   report = check_lines([
     "# Base",
-    "    >>> x = 1",
+    "    >>> set x 1",
     "## Alone",
-    "    >>> x",
+    "    >>> get x",
     "    error: no x",
-    "    >>> y = 1",
+    "    >>> set y 1",
     "# Left",
     "<!-- examples: continues Base -->",
-    "    >>> x += 1",
+    "    >>> raise x 1",
     "# Right",
     "<!-- examples: continues Base -->",
-    "    >>> x",
+    "    >>> get x",
     "    1",
     "# Further left",
     "<!-- examples: continues Left -->",
-    "    >>> x",
+    "    >>> get x",
     "    2",
-    "    >>> y",
+    "    >>> get y",
     "    error: no y",
   ])
   expect report.is_ok() and report.counts().passed == 7
@@ -75,58 +76,48 @@ test "a section sees only the ones that it continues, as they ended" {
 
 test "an example that's in several sessions counts as it did in the first" {
   manual = [
-    "# A\n    >>> x\n    1",
-    "# B\n<!-- examples: continues A -->\n    >>> y = 1",
-    "# C\n<!-- examples: continues A -->\n    >>> y = 2",
+    "# A\n    >>> get x\n    1",
+    "# B\n<!-- examples: continues A -->\n    >>> set y 1",
+    "# C\n<!-- examples: continues A -->\n    >>> set y 2",
   ].join("\n")
 
   (first, verdict) = each((1, "passed"), (0, "failed"))
-  var sessions = 0
-  report = check(manual, () => {
-    sessions += 1
-    Map.of_pairs([("x", if sessions == 1 { first } else { 1 - first })])
-  }, evaluate, reruns: false)
-
-  expect sessions == 2 and verdicts(report) == [(2, verdict), (6, "passed"), (9, "passed")]
+  var shell = Shell { presets: [Map.of_pairs([("x", first)]), Map.of_pairs([("x", 1 - first)])] }
+  report = shell.check(manual, reruns: false)
+  expect shell.started == 2 and verdicts(report) == [(2, verdict), (6, "passed"), (9, "passed")]
 }
 
 test "a manual with no examples isn't OK" {
-  expect not check_lines(["```", "$ x = 1", "```"]).is_ok()
+  expect not check_lines(["```", "$ set x 1", "```"]).is_ok()
 }
 
 test "a manual whose examples are all skipped is OK" {
-  expect check_lines(["<!-- examples: skip -->", "    >>> x"]).is_ok()
+  expect check_lines(["<!-- examples: skip -->", "    >>> get x"]).is_ok()
 }
 
 test "nothing runs if the document is invalid" {
-  var starts = 0
-  expect check("    >>> x\n```", () => {
-    starts += 1
-    Registers()
-  }, evaluate) fails InvalidDocument { line: 2, .. }
-
-  expect starts == 0
+  expect checked_without_session("    >>> get x\n```") fails InvalidDocument { line: 2, .. }
 }
 
 data Disconnected {}
 
 test "the evaluator's own failure stops the check" {
-  expect check("    >>> x", () => 0, (edit _, _) => fail Disconnected {}) fails Disconnected {}
+  expect check("    >>> get x", () => 0, (edit _, _) => fail Disconnected {}) fails Disconnected {}
 }
 
 test "so does a failure at any point of the reruns, and nothing runs after it" {
   // The first run, its repeat, two reruns without one example, and two without several.
-  manual = "    >>> x = 1\n    >>> x = 2\n    >>> x\n    3"
+  manual = "    >>> set x 1\n    >>> set x 2\n    >>> get x\n    3"
   all_calls = 3 + 3 + 2 + 2 + 2 + 1
   fatal = each(1..=all_calls)
   var calls = 0
   expect check(
     manual,
-    () => Registers(),
-    (edit registers, input) => {
+    () => Values(),
+    (edit values, input) => {
       calls += 1
       if calls == fatal { fail Disconnected {} }
-      evaluate(edit registers, input)
+      evaluate(edit values, input, calls)
     },
   ) fails Disconnected {}
 

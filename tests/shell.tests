@@ -6,6 +6,7 @@
 //   get K        prints it
 //   time K       prints it, with a timing that differs at each call
 //   add K N      adds to it, and prints the sum
+//   raise K N    adds to it, and prints nothing
 //   next         prints the next of the Shell's `replies`, and then repeats the last
 
 import doc_examples { Reply, Report, Syntax, Update, check, update }
@@ -26,10 +27,10 @@ pub fn evaluate(edit values: Values, input: Str, calls: Int) -> Reply {
     }
     ["get", key] => :output("{values.get(key) else return :error("no {key}")}")
     ["time", key] => :output("{values.get(key) else return :error("no {key}")} in {calls} ms")
-    ["add", key, number] => {
+    [command, key, number] if command is "add" | "raise" => {
       edit value = values.get(key) else return :error("no {key}")
       value += number.to_int() else return :error("bad number")
-      :output("{value}")
+      if command == "add" { :output("{value}") } else { :output("") }
     }
     else => :error("unknown command")
   }
@@ -38,6 +39,8 @@ pub fn evaluate(edit values: Values, input: Str, calls: Int) -> Reply {
 // Runs manuals, and records what they ask of the tool.
 pub data Shell {
   replies: List<Text> = [],
+  // What the first few sessions start with. The others start with no values.
+  presets: List<Values> = [],
   // How many sessions were started, and each input with the position of its session.
   started: Int = 0,
   inputs: List<(Int, Text)> = [],
@@ -54,7 +57,7 @@ pub fn Shell.check(
 ) -> Report {
   check(
     markdown,
-    () => start(edit @started),
+    () => start(edit @started, @presets),
     (edit session, input) => answer(edit session, input, edit @inputs, @replies),
     syntax,
     reruns,
@@ -71,7 +74,7 @@ pub fn Shell.update(
 ) -> Update {
   update(
     markdown,
-    () => start(edit @started),
+    () => start(edit @started, @presets),
     (edit session, input) => answer(edit session, input, edit @inputs, @replies),
     syntax,
     only,
@@ -79,9 +82,10 @@ pub fn Shell.update(
   )
 }
 
-fn start(edit started: Int) -> Session {
+fn start(edit started: Int, presets: [Values]) -> Session {
+  position = started
   started += 1
-  Session { position: started - 1, values: Values() }
+  Session { position, values: presets.get(position) else Values() }
 }
 
 fn answer(
@@ -111,6 +115,8 @@ pub fn checked(
   var shell = Shell {}
   shell.check(markdown, syntax, reruns, sections)
 }
+
+pub fn check_lines(lines: [Str]) -> Report { checked(lines.join("\n")) }
 
 pub fn updated(
   markdown: Str,
