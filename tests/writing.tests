@@ -69,3 +69,10 @@ test "an unwritable reply holds back only the failures that it may have caused" 
     wildcard: "2",
   })) == [(1, :updated), (3, :left(:unwritable)), (4, :left(:after_failure))]
 }
+
+test "a reply is only written where it's still code" {
+  syntax = Syntax { prompt: "    >>> " }
+  text = "    >>> echo a\n    old\n\nProse.\n"
+  expect decisions(updated(text, syntax)) == [(1, :left(:unwritable))]
+  expect updated("    {text}", syntax).text == "        >>> echo a\n    a\n\nProse.\n"
+}

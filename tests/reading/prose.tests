@@ -1,8 +1,26 @@
-// Prose that wraps onto a line which looks like a list's item.
+// Which lines are headings, and which only look like a heading or a list's item.
 
 import doc_examples { Counts, Document, Syntax, extract }
-import ./helpers { causes }
-import ./shell { checked, updated }
+import ../helpers { causes }
+import ../shell { checked, updated }
+import ./summaries { exchanges, titles }
+
+test "a horizontal rule begins no section, whatever is just above it" {
+  above = each(
+    "- An item\n  that wraps",
+    "- An item\n\n  with more",
+    "> A quote\nthat wraps",
+    "| a |\n|-|\n| b |",
+    "[home]: /index.html",
+    "***",
+  )
+  expect titles([above, "---"]) == []
+}
+
+test "HTML is read as prose, so a heading and an indented example count inside it" {
+  lines = ["<h2>A</h2>\n<pre>\n# B\n    >>> a\n    1\n</pre>"]
+  expect titles(lines) == ["B"] and exchanges(lines) == [("a", "1")]
+}
 
 fn limits(wrapped: Str) -> Text {
   "The default limit is\n{wrapped}\n\n    > echo 10\n    99\n\nAlso:\n\n    > echo b\n    b\n"

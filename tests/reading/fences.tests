@@ -1,8 +1,33 @@
-// Which fences are read when a language is set.
+// What is in a fence, and which fences are read when a language is set.
 
 import doc_examples { InvalidDocument, Syntax, extract }
-import ./helpers { causes, verdicts }
-import ./shell { checked, updated }
+import ../helpers { causes, verdicts }
+import ../shell { checked, updated }
+import ./summaries { exchanges, titles }
+
+test "a tab can follow a list item's mark" {
+  expect exchanges(["-\t```", "\t>>> a", "\t```"]) == [("a", "")]
+}
+
+test "a quote's marks needn't line up" {
+  expect exchanges(["> ```", " > >>> a", ">1", "> ```"]) == [("a", "1")]
+}
+
+test "a reply keeps its own tabs, and what the margin leaves of one" {
+  expect exchanges(["- ```", "  >>> a", "  \t1", "\t2", "  ```"]) == [("a", "\t1\n  2")]
+}
+
+test "a fence that's left open in a list doesn't join two sections" {
+  expect titles(["- ```", "  a", "# Next", "```sql", ">>> b", "```"]) fails InvalidDocument {
+    line: 1,
+    mistake: :unclosed_fence,
+  }
+}
+
+test "a prompt's own leading spaces aren't indentation" {
+  syntax = Syntax { prompt: " in> ", continuation: " ..> " }
+  expect exchanges(["```", " in> a", " ..> b", "  1", "```"], syntax) == [("a\nb", "  1")]
+}
 
 fn fence_verdicts(language: Str, info: Str) -> List<(Int, Text)> {
   report = checked("```{info}\n>>> set a 1\n```", Syntax { language })

@@ -1,8 +1,18 @@
-// How far a skip reaches, where indented code looks like a fence.
+// How far a skip reaches.
 
 import doc_examples { Counts, InvalidDocument, Syntax, extract }
-import ./helpers { skip, with_margin }
-import ./shell { checked_without_session }
+import ../helpers { skip, with_margin }
+import ../shell { checked_without_session }
+import ./summaries { roles }
+
+test "a skip covers a block that mixes tabs and spaces" {
+  expect roles([skip, "    >>> a", "\t>>> erase"]) == [:skipped(""), :skipped("")]
+}
+
+test "a skip covers a block whose first prompt is indented further than the rest" {
+  first = "{" ".repeat(each(5, 8))}>>> a"
+  expect roles([skip, first, "    >>> erase"]) == [:skipped(""), :skipped("")]
+}
 
 fn counts_without_session(lines: [Str], syntax: Syntax) -> Counts {
   checked_without_session(lines.join("\n"), syntax).counts()
@@ -69,8 +79,4 @@ test "a skipped session's skip ends with its indented text" {
       .examples()
       .map(example => example.role)
     == [:skipped(""), :skipped(""), :example]
-}
-
-test "a prompt is read below a listing that opens like a fence in a quote" {
-  expect extract("    >~~~\n    >>> a").examples().map(example => example.input) == ["a"]
 }

@@ -1,8 +1,32 @@
-// Prompts that have leading spaces of their own.
+// Where indented code begins and ends, even if its prompt has leading spaces of its own.
 
-import doc_examples { Counts, Syntax, Update }
-import ./helpers { causes, decisions }
-import ./shell { checked, updated }
+import doc_examples { Counts, Syntax, Update, extract }
+import ../helpers { causes, decisions }
+import ../shell { checked, updated }
+import ./summaries { exchanges, titles }
+
+test "a tab indents as far as four spaces" {
+  expect exchanges(["    >>> a", "\t1"]) == [("a", "1")]
+}
+
+test "a quote or a list inside a list isn't an example, even if its mark is the prompt" {
+  expect exchanges(["1.  Log in.", "", "    > Take care."], Syntax { prompt: "> " }) == []
+  expect exchanges(["* Numbers", "    * Integers"], Syntax { prompt: "* " }) == []
+}
+
+test "indented code counts in a quote, and just after an item's mark" {
+  expect exchanges([each(">     >>> a\n>     1", "-     >>> a\n      1")]) == [("a", "1")]
+}
+
+test "a stray space before a prompt doesn't cut off its reply" {
+  expect exchanges(["     >>> a", "    1"]) == [("a", "1")]
+}
+
+test "tildes that underline some indented code don't hide the rest of the manual" {
+  message = "    total + name\n    {each("~~~~~", "~~~~~~^~~~~~")}"
+  manual = [message, "# Next", "    >>> a\n    1", "Likewise:\n", message].join("\n")
+  expect titles([manual]) == ["Next"] and exchanges([manual]) == [("a", "1")]
+}
 
 test "a prompt's own four columns don't make the rest of the manual its reply" {
   pad = each("    ", "\t")
@@ -33,16 +57,13 @@ test "whatever the prompt, an update keeps all that readers see below an indente
   expect checked(result.text, syntax).counts() == Counts { passed: 1, failed: 1, skipped: 0 }
 }
 
-test "a reply is only written where it's still code" {
-  syntax = Syntax { prompt: "    >>> " }
-  text = "    >>> echo a\n    old\n\nProse.\n"
-  expect decisions(updated(text, syntax)) == [(1, :left(:unwritable))]
-  expect updated("    {text}", syntax).text == "        >>> echo a\n    a\n\nProse.\n"
-}
-
 test "a prompt's own four columns aren't taken off a reply that's lined up with it" {
   (text, syntax) = ("    >>> echo a\n    a\n", Syntax { prompt: "    >>> " })
   expect causes(checked(text, syntax)) == [(1, :outdated)]
   result = updated(text, syntax)
   expect decisions(result) == [(1, :left(:unwritable))] and result.text == text
+}
+
+test "a prompt is read below a listing that opens like a fence in a quote" {
+  expect extract("    >~~~\n    >>> a").examples().map(example => example.input) == ["a"]
 }
