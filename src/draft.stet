@@ -27,34 +27,31 @@ fn written_lines(reply: Reply, syntax: Syntax) -> List<Text> {
 
 fn lines_of(text: Str) -> List<Text> { text.split('\n').map(line => copy line) }
 
+// The old reply's lines from the first that has a wildcard to the last, which stay as they are.
+data Kept {
+  // How many lines were above and below them.
+  old_above: Int,
+  old_below: Int,
+  // What they expect at the top of a reply, and further down, where an error marker is only text.
+  at_top: Expected,
+  lower: Expected,
+}
+
+// Puts some of the new reply's first lines above the kept ones, and some of its last below them.
 fn keep_wildcards(before: Expected, layout: Layout, reply: Reply, syntax: Syntax) -> Draft? {
-  (old_above, old_below) = count_plain_lines(before, layout, syntax)
-  old_end = layout.reply.size - old_below
-  kept = layout.reply[old_above..old_end].join("\n")
-
-  // The error marker only counts at the top of a reply.
-  at_top = Expected(read_reply(kept, syntax), syntax.wildcard)
-  lower = Expected(:output(kept), syntax.wildcard)
-
-  // A wildcard that had text above or below it has to have some still.
-  may_be_top = old_above == 0 or not at_top.begins_with_wildcard()
-  least_below = if old_below > 0 and lower.ends_with_wildcard() { 1 } else { 0 }
-
+  kept = find_kept(before, layout, syntax)
   lines = lines_of(reply.content())
-  var starts = starts_below_top(lower, lines, least_below)
-  if may_be_top and not counts_below(at_top, reply, least_below).is_empty() { starts.push(0) }
-  above = try nearest(starts, old_above)
+  above = try nearest(kept.counts_above(reply, lines), kept.old_above)
+  below = nearest(kept.counts_below(reply, lines, above), kept.old_below)
+    else panic("that count above had one below")
 
-  (middle, rest) = if above == 0 { (at_top, reply) } else { (lower, output_of(lines[above..])) }
-  belows = counts_below(middle, rest, least_below)
-  end = lines.size - (nearest(belows, old_below) else panic("that start had some end"))
-
-  meant = [copy lines[..above], lines_of(middle.reply.content()), copy lines[end..]].join([])
-  content = meant.join("\n")
+  end = lines.size - below
+  middle = lines_of(kept.expected_under(above).reply.content())
+  content = [copy lines[..above], middle, copy lines[end..]].join([]).join("\n")
   Draft {
     splices: [
-      layout.splice(0, old_above, written_lines(reply, syntax)[..above]),
-      layout.splice(old_end, old_below, lines[end..]),
+      layout.splice(0, kept.old_above, written_lines(reply, syntax)[..above]),
+      layout.splice(layout.reply.size - kept.old_below, kept.old_below, lines[end..]),
     ],
     expected: Expected(
       if reply is :error(_) { :error(content) } else { :output(content) },
@@ -63,40 +60,60 @@ fn keep_wildcards(before: Expected, layout: Layout, reply: Reply, syntax: Syntax
   }
 }
 
-// Returns how many of the old reply's lines are above its first wildcard, and below its last.
-fn count_plain_lines(before: Expected, layout: Layout, syntax: Syntax) -> (Int, Int) {
+fn find_kept(before: Expected, layout: Layout, syntax: Syntax) -> Kept {
   // The content leaves out the error marker, which may have had a line of its own.
   is_wild = lines_of(before.reply.content())
     .map(line => Expected(:output(line), syntax.wildcard).has_wildcard())
   first = is_wild.find(true) else panic("it has a wildcard")
   last = is_wild.find_last_where(wild => wild) else panic("it has a wildcard")
-  (layout.reply.size - is_wild.size + first, is_wild.size - 1 - last)
+  old_above = layout.reply.size - is_wild.size + first
+  old_below = is_wild.size - 1 - last
+
+  text = layout.reply[old_above..layout.reply.size - old_below].join("\n")
+  Kept {
+    old_above,
+    old_below,
+    at_top: Expected(read_reply(text, syntax), syntax.wildcard),
+    lower: Expected(:output(text), syntax.wildcard),
+  }
 }
 
-// Returns the position of each line but the first where a match for the kept lines can begin.
-fn starts_below_top(kept: Expected, lines: [Text], least_below: Int) -> List<Int> {
-  var starts = List<Int>()
-  for at in 1..lines.size {
-    if kept.may_begin_with(lines[at]) { starts.push(at) }
+// A wildcard that had text above or below it has to have some still. Otherwise, one update could
+// leave an example that accepts anything.
+fn Kept.may_begin_reply(self) -> Bool { @old_above == 0 or not @at_top.begins_with_wildcard() }
+
+fn Kept.may_end_reply(self) -> Bool { @old_below == 0 or not @lower.ends_with_wildcard() }
+
+fn Kept.expected_under(self, above: Int) -> read Expected {
+  if above == 0 { @at_top } else { @lower }
+}
+
+// Returns each number of the reply's lines that can go above the kept ones.
+fn Kept.counts_above(self, reply: Reply, lines: [Text]) -> List<Int> {
+  var counts = List<Int>()
+  for above in 1..lines.size {
+    if @lower.may_begin_with(lines[above]) { counts.push(above) }
   }
 
-  // If one of these leaves room for the rest, so does every earlier one.
-  starts.truncate(
-    starts.partition_point(
-      at => not counts_below(kept, output_of(lines[at..]), least_below).is_empty()
-    )
+  // If one of these leaves room for the rest, so does every smaller one.
+  counts.truncate(
+    counts.partition_point(above => not @counts_below(reply, lines, above).is_empty())
   )
-  starts
+  if not @counts_below(reply, lines, 0).is_empty() { counts.push(0) }
+  counts
 }
 
-// Returns each number of lines, from `least` up, that a match at the reply's top can leave below
-// it.
-fn counts_below(kept: Expected, reply: Reply, least: Int) -> List<Int> {
-  size = reply.content().count("\n") + 1
-  kept.accepted_lengths(reply).map(length => size - length).filter(count => count >= least)
-}
+// Returns each number of the reply's lines that can go below the kept ones, if this many go above.
+fn Kept.counts_below(self, reply: Reply, lines: [Text], above: Int) -> List<Int> {
+  if above == 0 and not @may_begin_reply() { return [] }
+  lengths = if above == 0 {
+    @at_top.accepted_lengths(reply)
+  } else {
+    @lower.accepted_lengths(:output(lines[above..].join("\n")))
+  }
 
-fn output_of(lines: [Text]) -> Reply { :output(lines.join("\n")) }
+  lengths.map(length => lines.size - above - length).filter(below => below > 0 or @may_end_reply())
+}
 
 // Fewer lines win a tie.
 fn nearest(counts: [Int], old_count: Int) -> Int? {

@@ -214,9 +214,15 @@ fn Updater.may_write(self, example: Step, draft: Draft) -> Bool {
   found.input == example.input
     and found.reply == after.reply
     and after.wildcard_count() == before.wildcard_count()
-    and (before.begins_with_wildcard() or not after.begins_with_wildcard())
-    and (before.ends_with_wildcard() or not after.ends_with_wildcard())
+    and not gains_wild_end(before, after)
     and not @misread.has(example.line)
+}
+
+// A draft's lines are already chosen to avoid this, but that search is only tested. The claim on
+// `update` about a reply's ends rests on this check of its answer.
+fn gains_wild_end(before: Expected, after: Expected) -> Bool {
+  (after.begins_with_wildcard() and not before.begins_with_wildcard())
+    or (after.ends_with_wildcard() and not before.ends_with_wildcard())
 }
 
 // Says why the tool's reply may not be the one that the manual should have, if nobody has looked.
