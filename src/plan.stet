@@ -81,10 +81,12 @@ pub fn Planner.plan(self) -> Plan {
     for finding in findings {
       decision = @decide(edit plan.drafts, finding, history)
       plan.decisions.push(decision)
-      if decision is some(:left(_)) { history.has_left_failure = true }
 
-      // An example outside the choice is counted as skipped, but it ran if a chosen one follows it.
-      if @run.failed_outside.has(finding.example.line) { history.has_left_failure = true }
+      // A failure outside the choice has no decision, and is left too.
+      if decision != :updated and @run.tally.has_failed(finding.example) {
+        history.has_left_failure = true
+      }
+
       if finding.example.role is :skipped(_) { history.has_skip = true }
     }
 
@@ -121,7 +123,7 @@ fn Planner.decide(
   }
 
   draft = draft_reply(before, @layouts[line], failure.reply, @syntax) else return :left(:wildcard)
-  if @run.second_replies.get(line) is some(again) and not draft.expected.accepts(again) {
+  if @run.tally.second_replies.get(line) is some(again) and not draft.expected.accepts(again) {
     return :left(:unsteady)
   }
 

@@ -2,9 +2,8 @@
 
 import ./choice { Choice }
 import ./document { Document, Step, is_ascending }
-import ./line { LineNumber }
 import ./reply { Reply }
-import ./report { Outcome, Report }
+import ./report { Report }
 import ./rerun { investigate }
 import ./rules {
   has_broken, has_earned, is_all_that_broke, is_rerun_of, may_run, may_see_step, reruns_may_run,
@@ -12,16 +11,11 @@ import ./rules {
 }
 import ./session { last_sections, play, script_for }
 import ./tally { Tally }
-import ./verdict { Attempt, Evidence, judge, steps_of }
+import ./verdict { Attempt, Evidence, JudgedSession, judge, steps_of }
 
-// `second_replies` has what each failed step got when its session was repeated, if that differed.
-// `failed_outside` has the examples that ran outside the choice and failed, which the report counts
-// as skipped.
-pub data Run {
-  report: Report,
-  second_replies: Map<LineNumber, Reply>,
-  failed_outside: Set<LineNumber>,
-}
+// The tally knows of every step that ran, even those outside the choice, which the report counts as
+// skipped.
+pub data Run { report: Report, tally: Tally }
 
 pub fn run<State, E>(
   document: Document,
@@ -56,7 +50,7 @@ pub fn run<State, E>(
   claim before play(script) { may_run(document, script) }
   claim before play(script) { serves(document, choice, script) }
 
-  var tally = Tally(document), second_replies = Map<LineNumber, Reply>()
+  var tally = Tally(document)
   ends = last_sections(document, choice)
   for done, section in ends {
     invariant were_sessions_whole(document)
@@ -84,17 +78,7 @@ pub fn run<State, E>(
       or script.any(step => choice.has_example(step) and not tally.outcomes.has(step.line))
 
     proof reruns_may_run(document, script)
-    (attempts, outcomes, evidence) =
-      run_session(script, choice, start, evaluate, reruns and is_worth_rerunning)
-    for at, found in evidence {
-      // Like its outcome, this comes from the first session that the step is in.
-      line = script[at].line
-      if found.second_reply is some(reply) and not tally.outcomes.has(line) {
-        second_replies[line] = reply
-      }
-    }
-
-    tally.add(attempts, outcomes)
+    tally.add(run_session(script, choice, start, evaluate, reruns and is_worth_rerunning))
   }
 
   // Between them, those sessions had every chosen step.
@@ -103,44 +87,35 @@ pub fn run<State, E>(
   }
 
   report = tally.report(document, choice)
-  Run { report, second_replies, failed_outside: failures_outside(report, tally.outcomes) }
+  Run { report, tally }
 }
 
-fn failures_outside(report: Report, outcomes: Map<LineNumber, Outcome>) -> Set<LineNumber> {
-  var lines = Set<LineNumber>()
-  for finding in report.findings {
-    line = finding.example.line
-    if finding.outcome is :skipped and outcomes.get(line) is some(:failed(_)) { lines.add(line) }
-  }
-
-  lines
-}
-
-// Returns each step's reply and outcome, and what any reruns showed about it.
 fn run_session<State, E>(
   script: [Step],
   choice: Choice,
   start: fn() -> State fails E,
   evaluate: fn(edit State, Str) -> Reply fails E,
   reruns: Bool,
-) -> (List<Attempt>, List<Outcome>, List<Evidence>) fails E {
+) -> JudgedSession fails E {
   proved require is_ascending(script)
 
   claim before play(played) { is_rerun_of(played, script) }
   claim if succeeds {
-    steps_of(result.0) == script and result.1.size == script.size
+    steps_of(result.attempts) == script and result.outcomes.size == script.size
   }
 
   claim if succeeds {
-    any first_run(_) returned attempts { identical(attempts, result.0) }
+    any first_run(_) returned attempts { identical(attempts, result.attempts) }
   }
 
   claim if succeeds {
-    every first_run(_) returned attempts { identical(attempts, result.0) }
+    every first_run(_) returned attempts { identical(attempts, result.attempts) }
   }
 
   claim if succeeds {
-    every at, step in script { at < result.1.size and has_earned(step, result.1[at]) }
+    every at, step in script {
+      at < result.outcomes.size and has_earned(step, result.outcomes[at])
+    }
   }
 
   attempts = first_run(script, start, evaluate)
@@ -151,7 +126,7 @@ fn run_session<State, E>(
   }
 
   outcomes = judge(attempts, evidence)
-  (attempts, outcomes, evidence)
+  JudgedSession { attempts, evidence, outcomes }
 }
 
 // Runs a whole session. This run decides which of its steps passed.

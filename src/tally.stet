@@ -3,14 +3,17 @@
 import ./choice { Choice }
 import ./document { Document, Step, lines_are_unique }
 import ./line { LineNumber }
+import ./reply { Reply }
 import ./report { BrokenSetup, Finding, Outcome, Report }
 import ./rules { is_whole_session, lists_broken_setup }
-import ./verdict { Attempt, is_broken, steps_of }
+import ./verdict { Attempt, JudgedSession, is_broken, steps_of }
 
 // What the sessions so far have found, by the line of each step.
 pub type Tally {
   pub readonly document: ProofOnly<Document>,
   pub readonly outcomes: Map<LineNumber, Outcome> = Map(),
+  // What each failed step got when its session was repeated, if that differed.
+  pub readonly second_replies: Map<LineNumber, Reply> = Map(),
   pub readonly broken_setup: Map<LineNumber, BrokenSetup> = Map(),
 }
   claim every line, setup in @broken_setup { setup.step.line == line and @document.has(setup.step) }
@@ -19,16 +22,16 @@ pub fn Tally.new(document: Document) -> Tally { Tally { document: proof_only(doc
 
 // A section that several others continue is in each of their sessions. An example counts in the
 // first, but setup is reported if it breaks in any, since it may block an example there.
-internal fn Tally.add(edit self, attempts: [Attempt], outcomes: [Outcome]) {
-  require outcomes.size == attempts.size
-  proved require is_whole_session(@document, steps_of(attempts))
+internal fn Tally.add(edit self, session: JudgedSession) {
+  require session.outcomes.size == session.attempts.size
+  proved require is_whole_session(@document, steps_of(session.attempts))
 
   claim identical(@document, old @document)
 
   // It gains something for each attempt, and loses nothing.
-  claim every step in steps_of(attempts) { @outcomes.has(step.line) }
+  claim every step in steps_of(session.attempts) { @outcomes.has(step.line) }
   claim every line, _ in old @outcomes { @outcomes.has(line) }
-  claim @has_broken_setup_of(attempts)
+  claim @has_broken_setup_of(session.attempts)
   claim every others: List<Attempt> {
     if (old self).has_broken_setup_of(others) { @has_broken_setup_of(others) }
   }
@@ -36,29 +39,36 @@ internal fn Tally.add(edit self, attempts: [Attempt], outcomes: [Outcome]) {
   // It gains nothing else.
   claim every step: Step {
     if @document.has(step) and @outcomes.get(step.line) is some(outcome) {
-      (old @outcomes).get(step.line) == outcome
-        or any at, attempt in attempts { attempt.step == step and outcomes[at] == outcome }
+      (old @outcomes).get(step.line) == outcome or any at, attempt in session.attempts {
+        attempt.step == step and session.outcomes[at] == outcome
+      }
     }
   }
 
   claim every line, setup in @broken_setup {
-    (old @broken_setup).get(line) == setup or any attempt in attempts {
+    (old @broken_setup).get(line) == setup or any attempt in session.attempts {
       is_broken(attempt) and attempt.step == setup.step and attempt.reply == setup.reply
     }
   }
 
   proof lines_are_unique(@document)
-  prove every attempt in attempts { @document.has(attempt.step) }
-  for at, attempt in attempts {
-    invariant @has_added(old self, attempts[..at], outcomes)
+  prove every attempt in session.attempts { @document.has(attempt.step) }
+  for at, attempt in session.attempts {
+    invariant @has_added(old self, session.attempts[..at], session.outcomes)
 
     line = attempt.step.line
-    if not @outcomes.has(line) { @outcomes[line] = outcomes[at] }
+    if not @outcomes.has(line) {
+      @outcomes[line] = session.outcomes[at]
+      if session.evidence.get(at)?.second_reply is some(reply) { @second_replies[line] = reply }
+    }
+
     if attempt.is_broken_setup() and not @broken_setup.has(line) {
       @broken_setup[line] = BrokenSetup { step: attempt.step, reply: attempt.reply }
     }
   }
 }
+
+pub fn Tally.has_failed(self, step: Step) -> Bool { @outcomes.get(step.line) is some(:failed(_)) }
 
 internal fn Tally.report(self, document: Document, choice: Choice) -> Report {
   proved require identical(document, @document)

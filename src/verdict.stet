@@ -30,6 +30,14 @@ pub data Evidence {
   differs_without: LineNumber? = none,
 }
 
+// A session's first run, and what was made of it. Each list has an item for each step, except that
+// there's no evidence without reruns.
+pub data JudgedSession {
+  attempts: List<Attempt>,
+  evidence: List<Evidence>,
+  outcomes: List<Outcome>,
+}
+
 pub spec fn steps_of(attempts: [Attempt]) -> [Step] { attempts.map(attempt => attempt.step) }
 
 pub fn Attempt.has_passed(self) -> Bool { @step.expected.accepts(@reply) }
