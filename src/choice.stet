@@ -1,6 +1,6 @@
 // Which of a document's sections a check or an update is about.
 
-import ./document { Document, Step }
+import ./document { Document, Section, Step }
 import ./line { LineNumber }
 import ./rules { has_examples, is_called_for, is_chosen, is_free_of_slips, serves }
 
@@ -20,6 +20,11 @@ InvalidChoice is Shown {
 }
 
 // A list of titles chooses some steps, which are known by their lines.
+//
+// Having no list isn't the same as listing every title. A list asks for no more runs than its steps
+// need, which the two `calls_for` methods decide. Without one, a session ends with each section
+// that no other continues, and is rerun like any other. So the tool may be called more often, and a
+// shared example may count in another session. Nor can a list name a title that has only setup.
 pub type Choice = everything | steps(Set<LineNumber>)
 
 pub fn choose(document: Document, titles: List<Text>?) -> Choice fails InvalidChoice {
@@ -95,3 +100,14 @@ pub fn Choice.checks(self, step: Step) -> Bool { step.role is not :skipped(_) an
 
 // Whether the step is a chosen example that isn't skipped.
 pub fn Choice.has_example(self, step: Step) -> Bool { step.role is :example and @has(step) }
+
+// Whether a session ends with this section, if no later one has it.
+pub fn Choice.calls_for_session(self, section: Section) -> Bool {
+  self is :everything or section.steps.any(step => @checks(step))
+}
+
+// Whether a session is rerun. Its new steps are those that no earlier session had. Reruns only
+// explain examples, so a list asks for none where it's just setup that is new.
+pub fn Choice.calls_for_reruns(self, script: [Step], is_new: pure fn(Step) -> Bool) -> Bool {
+  self is :everything or script.any(step => @has_example(step) and is_new(step))
+}

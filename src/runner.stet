@@ -73,12 +73,9 @@ pub fn run<State, E>(
     script = script_for(document, section)
     if script.all(step => tally.outcomes.has(step.line)) { continue }
 
-    // Given a list, a session that only adds setup to the report isn't worth repeating.
-    is_worth_rerunning = choice is :everything
-      or script.any(step => choice.has_example(step) and not tally.outcomes.has(step.line))
-
+    is_rerun = reruns and choice.calls_for_reruns(script, step => not tally.outcomes.has(step.line))
     proof reruns_may_run(document, script)
-    tally.add(run_session(script, choice, start, evaluate, reruns and is_worth_rerunning))
+    tally.add(run_session(script, choice, start, evaluate, is_rerun))
   }
 
   // Between them, those sessions had every chosen step.

@@ -65,7 +65,7 @@ pub fn script_for(document: Document, section: Size) -> List<Step> {
   script
 }
 
-// The sections where sessions end: those with something to check that no other such section
+// The sections where sessions end: those that the choice calls for and that no other such section
 // continues, directly or not. Their sessions cover the whole choice between them, and a long chain
 // of sections is run once and not once for each link.
 pub fn last_sections(document: Document, choice: Choice) -> List<Size> {
@@ -90,7 +90,7 @@ pub fn last_sections(document: Document, choice: Choice) -> List<Size> {
     }
 
     if not continued.has(at) {
-      if choice is :steps(_) and not section.steps.any(step => choice.checks(step)) { continue }
+      if not choice.calls_for_session(section) { continue }
       last.push(at)
     }
 

@@ -150,6 +150,17 @@ test "a session that's only needed for its setup is run once" {
   expect runs(lines, ["B"]) == [["a", "b", "sett a 1"], ["c"], ["c"]]
 }
 
+test "having no list can take more sessions than listing every title" {
+  from_a = "<!-- examples: continues A -->"
+  empty_branch = "# A / >>> a / # B / {from_a} / # B / {from_a} / >>> b"
+  expect first_runs(empty_branch, none) == [["a"], ["a", "b"]]
+  expect first_runs(empty_branch, ["A", "B"]) == [["a", "b"]]
+
+  only_setup = "# A / {bad_setup} / # A / >>> a"
+  expect runs(only_setup, none) == [["sett a 1"], ["sett a 1"], ["a"], ["a"]]
+  expect runs(only_setup, ["A"]) == [["sett a 1"], ["a"], ["a"]]
+}
+
 test "reruns stop at the last chosen example" {
   lines = "# A / >>> a / # B / {continues} / >>> b / # A / {continues} / {bad_setup}"
   whole: List<Text> = ["a", "b", "sett a 1"]
