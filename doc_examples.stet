@@ -10,7 +10,7 @@ import ./src/line
 import ./src/reply
 import ./src/report
 import ./src/rules {
-  are_allowed, has_earned, is_called_for, is_chosen, is_free_of_slips, is_all_that_broke,
+  are_allowed, has_right_outcome, is_called_for, is_chosen, is_free_of_slips, is_all_that_broke,
   is_faithful, may_run, was_run, were_sessions_whole,
 }
 import ./src/runner
@@ -80,13 +80,8 @@ pub fn check<State, E>(
   // It's skipped only if the document says so, or it isn't chosen. Any other has the outcome that
   // it earned in a run of its whole session.
   claim if succeeds {
-    extract(markdown, syntax) returns document and every finding in result.findings {
-      if finding.example.role is :skipped(_) or not is_chosen(document, sections, finding.example) {
-        finding.outcome is :skipped
-      } else {
-        has_earned(finding.example, finding.outcome)
-      }
-    }
+    extract(markdown, syntax) returns document
+      and every finding in result.findings { has_right_outcome(document, sections, finding) }
   }
 
   claim if succeeds {
@@ -146,30 +141,17 @@ pub fn update<State, E>(
     reruns and extract(markdown, syntax) returns document and identical(checked, document)
   }
 
-  claim if succeeds {
-    last runner.run returned run
-      and extract(markdown, syntax) returns document
-      and were_sessions_whole(document)
-      and every finding in run.report.findings {
-        document.has(finding.example)
-          and if finding.outcome is :failed(_) {
-            finding.example.role is :example and has_earned(finding.example, finding.outcome)
-          }
-      }
-  }
-
-  // Its list of titles has no slip, and just the chosen examples have outcomes in that run.
+  // That run is as a check's: its list of titles has no slip, its sessions are whole, and each
+  // finding is an example of the document's with the right outcome.
   claim if succeeds {
     last runner.run returned run
       and extract(markdown, syntax) returns document
       and is_free_of_slips(document, sections)
+      and were_sessions_whole(document)
       and every finding in run.report.findings {
-        if finding.example.role is :skipped(_)
-            or not is_chosen(document, sections, finding.example) {
-          finding.outcome is :skipped
-        } else {
-          has_earned(finding.example, finding.outcome)
-        }
+        document.has(finding.example)
+          and finding.example.role is not :setup
+          and has_right_outcome(document, sections, finding)
       }
   }
 

@@ -158,6 +158,16 @@ pub spec fn has_earned(step: Step, outcome: Outcome) -> Bool {
   }
 }
 
+// Whether an example is skipped just if the document says so or it isn't chosen, and otherwise has
+// the outcome that it earned.
+pub spec fn has_right_outcome(document: Document, titles: List<Text>?, finding: Finding) -> Bool {
+  if finding.example.role is :skipped(_) or not is_chosen(document, titles, finding.example) {
+    finding.outcome is :skipped
+  } else {
+    has_earned(finding.example, finding.outcome)
+  }
+}
+
 // Whether this is what the attempt at this position of a session deserves.
 pub spec fn is_fair(attempts: [Attempt], at: Int, outcome: Outcome) -> Bool {
   opaque
