@@ -92,6 +92,7 @@ pub fn extract(markdown: Str, syntax: Syntax) -> Document fails InvalidDocument 
   blocks = read_blocks(markdown, syntax)
   refuse_shown_directives(blocks, syntax)
   for at, block in blocks {
+    invariant builder.source == markdown.lines() and builder.syntax == syntax
     invariant every later in at..blocks.size {
       every line in blocks[later].lines() { builder.last_line < line.number }
     }

@@ -68,17 +68,17 @@ pub fn Planner.plan(self) -> Plan {
 
   var plan = Plan {}, histories = List<History>()
 
-  // The findings are in the document's order, so each section takes the next few.
-  var later_findings = @run.report.findings[..]
+  // The findings are in the document's order, so each section has the next few, from `first` on.
+  var first = 0
   for section in @document.sections {
-    invariant plan.is_sound(@run.report.findings, @named)
+    invariant plan.is_sound(@run.report.findings, @named) and plan.decisions.size == first
 
-    count = section.steps.count(step => step.role is not :setup)
-    findings = later_findings[..count]
-    later_findings = later_findings[count..]
-
+    end = first + section.steps.count(step => step.role is not :setup)
     var history = section.continues.map(earlier => histories[earlier]) else History {}
-    for finding in findings {
+    for at in first..end {
+      invariant plan.is_sound(@run.report.findings, @named) and plan.decisions.size == at
+
+      finding = @run.report.findings[at]
       decision = @decide(edit plan.drafts, finding, history)
       plan.decisions.push(decision)
 
@@ -91,6 +91,7 @@ pub fn Planner.plan(self) -> Plan {
     }
 
     histories.push(history)
+    first = end
   }
 
   plan
