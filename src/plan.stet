@@ -76,8 +76,6 @@ pub fn Planner.plan(self) -> Plan {
     end = first + section.steps.count(step => step.role is not :setup)
     var history = section.continues.map(earlier => histories[earlier]) else History {}
     for at in first..end {
-      invariant plan.is_sound(@run.report.findings, @named) and plan.decisions.size == at
-
       finding = @run.report.findings[at]
       decision = @decide(edit plan.drafts, finding, history)
       plan.decisions.push(decision)

@@ -73,8 +73,10 @@ pub fn run<State, E>(
     script = script_for(document, section)
     if script.all(step => tally.outcomes.has(step.line)) { continue }
 
-    is_rerun = reruns and choice.calls_for_reruns(script, step => not tally.outcomes.has(step.line))
+    // The script is a whole session, so any rerun of it keeps the rules of a run too.
     proof reruns_may_run(document, script)
+
+    is_rerun = reruns and choice.calls_for_reruns(script, step => not tally.outcomes.has(step.line))
     tally.add(run_session(script, choice, start, evaluate, is_rerun))
   }
 
